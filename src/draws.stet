@@ -1,0 +1,58 @@
+// What it means to draw ballots at random without putting them back. The claims of the other
+// modules are stated in these terms.
+//
+// A *sequence* is an ordered choice of different ballots from the pile. All sequences of one length
+// are equally likely, so a chance is one count of sequences divided by another.
+import big { Integer }
+
+// The ballots as they really are: those for the reported winner, and all the rest.
+pub data Pile { winner: Int, rest: Int } where winner >= 0, rest >= 0
+
+// Once `drawn` ballots have been drawn in all, the check stops if the winner has `needed` of them.
+pub data Round { drawn: Int, needed: Int }
+
+pub spec fn stops(rounds: [Round], drawn: Int, votes: Int) -> Bool {
+  any round in rounds { round.drawn == drawn and votes >= round.needed }
+}
+
+// The number of ways to draw `count` of these ballots, one after another.
+pub spec fn orders(ballots: Int, count: Int) -> Int {
+  if count <= 0 { 1 } else { orders(ballots, count - 1) * (ballots - (count - 1)) }
+}
+
+// The number of sequences of `drawn` ballots that hold `votes` for the winner, and that none of
+// these rounds has stopped. Each is a shorter one, followed by one of the ballots that were left.
+pub spec fn running(rounds: [Round], pile: Pile, drawn: Int, votes: Int) -> Int {
+  decreases drawn
+
+  if votes < 0 or votes > drawn or stops(rounds, drawn, votes) { return 0 }
+  if drawn == 0 { return 1 }
+
+  running(rounds, pile, drawn - 1, votes - 1) * (pile.winner - (votes - 1))
+    + running(rounds, pile, drawn - 1, votes) * (pile.rest - (drawn - 1 - votes))
+}
+
+// The same, for `votes` or more.
+pub spec fn reaching(rounds: [Round], pile: Pile, drawn: Int, votes: Int) -> Int {
+  decreases drawn + 1 - votes
+
+  if votes > drawn { return 0 }
+  running(rounds, pile, drawn, votes) + reaching(rounds, pile, drawn, votes + 1)
+}
+
+pub fn count_orders(ballots: Int, count: Int) -> Integer {
+  require ballots >= 0, count >= 0
+  claim result.value() == orders(ballots, count)
+
+  var product = Integer.from_int(1)
+  for taken in 0..count {
+    invariant product.value() == orders(ballots, taken)
+
+    product = product.mul_int(ballots - taken)
+  }
+
+  product
+}
+
+expect "{count_orders(5, 0)} {count_orders(5, 3)} {count_orders(5, 6)}" == "1 60 0"
+expect "{count_orders(25, 25)}" == "15511210043330985984000000"
