@@ -1,0 +1,24 @@
+expect Contest { winner: 60, loser: 40 }.tied() == Pile { winner: 50, rest: 50 }
+expect Contest { winner: 60, loser: 40, other: 5 }.tied() == Pile { winner: 52, rest: 53 }
+expect Contest { winner: 60, loser: 40, other: 5 }.reported() == Pile { winner: 60, rest: 45 }
+
+expect RoundSizes.read("100") == RoundSizes { sizes: [100] }
+expect RoundSizes.read("200, 50,400") == RoundSizes { sizes: [200, 50, 400] }
+
+test "every round needs a size above 0" {
+  expect RoundSizes.read(each("", "0", "5,0", "5,", ",5", "-5", "1.5", "99999999999999999999"))
+    is none
+}
+
+expect Risk.read("5%")?.percent.units == certain / 20
+expect Risk.read("0.1%")?.percent.units == certain / 1000
+
+test "a risk prints as it was given" {
+  text = each("5%", "10%", "0.25%", "0.0000000000000001%")
+  expect Risk.read(text).map(risk => "{risk}") == text
+}
+
+test "a risk is never guessed at or rounded" {
+  expect Risk.read(each("5", "0.05", "%", "0%", "100%", "-5%", "5,5%", "0.00000000000000019%"))
+    is none
+}
