@@ -40,6 +40,23 @@ pub spec fn reaching(rounds: [Round], pile: Pile, drawn: Int, votes: Int) -> Int
   running(rounds, pile, drawn, votes) + reaching(rounds, pile, drawn, votes + 1)
 }
 
+pub spec fn drawn_by(rounds: [Round]) -> Int {
+  if rounds.last() is some(last) { last.drawn } else { 0 }
+}
+
+// The number of sequences, as long as all the rounds together, that one of the rounds stops.
+pub spec fn stopped(rounds: [Round], pile: Pile) -> Int {
+  last = rounds.last() else return 0
+  earlier = rounds[..rounds.size - 1]
+  stopped(earlier, pile) * continuations(pile, drawn_by(earlier), last.drawn)
+    + reaching(earlier, pile, last.drawn, last.needed)
+}
+
+// The number of ways to extend one sequence of `drawn` ballots until it has `length`.
+pub spec fn continuations(pile: Pile, drawn: Int, length: Int) -> Int {
+  orders(pile.winner + pile.rest - drawn, length - drawn)
+}
+
 pub fn count_orders(ballots: Int, count: Int) -> Integer {
   require ballots >= 0, count >= 0
   claim result.value() == orders(ballots, count)

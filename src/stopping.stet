@@ -1,0 +1,238 @@
+// Builds the stopping table.
+//
+// The risk is shared equally among the rounds, and what one can't use passes to the next: after
+// round r of n, the chance that a tie has been confirmed is at most r/n of the risk. Each round
+// asks for the fewest votes that keep to that, and always for more than half of the sample.
+import big { Integer }
+import ./contest { Contest, Risk, RoundSizes, certain }
+import ./draws { Pile, Round, continuations, count_orders, drawn_by, orders, reaching, stopped }
+import ./paths { Paths }
+
+// An exact chance of stopping, as counts of draw sequences.
+pub data Chance { stopped: Integer, out_of: Integer }
+
+// The chances of having stopped by the end of a round.
+pub data Chances { if_tied: Chance, if_as_reported: Chance }
+
+pub type Table {
+  pub readonly contest: Contest,
+  pub readonly risk: Risk,
+  pub readonly rounds: List<Round>,
+  pub readonly chances: List<Chances>,
+}
+  // If the contest was really tied, the chance of stopping never exceeds the risk.
+  claim stopped(@rounds, @contest.tied()) * certain
+    <= @risk.percent.units * orders(@contest.ballots(), drawn_by(@rounds))
+
+  claim @chances.size == @rounds.size > 0
+  claim every index, chances in @chances { are_exact(chances, @rounds[..index + 1], @contest) }
+  claim every round in @rounds {
+    0 < round.drawn <= @contest.ballots() and round.drawn < 2 * round.needed
+  }
+
+pub spec fn is_exact(chance: Chance, rounds: [Round], pile: Pile) -> Bool {
+  chance.stopped.value() == stopped(rounds, pile)
+    and chance.out_of.value() == orders(pile.winner + pile.rest, drawn_by(rounds))
+}
+
+pub spec fn are_exact(chances: Chances, rounds: [Round], contest: Contest) -> Bool {
+  is_exact(chances.if_tied, rounds, contest.tied())
+    and is_exact(chances.if_as_reported, rounds, contest.reported())
+}
+
+// Whether these first rounds, out of `planned`, keep to their shares of the risk.
+pub spec fn fits_share(rounds: [Round], planned: Int, contest: Contest, risk: Risk) -> Bool {
+  stopped(rounds, contest.tied()) * certain * planned
+    <= risk.percent.units * rounds.size * orders(contest.ballots(), drawn_by(rounds))
+}
+
+// Whether the last of these rounds asks for the fewest votes that it may.
+pub spec fn asks_fewest(rounds: [Round], planned: Int, contest: Contest, risk: Risk) -> Bool {
+  last = rounds.last() else return true
+  if not fits_share(rounds, planned, contest, risk) { return false }
+  if last.needed <= last.drawn / 2 + 1 { return true }
+  lowered = rounds[..rounds.size - 1] + [Round { ..last, needed: last.needed - 1 }]
+  not fits_share(lowered, planned, contest, risk)
+}
+
+pub table Unplannable | message: LogLine {
+  not_ahead           | "--winner has to be more than --loser"
+  no_majority
+    | "the winner has no more than half of all the ballots, so only a full hand count can confirm the result"
+  too_few_ballots     | "the rounds add up to more ballots than there are"
+}
+
+pub fn Table.new(contest: Contest, sizes: RoundSizes, risk: Risk) -> Table {
+  claim fails
+    == (contest.winner <= contest.loser + contest.other or sizes.sizes.sum() > contest.ballots())
+  claim if succeeds {
+    result.contest == contest and result.risk == risk and result.rounds.size == sizes.sizes.size
+  }
+
+  claim if succeeds {
+    every index, round in result.rounds {
+      round.drawn == sizes.sizes[..index + 1].sum()
+        and asks_fewest(result.rounds[..index + 1], sizes.sizes.size, contest, risk)
+    }
+  }
+
+  if contest.winner <= contest.loser { fail Unplannable.not_ahead }
+  if contest.winner <= contest.loser + contest.other { fail Unplannable.no_majority }
+  if not fit_in(sizes.sizes, contest.ballots()) { fail Unplannable.too_few_ballots }
+
+  spec planned = sizes.sizes.size
+  no_chance = Chance { stopped: Integer.from_int(0), out_of: Integer.from_int(1) }
+  var paths = Paths.new(), chances = List<Chances>()
+  var so_far = Chances { if_tied: no_chance, if_as_reported: no_chance }
+  for index, size in sizes.sizes {
+    invariant paths.rounds.size == index and chances.size == index
+    invariant paths.drawn == drawn_by(paths.rounds) and paths.drawn == sizes.sizes[..index].sum()
+    invariant are_exact(so_far, paths.rounds, contest)
+    invariant fits_share(paths.rounds, planned, contest, risk)
+    invariant every round in paths.rounds {
+      0 < round.drawn <= contest.ballots() and round.drawn < 2 * round.needed
+    }
+
+    invariant every at in 0..index { are_exact(chances[at], paths.rounds[..at + 1], contest) }
+    invariant every at in 0..index { paths.rounds[at].drawn == sizes.sizes[..at + 1].sum() }
+    invariant every at in 0..index { asks_fewest(paths.rounds[..at + 1], planned, contest, risk) }
+
+    spec earlier = paths.rounds
+    prove sizes.sizes[..index + 1].sum() <= sizes.sizes.sum()
+    so_far = add_round(edit paths, so_far, size, sizes.sizes.size, contest, risk)
+    chances.push(so_far)
+    prove every at in 0..index { paths.rounds[..at + 1] == earlier[..at + 1] }
+    prove paths.rounds[..index + 1] == paths.rounds
+  }
+
+  Table { contest, risk, rounds: paths.rounds, chances }
+}
+
+fn fit_in(sizes: [Size], ballots: Int) -> Bool {
+  require ballots >= 0
+  claim result == (sizes.sum() <= ballots)
+
+  var left = ballots
+  for index, size in sizes {
+    invariant 0 <= left and left == ballots - sizes[..index].sum()
+
+    if size > left { return false }
+    left -= size
+  }
+
+  true
+}
+
+// Draws one more round and sets its threshold. Returns the chances of having stopped by its end.
+fn add_round(
+  edit paths: Paths,
+  before: Chances,
+  size: Size,
+  planned: Size,
+  contest: Contest,
+  risk: Risk,
+) -> Chances {
+  proved require size > 0, paths.rounds.size < planned, paths.drawn + size <= contest.ballots()
+  proved require paths.drawn == drawn_by(paths.rounds)
+  proved require are_exact(before, paths.rounds, contest)
+  proved require fits_share(paths.rounds, planned, contest, risk)
+  claim paths.drawn == old paths.drawn + size
+  claim paths.rounds.last() is some(round)
+    and paths.rounds == old paths.rounds + [round]
+    and round.drawn == paths.drawn
+    and round.drawn < 2 * round.needed
+  claim are_exact(result, paths.rounds, contest)
+  claim asks_fewest(paths.rounds, planned, contest, risk)
+
+  spec earlier = paths.rounds
+  spec start = paths.drawn
+  extensions = count_orders(contest.ballots() - paths.drawn, size)
+  for done in 0..size {
+    invariant paths.drawn == start + done and paths.rounds == earlier
+
+    paths.draw()
+  }
+
+  out_of = before.if_tied.out_of.mul(extensions)
+  proof orders_split(contest.ballots(), start, size)
+  spent = before.if_tied.stopped.mul(extensions)
+  allowed = allowance(out_of, risk, paths.rounds.size + 1, planned)
+  proof orders_are_positive(contest.ballots() - start, size)
+  proof orders_are_positive(contest.ballots(), start)
+  proof shares_grow(
+    before.if_tied.stopped.value(),
+    before.if_tied.out_of.value(),
+    extensions.value(),
+    risk.percent.units,
+    earlier.size,
+    planned,
+  )
+  prove spent.value() <= allowed.value()
+  tied = paths.tail(contest.tied(), paths.drawn / 2 + 1, allowed.sub(spent))
+  reported = paths.tail(contest.reported(), tied.votes, none)
+  paths.end_round(tied.votes)
+
+  prove paths.rounds[..earlier.size] == earlier
+  prove stopped(paths.rounds, contest.tied()) == spent.value() + tied.sequences.value()
+  spec lowered = earlier + [Round { drawn: paths.drawn, needed: tied.votes - 1 }]
+  prove lowered[..earlier.size] == earlier
+  prove stopped(lowered, contest.tied())
+    == spent.value() + reaching(earlier, contest.tied(), paths.drawn, tied.votes - 1)
+  spec share = risk.percent.units * paths.rounds.size * out_of.value()
+  prove out_of.value() == orders(contest.ballots(), paths.drawn)
+  proof at_most_quotient(stopped(paths.rounds, contest.tied()), allowed.value(), share, planned)
+  proof at_most_quotient(stopped(lowered, contest.tied()), allowed.value(), share, planned)
+  prove fits_share(paths.rounds, planned, contest, risk)
+  prove tied.votes == paths.drawn / 2 + 1 or not fits_share(lowered, planned, contest, risk)
+
+  Chances {
+    if_tied: Chance { stopped: spent.add(tied.sequences), out_of },
+    if_as_reported: Chance {
+      stopped: before.if_as_reported.stopped.mul(extensions).add(reported.sequences),
+      out_of,
+    },
+  }
+}
+
+// The most sequences, out of these, that a tie may stop in `rounds` of the `planned` rounds.
+fn allowance(out_of: Integer, risk: Risk, rounds: Int, planned: Int) -> Integer {
+  require planned > 0
+  claim result.value() * certain * planned <= risk.percent.units * rounds * out_of.value()
+  claim (result.value() + 1) * certain * planned > risk.percent.units * rounds * out_of.value()
+
+  share = out_of.mul_int(risk.percent.units).mul_int(rounds)
+  division = share.div_rem_floor(Integer.from_int(certain).mul_int(planned))
+    else panic("at least one round is planned")
+  division.quotient
+}
+
+// What fits the shares of some rounds still fits once the sequences are longer, and a share is
+// added.
+proof fn shares_grow(
+  spent: Int,
+  out_of: Int,
+  extensions: Int,
+  risk: Int,
+  rounds: Int,
+  planned: Int,
+) {
+  require out_of > 0, extensions > 0, risk > 0
+  require spent * certain * planned <= risk * rounds * out_of
+  claim spent * extensions * certain * planned <= risk * (rounds + 1) * (out_of * extensions)
+}
+
+proof fn orders_split(ballots: Int, first: Int, more: Int) {
+  require first >= 0, more >= 0
+  claim orders(ballots, first + more) == orders(ballots, first) * orders(ballots - first, more)
+}
+
+proof fn orders_are_positive(ballots: Int, count: Int) {
+  require count <= ballots
+  claim orders(ballots, count) > 0
+}
+
+proof fn at_most_quotient(count: Int, quotient: Int, share: Int, planned: Int) {
+  require planned > 0
+  require quotient * certain * planned <= share < (quotient + 1) * certain * planned
+  claim (count <= quotient) == (count * certain * planned <= share)
+}
