@@ -1,0 +1,60 @@
+// These tests run the real main on a simulated machine.
+import server/scenarios { CommandResult, run_command }
+
+fn with_tool(scene: fn()) { scenarios.run(main, autostart: false, scene) }
+
+fn refusal(message: Str) -> CommandResult {
+  CommandResult { exit_code: 2, stderr: "ballots-enough: {message}\n" }
+}
+
+const small = "--winner 8 --loser 2 --rounds 2,2,3 --risk 10%"
+
+// From a tie, 4 of 4 has the chance 5/210, and 5 of 7 has 1/12, of which 1/84 has stopped already.
+const small_table = """
+  Reported: 8 for the winner, 2 for the loser.
+  Draw at random from 10 ballots, numbered from 1, and put none back.
+
+                Drawn      Winner's  Stopped by now  Stopped by now
+  Round  Draw  in all  votes needed         if tied  if as reported
+      1     2       2    can't stop          0.000%            0.0%
+      2     2       4             4          2.381%           33.3%
+      3     3       7             5          9.524%          100.0%
+
+  Risk of confirming a tie: 9.524% (accepted: 10%)
+  Expected workload if the report is right: 6.0 ballots
+  Chance of a full hand count if the report is right: 0.0%
+
+  """
+
+test "it prints the table, and the exact risk if it's asked for" with scenarios {
+  with_tool(() => {
+    expect run_command(small) == CommandResult { stdout: small_table }
+    exact = "Exact risk, as draw sequences of a tie that stop over all of them: 57600/604800\n"
+    expect run_command("{small} --exact") == CommandResult { stdout: "{small_table}{exact}" }
+  })
+}
+
+test "blank ballots are part of the pile" with scenarios {
+  with_tool(() => {
+    expect run_command("{small} --other 1").stdout.lines()[..2] == [
+      "Reported: 8 for the winner, 2 for the loser, 1 blank or spoiled.",
+      "Draw at random from 11 ballots, numbered from 1, and put none back.",
+    ]
+  })
+}
+
+test "options that allow no table are refused" with scenarios {
+  with_tool(() => {
+    expect run_command("--winner 5 --loser 5 --rounds 2 --risk 5%")
+      == refusal("--winner has to be more than --loser")
+    expect run_command("{small} --other 6") == refusal(
+      "the winner has no more than half of all the ballots, so only a full hand count can confirm the result"
+    )
+    expect run_command("--winner 8 --loser 2 --rounds 6,5 --risk 5%")
+      == refusal("the rounds add up to more ballots than there are")
+    expect run_command("--winner 8 --loser 2 --rounds 2 --risk 0.05") == refusal(
+      "--risk must be a percentage above 0% and below 100%, such as 5% or 0.1% (see --help)"
+    )
+    expect run_command("{small} --risk 50%") == refusal("--risk was given twice (see --help)")
+  })
+}
