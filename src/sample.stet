@@ -1,0 +1,88 @@
+// The ballots that the team has drawn, and the text that they're entered in.
+
+// What the team saw on a ballot. `other` is one that's blank, spoiled or can't be found.
+pub type Vote = winner | loser | other
+
+pub data Ballot { number: Int, vote: Vote }
+
+pub type Sample {
+  pub readonly pile_size: Int,
+  pub readonly ballots: List<Ballot>,  // These are in the order that they were drawn.
+  line_by_number: Map<Int, Int>,
+}
+  // No ballot counts twice.
+  claim every later in 0..@ballots.size {
+    every earlier in 0..later { @ballots[earlier].number != @ballots[later].number }
+  }
+  claim every ballot in @ballots { 1 <= ballot.number <= @pile_size }
+  claim every ballot in @ballots { @line_by_number.has(ballot.number) }
+  claim every number, _ in @line_by_number {
+    any ballot in @ballots { ballot.number == number }
+  }
+
+pub type Mistake =
+  | unreadable
+  | not_in_pile(number: Int, pile_size: Int)
+  | entered_twice(number: Int, first_line: Int)
+
+pub data RefusedLine { line: Int, mistake: Mistake }
+pub data Refused { lines: List<RefusedLine> }
+
+pub RefusedLine is Shown {
+  fn text(self) -> LogLine {
+    match @mistake {
+      :unreadable => "line {@line}: expected a ballot's number, and then winner, loser or other"
+      :not_in_pile(number, pile_size) =>
+        "line {@line}: there's no ballot {number}, since they're numbered from 1 to {pile_size}"
+      :entered_twice(number, first_line) =>
+        "line {@line}: ballot {number} was already entered on line {first_line}"
+    }
+  }
+}
+
+pub fn Sample.new(pile_size: Int) -> Sample {
+  claim result.pile_size == pile_size and result.ballots.is_empty()
+
+  Sample { pile_size, ballots: [], line_by_number: Map() }
+}
+
+pub fn Sample.enter(edit self, ballot: Ballot, line: Int) {
+  claim fails
+    == (not (1 <= ballot.number <= @pile_size)
+      or (old @ballots).any(earlier => earlier.number == ballot.number))
+  claim @ballots == if succeeds { old @ballots + [ballot] } else { old @ballots }
+  claim @pile_size == old @pile_size
+
+  number = ballot.number
+  if number < 1 or number > @pile_size { fail Mistake.not_in_pile(number, @pile_size) }
+  if @line_by_number.get(number) is some(first_line) {
+    fail Mistake.entered_twice(number, first_line)
+  }
+
+  @line_by_number[number] = line
+  @ballots.push(ballot)
+}
+
+// Reads a line such as "4711 winner" for each ballot. If any line is refused, the whole sample is,
+// since skipping it could drop a ballot that was really drawn.
+pub fn parse(text: Str, pile_size: Int) -> Sample {
+  var sample = Sample.new(pile_size), refused = List<RefusedLine>()
+  for index, written in text.trim_prefix("\u{feff}").lines() {
+    (entry, _comment) = written.cut('#')
+    if entry.is_blank() { continue }
+    line = index + 1
+    sample.enter(parse_ballot(entry), line) catch mistake {
+      refused.push(RefusedLine { line, mistake })
+    }
+  }
+
+  if not refused.is_empty() { fail Refused { lines: refused } }
+  sample
+}
+
+fn parse_ballot(entry: Str) -> Ballot {
+  [digits, word] = entry.words().list() else fail Mistake.unreadable
+  number = digits.parse_digits(10) else fail Mistake.unreadable
+  vote = Vote.from_name(word.lower_ascii()) else fail Mistake.unreadable
+  Ballot { number, vote }
+}

@@ -1,0 +1,55 @@
+fn refusals(text: Str) -> List<Text> {
+  _ = parse(text, 100) catch e { return e.lines.map(line => "{line}") }
+  []
+}
+
+test "ballots keep the order that they were drawn in" {
+  text = "\u{feff}# Round 1\r\n100 winner\r\n\r\n  1\tLoser  # torn\n042 other"
+  expect parse(text, 100).ballots == [
+    Ballot { number: 100, vote: :winner },
+    Ballot { number: 1, vote: :loser },
+    Ballot { number: 42, vote: :other },
+  ]
+}
+
+expect parse("", 100).ballots.is_empty()
+
+test "a ballot entered twice is refused, however it's written and whatever its vote" {
+  again = each("7 winner", "7 loser", "007 other")
+  expect refusals("7 winner\n8 loser\n{again}\n")
+    == ["line 3: ballot 7 was already entered on line 1"]
+}
+
+test "a line that isn't a number and a vote is refused" {
+  line = each(
+    "7",
+    "winner",
+    "7 winer",
+    "7 winner loser",
+    "-7 winner",
+    "1,000 winner",
+    "99999999999999999999 winner",
+  )
+  expect refusals(line) == ["line 1: expected a ballot's number, and then winner, loser or other"]
+}
+
+test "every refused line is reported" {
+  expect refusals("0 winner\n\n5 loser\n101 winner\n5 loser\n") == [
+    "line 1: there's no ballot 0, since they're numbered from 1 to 100",
+    "line 4: there's no ballot 101, since they're numbered from 1 to 100",
+    "line 5: ballot 5 was already entered on line 3",
+  ]
+}
+
+type Number = Int where 1 <= it <= 20
+
+test "a sample is read in full, unless a number is repeated" (entries: List<(Number, Vote)>) {
+  text = entries.map(((number, vote)) => "{number} {vote.name}").join("\n")
+  if Set.of(entries.map(entry => entry.0)).size == entries.size {
+    expect parse(text, 20).ballots == entries.map(((number, vote)) => Ballot { number, vote })
+  } else {
+    expect parse(text, 20) fails Refused { .. }
+  }
+}
+
+test "any text is either read or refused" (text: Text) { _ = refusals(text) }
