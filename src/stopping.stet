@@ -25,6 +25,9 @@ pub type Table {
     <= @risk.percent.units * orders(@contest.ballots(), drawn_by(@rounds))
 
   claim @chances.size == @rounds.size > 0
+  claim every later in 0..@rounds.size {
+    every earlier in 0..later { @rounds[earlier].drawn < @rounds[later].drawn }
+  }
   claim every index, chances in @chances { are_exact(chances, @rounds[..index + 1], @contest) }
   claim every round in @rounds {
     0 < round.drawn <= @contest.ballots() and round.drawn < 2 * round.needed
@@ -87,6 +90,11 @@ pub fn Table.new(contest: Contest, sizes: RoundSizes, risk: Risk) -> Table {
   for index, size in sizes.sizes {
     invariant paths.rounds.size == index and chances.size == index
     invariant paths.drawn == drawn_by(paths.rounds) and paths.drawn == sizes.sizes[..index].sum()
+    invariant every round in paths.rounds { round.drawn <= paths.drawn }
+    invariant every later in 0..index {
+      every at in 0..later { paths.rounds[at].drawn < paths.rounds[later].drawn }
+    }
+
     invariant are_exact(so_far, paths.rounds, contest)
     invariant fits_share(paths.rounds, planned, contest, risk)
     invariant every round in paths.rounds {

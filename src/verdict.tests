@@ -1,0 +1,39 @@
+import ./helpers { plan }
+import ./sample { Vote }
+
+// The table can't stop at 2 ballots, and needs 4 votes out of 4, or 5 out of 7.
+fn judged(letters: Str) -> Verdict {
+  var entered = Sample.new(10)
+  for index, letter in letters.bytes {
+    vote: Vote = match letter {
+      'W' => :winner
+      'L' => :loser
+      else => :other
+    }
+
+    entered.enter(Ballot { number: index + 1, vote }, index + 1)
+  }
+
+  judge(plan(8, 2, "2,2,3", "10%"), entered)
+}
+
+expect judged("") == :unfinished(0)
+expect judged("WW") == :unfinished(1)
+expect judged("WWWW") == :confirmed(1)
+expect judged("WWWL") == :unfinished(2)
+expect judged("WWWLWLW") == :confirmed(2)
+expect judged("WWWLWLL") == :hand_count
+
+test "a threshold only counts once its round is complete" {
+  expect judged("WWWLWW") == :unfinished(2)
+}
+
+test "a blank ballot takes a place in its round, and doesn't help the winner" {
+  expect judged("WWW-W") == :unfinished(2)
+  expect judged("WWW-W--") == :hand_count
+}
+
+test "ballots that come after the verdict don't change it" {
+  expect judged("WWWWLLLLLL") == :confirmed(1)
+  expect judged("WWWLWLLWWW") == :hand_count
+}
