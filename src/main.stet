@@ -2,32 +2,71 @@ import cli
 import io
 import ./contest { Contest, Risk, RoundSizes }
 import ./report
+import ./sample { Sample }
 import ./stopping { Table }
+import ./verdict { Verdict }
 
-// Builds a stopping table for hand-checking randomly drawn ballots.
+// Builds a stopping table for hand-checking randomly drawn ballots, and judges a sample against it.
 data Options {
-  winner: Size,        // the reported winner's votes
-  loser: Size,         // the reported loser's votes
-  other: Size = 0,     // blank and spoiled ballots
-  rounds: RoundSizes,  // how many more ballots each round draws, as in 100,200,400
-  risk: Risk,          // the accepted risk of confirming a wrong result, as in 5%
-  exact: Bool,         // also print the risk as an exact fraction
+  sample: cli.FileOrDash?,  // a line such as "4711 winner" for each ballot, in the order drawn
+  winner: Size,             // the reported winner's votes
+  loser: Size,              // the reported loser's votes
+  other: Size = 0,          // blank and spoiled ballots
+  rounds: RoundSizes,       // how many more ballots each round draws, as in 100,200,400
+  risk: Risk,               // the accepted risk of confirming a wrong result, as in 5%
+  exact: Bool,              // also print the risk as an exact fraction
 }
 
-Options is cli.Cli { rounds as "--rounds SIZES", risk as "--risk PERCENT" }
+Options is cli.Cli {
+  sample as "SAMPLE", rounds as "--rounds SIZES", risk as "--risk PERCENT"
+}
+
+const sample_refused: u8 = 1
+const trouble: u8 = 2
+
+table exit_code(outcome: Verdict) -> u8 {
+  :confirmed(_)  => 0
+  :unfinished(_) => 3
+  :hand_count    => 4
+}
 
 fn main() -> u8 {
   options = cli.read<Options>("ballots-enough", reject_repeats: true) catch e {
     return cli.report(e)
   }
 
+  run(options) catch e {
+    match e {
+      sample.Refused(refused) => {
+        for line in refused.lines { Log.line("ballots-enough: {line}") }
+        io.report(
+          sample_refused,
+          "ballots-enough: the sample wasn't judged. Correct it and run this again",
+        )
+      }
+      stopping.Unplannable(reason) => io.report(trouble, "ballots-enough: {reason.message}")
+      io.Error(reason) => io.report(trouble, "ballots-enough: {reason}")
+    }
+  }
+}
+
+fn run(options: Options) -> u8 {
   contest = Contest { winner: options.winner, loser: options.loser, other: options.other }
-  plan = Table.new(contest, options.rounds, options.risk) catch e {
-    return io.report(2, "ballots-enough: {e.message}")
+
+  // The sample comes first, so that nobody waits for a large table only to hear of a typing
+  // mistake.
+  entered: Sample? = if options.sample is some(file) {
+    sample.parse(io.reader_or_stdin(file.path()).read_all().utf8_lossy(), contest.ballots())
+  } else {
+    none
   }
 
-  var output = report.stopping_table(plan)
-  if options.exact { output += report.exact_risk(plan) }
-  io.write_stdout(output) catch e { return io.report(2, "ballots-enough: output was lost: {e}") }
-  0
+  plan = Table.new(contest, options.rounds, options.risk)
+  io.write_stdout(report.stopping_table(plan))
+  if options.exact { io.write_stdout(report.exact_risk(plan)) }
+
+  drawn = entered else return 0
+  outcome = verdict.judge(plan, drawn)
+  io.write_stdout("\n{report.judgment(plan, drawn, outcome)}")
+  exit_code(outcome)
 }

@@ -1,5 +1,5 @@
 // These tests run the real main on a simulated machine.
-import server/scenarios { CommandResult, run_command }
+import server/scenarios { CommandResult, run_command, write_file }
 
 fn with_tool(scene: fn()) { scenarios.run(main, autostart: false, scene) }
 
@@ -56,5 +56,75 @@ test "options that allow no table are refused" with scenarios {
       "--risk must be a percentage above 0% and below 100%, such as 5% or 0.1% (see --help)"
     )
     expect run_command("{small} --risk 50%") == refusal("--risk was given twice (see --help)")
+  })
+}
+
+// Enters ballots 1, 2, 3 and so on, with these votes.
+fn judge_votes(votes: Str) -> CommandResult {
+  var input = ""
+  for index, vote in votes.words().list() { input += "{index + 1} {vote}\n" }
+  run_command("{small} -", input: input)
+}
+
+fn judged(exit_code: u8, lines: [Str]) -> CommandResult {
+  CommandResult { exit_code, stdout: "{small_table}\n{lines.join("\n")}\n" }
+}
+
+test "a sample that reaches a threshold confirms the winner" with scenarios {
+  with_tool(() => {
+    expect judge_votes("winner winner winner winner loser") == judged(0, [
+      "Sample: 5 ballots entered.",
+      "Round 1: 2 of 2 for the winner, too few drawn to stop.",
+      "Round 2: 4 of 4 for the winner, 4 needed.",
+      "Not used: 1 ballot entered after round 2.",
+      "CONFIRMED: round 2 reached its threshold, so the check can stop.",
+    ])
+  })
+}
+
+test "a sample that ends early confirms nothing" with scenarios {
+  with_tool(() => {
+    expect judge_votes("") == judged(3, [
+      "Sample: 0 ballots entered.",
+      "NOT CONFIRMED: draw another 2 ballots to finish round 1, or else do a full hand count.",
+    ])
+    expect judge_votes("winner winner winner") == judged(3, [
+      "Sample: 3 ballots entered.",
+      "Round 1: 2 of 2 for the winner, too few drawn to stop.",
+      "NOT CONFIRMED: draw another 1 ballot to finish round 2, or else do a full hand count.",
+    ])
+  })
+}
+
+test "a sample that never reaches a threshold leads to a full hand count" with scenarios {
+  with_tool(() => {
+    expect judge_votes("winner loser winner winner other loser winner winner winner") == judged(4, [
+      "Sample: 9 ballots entered.",
+      "Round 1: 1 of 2 for the winner, too few drawn to stop.",
+      "Round 2: 3 of 4 for the winner, 4 needed.",
+      "Round 3: 4 of 7 for the winner, 5 needed.",
+      "Not used: 2 ballots entered after round 3.",
+      "FULL HAND COUNT: no round reached its threshold, so count every ballot by hand.",
+    ])
+  })
+}
+
+test "a ballot entered twice leaves the sample unjudged, even after a threshold" with scenarios {
+  with_tool(() => {
+    write_file("drawn.txt", "3 winner\n9 winner\n1 winner\n4 winner\n9 winner\n")
+    expect run_command("{small} drawn.txt") == CommandResult {
+      exit_code: 1,
+      stderr: """
+        ballots-enough: line 5: ballot 9 was already entered on line 2
+        ballots-enough: the sample wasn't judged. Correct it and run this again
+
+        """,
+    }
+  })
+}
+
+test "a missing sample isn't taken for an empty one" with scenarios {
+  with_tool(() => {
+    expect run_command("{small} drawn.txt") == refusal("\"drawn.txt\": no such file or folder")
   })
 }

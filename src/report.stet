@@ -2,7 +2,9 @@
 import big { Integer }
 import unicode
 import ./contest { Risk }
+import ./sample { Sample }
 import ./stopping { Chance, Table }
+import ./verdict { Verdict, winner_votes }
 import ./workload
 
 pub fn stopping_table(plan: Table) -> Text {
@@ -33,6 +35,45 @@ pub fn stopping_table(plan: Table) -> Text {
 pub fn exact_risk(plan: Table) -> Text {
   chance = plan.chances[plan.chances.size - 1].if_tied
   "Exact risk, as draw sequences of a tie that stop over all of them: {chance.stopped}/{chance.out_of}\n"
+}
+
+// A line for each round that was judged, and then what the team has to do.
+pub fn judgment(plan: Table, entered: Sample, outcome: Verdict) -> Text {
+  judged = match outcome {
+    :confirmed(index) => plan.rounds[..index + 1]
+    :unfinished(index) => plan.rounds[..index]
+    :hand_count => plan.rounds[..]
+  }
+
+  var text = "Sample: {ballots(entered.ballots.size)} entered.\n"
+  for index, round in judged {
+    votes = winner_votes(entered.ballots[..round.drawn])
+    needed = if round.needed > round.drawn {
+      "too few drawn to stop"
+    } else {
+      "{round.needed.with_commas()} needed"
+    }
+
+    text += "Round {index + 1}: {votes.with_commas()} of {round.drawn.with_commas()} for the winner, {needed}.\n"
+  }
+
+  if outcome is not :unfinished(_) {
+    surplus = entered.ballots.size - judged[judged.size - 1].drawn
+    if surplus > 0 {
+      text += "Not used: {ballots(surplus)} entered after round {judged.size}.\n"
+    }
+  }
+
+  text + match outcome {
+    :confirmed(index) =>
+      "CONFIRMED: round {index + 1} reached its threshold, so the check can stop.\n"
+    :unfinished(index) => {
+      missing = ballots(plan.rounds[index].drawn - entered.ballots.size)
+      "NOT CONFIRMED: draw another {missing} to finish round {index + 1}, or else do a full hand count.\n"
+    }
+    :hand_count =>
+      "FULL HAND COUNT: no round reached its threshold, so count every ballot by hand.\n"
+  }
 }
 
 fn rows(plan: Table) -> Text {
