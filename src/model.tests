@@ -1,0 +1,117 @@
+// Checks small contests by going through every way that the pile could be shuffled. Nothing here
+// counts paths, so it also checks the definitions that the proofs rest on.
+import big { Integer }
+import ./helpers { plan }
+import ./sample { Ballot, Sample }
+import ./stopping { Chance, Table }
+import ./verdict
+import ./workload
+
+type Ballots = Int where 1 <= it <= 10
+type WholePercent = Int where 1 <= it <= 99
+
+// Every order of a pile, as a list of whether each ballot is the winner's. All are equally likely.
+fn shuffles(ballots: Ballots, for_winner: Int) -> List<List<Bool>> {
+  var all = List<List<Bool>>()
+  for bits in 0..(1 << ballots) {
+    order = List.filled_by(ballots, at => ((bits >> at) & 1) == 1)
+    if order.count(is_winner => is_winner) == for_winner { all.push(order) }
+  }
+
+  all
+}
+
+// How many ballots have been drawn when this order stops, if it does. A row is (drawn, needed).
+fn stopping_point(order: [Bool], rows: [(Int, Int)]) -> Int? {
+  for (drawn, needed) in rows {
+    if order[..drawn].count(is_winner => is_winner) >= needed { return drawn }
+  }
+
+  none
+}
+
+fn count_stopped(orders: [List<Bool>], rows: [(Int, Int)]) -> Int {
+  orders.count(order => stopping_point(order, rows) is not none)
+}
+
+fn model_rows(ballots: Ballots, ends: [Int], percent: Int) -> List<(Int, Int)> {
+  ties = shuffles(ballots, ballots / 2)
+  var rows = List<(Int, Int)>()
+  for index, drawn in ends {
+    rows.push((drawn, drawn / 2 + 1))
+    while count_stopped(ties, rows) * 100 * ends.size > percent * (index + 1) * ties.size {
+      rows[index].1 += 1
+    }
+  }
+
+  rows
+}
+
+fn is_same_ratio(top: Integer, bottom: Integer, model_top: Int, model_bottom: Int) -> Bool {
+  not bottom.is_zero() and top.mul_int(model_bottom) == bottom.mul_int(model_top)
+}
+
+fn is_share_stopped(chance: Chance, orders: [List<Bool>], rows: [(Int, Int)]) -> Bool {
+  is_same_ratio(chance.stopped, chance.out_of, count_stopped(orders, rows), orders.size)
+}
+
+// Any values give a contest that has a table.
+data Setup { ballots: Ballots, lead: u8, blanks: u8, round_ends: u16, percent: WholePercent }
+
+fn Setup.winner(self) -> Int { @ballots - Int(@lead) % ((@ballots + 1) / 2) }
+
+// A round ends after each ballot whose bit is set.
+fn Setup.ends(self) -> List<Int> {
+  var ends = List<Int>()
+  for drawn in 1..=@ballots {
+    if ((Int(@round_ends) >> (drawn - 1)) & 1) == 1 { ends.push(drawn) }
+  }
+
+  if ends.is_empty() { [@ballots] } else { ends }
+}
+
+fn Setup.plan(self) -> Table {
+  ends = @ends()
+  sizes = List.filled_by(ends.size, at => "{ends[at] - if at == 0 { 0 } else { ends[at - 1] }}")
+  rest = @ballots - @winner()
+  other = Int(@blanks) % (rest + 1)
+  plan(@winner(), rest - other, sizes.join(","), "{@percent}%", other)
+}
+
+test "the thresholds, the chances and the workload match every shuffle" (setup: Setup) {
+  built = setup.plan()
+  rows = model_rows(setup.ballots, setup.ends(), setup.percent)
+  expect built.rounds.map(round => (round.drawn, round.needed)) == rows
+
+  tied = shuffles(setup.ballots, setup.ballots / 2)
+  reported = shuffles(setup.ballots, setup.winner())
+  for index, chances in built.chances {
+    expect is_share_stopped(chances.if_tied, tied, rows[..index + 1])
+    expect is_share_stopped(chances.if_as_reported, reported, rows[..index + 1])
+  }
+
+  work = workload.expected(built)
+  looked_at = reported.sum(order => stopping_point(order, rows) else setup.ballots)
+  expect is_same_ratio(work.ballots, work.sequences, looked_at, reported.size)
+}
+
+fn judge_order(built: Table, order: [Bool]) -> verdict.Verdict {
+  var entered = Sample.new(order.size)
+  for index, is_winner in order {
+    entered.enter(Ballot { number: index + 1, vote: if is_winner { :winner } else { :loser } }, 1)
+  }
+
+  verdict.judge(built, entered)
+}
+
+test "a winner who really tied or lost is confirmed within the risk, or else hand counted" (
+  setup: Setup,
+) {
+  built = setup.plan()
+  for really_won in 0..=setup.ballots / 2 {
+    verdicts = shuffles(setup.ballots, really_won).map(order => judge_order(built, order))
+    confirmed = verdicts.count(outcome => outcome is :confirmed(_))
+    expect confirmed * 100 <= setup.percent * verdicts.size
+    expect verdicts.count(outcome => outcome is :hand_count) == verdicts.size - confirmed
+  }
+}
