@@ -24,6 +24,8 @@ Options is cli.Cli {
 const sample_refused: u8 = 1
 const trouble: u8 = 2
 
+const slow_draws = 15_000
+
 table exit_code(outcome: Verdict) -> u8 {
   :confirmed(_)  => 0
   :unfinished(_) => 3
@@ -61,6 +63,7 @@ fn run(options: Options) -> u8 {
     none
   }
 
+  warn_if_slow(options.rounds, contest)
   plan = Table.new(contest, options.rounds, options.risk)
   io.write_stdout(report.stopping_table(plan))
   if options.exact { io.write_stdout(report.exact_risk(plan)) }
@@ -69,4 +72,15 @@ fn run(options: Options) -> u8 {
   outcome = verdict.judge(plan, drawn)
   io.write_stdout("\n{report.judgment(plan, drawn, outcome)}")
   exit_code(outcome)
+}
+
+// The time grows with the cube of the number of draws, so one digit too many would look like a
+// hang.
+fn warn_if_slow(rounds: RoundSizes, contest: Contest) {
+  draws = rounds.sizes.sum(size => i128(size))
+  if slow_draws <= draws <= contest.ballots() {
+    Log.line(
+      "ballots-enough: counting the paths of {draws} draws. 20000 take about a minute, and twice as many take eight times as long"
+    )
+  }
 }

@@ -128,3 +128,12 @@ test "a missing sample isn't taken for an empty one" with scenarios {
     expect run_command("{small} drawn.txt") == refusal("\"drawn.txt\": no such file or folder")
   })
 }
+
+test "a table that will take long says so first" {
+  contest = Contest { winner: 600_000, loser: 400_000 }
+  warn_if_slow(RoundSizes { sizes: [5000, 5000] }, contest)
+  warn_if_slow(RoundSizes { sizes: [1_000_001] }, contest)  // This is about to be refused.
+  expect Log.line.calls.size == 0
+  warn_if_slow(RoundSizes { sizes: [10_000, 10_000] }, contest)
+  expect Log.line.calls.size == 1
+}
