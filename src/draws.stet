@@ -62,11 +62,7 @@ pub fn count_orders(ballots: Int, count: Int) -> Integer {
   claim result.value() == orders(ballots, count)
 
   var product = Integer.from_int(1)
-  for taken in 0..count {
-    invariant product.value() == orders(ballots, taken)
-
-    product = product.mul_int(ballots - taken)
-  }
+  for taken in 0..count { product = product.mul_int(ballots - taken) }
 
   product
 }

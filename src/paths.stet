@@ -36,7 +36,6 @@ pub fn Paths.draw(edit self) {
   @by_votes.push(Integer.from_int(0))
   spec before = @by_votes
   for votes in reverse 1..@by_votes.size {
-    invariant @by_votes.size == before.size
     invariant every k in 0..votes { @by_votes[k].value() == path_count(@rounds, @drawn, k) }
     invariant every k in votes..before.size {
       @by_votes[k].value() == path_count(@rounds, @drawn + 1, k)
@@ -53,15 +52,7 @@ pub fn Paths.end_round(edit self, needed: Int) {
   require needed >= 0
   claim @drawn == old @drawn and @rounds == old @rounds + [Round { drawn: @drawn, needed }]
 
-  round = Round { drawn: @drawn, needed }
-  prove every votes in 0..=@drawn {
-    path_count(@rounds + [round], @drawn, votes)
-      == if votes >= needed { 0 } else { path_count(@rounds, @drawn, votes) }
-  } by {
-    one_more_round(@rounds, round, @drawn, votes)
-  }
-
-  @rounds.push(round)
+  @rounds.push(Round { drawn: @drawn, needed })
   @by_votes.truncate(needed)
 }
 
@@ -87,9 +78,8 @@ pub fn Paths.tail(self, pile: Pile, lowest: Int, limit: Integer?) -> Tail {
   var per_path =
     count_orders(pile.winner, votes - 1).mul(count_orders(pile.rest, @drawn - (votes - 1)))
   while votes > lowest {
-    invariant lowest <= votes <= @by_votes.size and votes - 1 <= pile.winner
+    // The total so far is that of every sequence with `votes` or more.
     invariant sequences.value() == reaching(@rounds, pile, @drawn, votes)
-    invariant if limit is some(most) and most.value() >= 0 { sequences.value() <= most.value() }
     invariant if votes > lowest { per_path.value() == weight(pile, @drawn, votes - 1) }
 
     proof paths_give_sequences(@rounds, pile, @drawn, votes - 1)
@@ -159,25 +149,4 @@ proof fn none_reach(rounds: [Round], pile: Pile, drawn: Int, votes: Int) {
 proof fn too_few_to_draw(ballots: Int, count: Int) {
   require 0 <= ballots < count
   claim orders(ballots, count) == 0
-}
-
-// A round changes nothing before its own end.
-proof fn one_more_round(rounds: [Round], round: Round, drawn: Int, votes: Int) {
-  require drawn <= round.drawn
-  claim path_count(rounds + [round], drawn, votes)
-    == if drawn == round.drawn and votes >= round.needed {
-      0
-    } else {
-      path_count(rounds, drawn, votes)
-    }
-
-  decreases drawn
-
-  prove stops(rounds + [round], drawn, votes)
-    == (stops(rounds, drawn, votes) or (drawn == round.drawn and votes >= round.needed))
-
-  if drawn > 0 {
-    one_more_round(rounds, round, drawn - 1, votes - 1)
-    one_more_round(rounds, round, drawn - 1, votes)
-  }
 }

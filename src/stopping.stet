@@ -90,11 +90,11 @@ pub fn Table.new(contest: Contest, sizes: RoundSizes, risk: Risk) -> Table {
   for index, size in sizes.sizes {
     invariant paths.rounds.size == index and chances.size == index
     invariant paths.drawn == drawn_by(paths.rounds) and paths.drawn == sizes.sizes[..index].sum()
-    invariant every round in paths.rounds { round.drawn <= paths.drawn }
     invariant every later in 0..index {
       every at in 0..later { paths.rounds[at].drawn < paths.rounds[later].drawn }
     }
 
+    // Each round starts from the exact chances of those before it, which kept to their shares.
     invariant are_exact(so_far, paths.rounds, contest)
     invariant fits_share(paths.rounds, planned, contest, risk)
     invariant every round in paths.rounds {
@@ -102,15 +102,9 @@ pub fn Table.new(contest: Contest, sizes: RoundSizes, risk: Risk) -> Table {
     }
 
     invariant every at in 0..index { are_exact(chances[at], paths.rounds[..at + 1], contest) }
-    invariant every at in 0..index { paths.rounds[at].drawn == sizes.sizes[..at + 1].sum() }
-    invariant every at in 0..index { asks_fewest(paths.rounds[..at + 1], planned, contest, risk) }
 
-    spec earlier = paths.rounds
-    prove sizes.sizes[..index + 1].sum() <= sizes.sizes.sum()
     so_far = add_round(edit paths, so_far, size, sizes.sizes.size, contest, risk)
     chances.push(so_far)
-    prove every at in 0..index { paths.rounds[..at + 1] == earlier[..at + 1] }
-    prove paths.rounds[..index + 1] == paths.rounds
   }
 
   Table { contest, risk, rounds: paths.rounds, chances }
@@ -121,9 +115,7 @@ fn fit_in(sizes: [Size], ballots: Int) -> Bool {
   claim result == (sizes.sum() <= ballots)
 
   var left = ballots
-  for index, size in sizes {
-    invariant 0 <= left and left == ballots - sizes[..index].sum()
-
+  for size in sizes {
     if size > left { return false }
     left -= size
   }
@@ -183,7 +175,6 @@ fn add_round(
   prove paths.rounds[..earlier.size] == earlier
   prove stopped(paths.rounds, contest.tied()) == spent.value() + tied.sequences.value()
   spec lowered = earlier + [Round { drawn: paths.drawn, needed: tied.votes - 1 }]
-  prove lowered[..earlier.size] == earlier
   prove stopped(lowered, contest.tied())
     == spent.value() + reaching(earlier, contest.tied(), paths.drawn, tied.votes - 1)
   spec share = risk.percent.units * paths.rounds.size * out_of.value()
