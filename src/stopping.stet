@@ -153,10 +153,12 @@ fn add_round(
     paths.draw()
   }
 
+  // The earlier counts are of shorter sequences, so each is scaled up to this round's length.
   out_of = before.if_tied.out_of.mul(extensions)
-  proof orders_split(contest.ballots(), start, size)
   spent = before.if_tied.stopped.mul(extensions)
   allowed = allowance(out_of, risk, paths.rounds.size + 1, planned)
+
+  proof orders_split(contest.ballots(), start, size)
   proof orders_are_positive(contest.ballots() - start, size)
   proof orders_are_positive(contest.ballots(), start)
   proof shares_grow(
@@ -168,10 +170,13 @@ fn add_round(
     planned,
   )
   prove spent.value() <= allowed.value()
+
+  // The tie sets the threshold, and the reported pile is then counted down to the same one.
   tied = paths.tail(contest.tied(), paths.drawn / 2 + 1, allowed.sub(spent))
   reported = paths.tail(contest.reported(), tied.votes, none)
   paths.end_round(tied.votes)
 
+  // This threshold keeps to the share, and one vote fewer wouldn't.
   prove paths.rounds[..earlier.size] == earlier
   prove stopped(paths.rounds, contest.tied()) == spent.value() + tied.sequences.value()
   spec lowered = earlier + [Round { drawn: paths.drawn, needed: tied.votes - 1 }]
