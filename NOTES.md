@@ -20,3 +20,17 @@
 4. A ballot entered twice is refused.
 5. The winner is confirmed only at the end of a round, with the votes that the table asks for.
 6. A sample that never reaches the table's threshold always leads to a full hand count.
+
+## Other rules
+- A ballot entered as `other` (blank, spoiled or not found) takes its place in a round, and doesn't
+  help the winner.
+- A threshold is only judged once its round is complete. Ballots entered after the verdict don't
+  change it, though a mistake among them still has the sample refused.
+- A round that's too small to stop within its share of the risk is shown as "can't stop".
+- `007` and `7` are the same ballot, and a vote may be written in capitals.
+- The risk needs its % sign, lies between 0% and 100%, and has at most 16 decimal places.
+- An option that's given twice is refused.
+- Risks are rounded up, to three more places than the accepted risk has. The chance of a full hand
+  count is rounded up too, the chance of stopping as reported down, and the workload to the nearest
+  tenth.
+- If the rounds add up to 15,000 ballots or more, standard error first says that it will take a while.

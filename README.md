@@ -1,3 +1,82 @@
 # Ballots Enough to Stop
 
-Builds a stopping table for hand-checking randomly drawn postal ballots. SPEC.md describes it.
+A command for a team that checks the reported winner of a two-way contest by hand, on randomly drawn
+postal ballots. It prints how many votes the winner needs after each round, and judges the sample
+against that table. The risk of confirming a tie comes from counting every draw sequence, without
+replacement and in whole numbers, so nothing is approximated or simulated.
+
+To build it:
+
+    stet release -o out/ballots-enough
+
+## Make the table
+
+    out/ballots-enough --winner 850 --loser 338 --other 12 --rounds 20,20,40 --risk 5%
+
+    Reported: 850 for the winner, 338 for the loser, 12 blank or spoiled.
+    Draw at random from 1,200 ballots, numbered from 1, and put none back.
+
+                  Drawn      Winner's  Stopped by now  Stopped by now
+    Round  Draw  in all  votes needed         if tied  if as reported
+        1    20      20            16          0.558%           26.1%
+        2    20      40            27          2.080%           75.2%
+        3    40      80            49          3.831%           98.1%
+
+    Risk of confirming a tie: 3.831% (accepted: 5%)
+    Expected workload if the report is right: 65.5 ballots
+    Chance of a full hand count if the report is right: 1.9%
+
+`--other` is for blank and spoiled ballots, and `--rounds` says how many more ballots each round
+draws. Add `--exact` to see the risk as a fraction. The rounds get equal shares of the risk, and what
+one can't use passes to the next. The workload is the average number of ballots looked at, where a
+full hand count is the whole pile.
+
+Rounds that add up to 5,000 ballots take under a second, 10,000 about 5 seconds and 20,000 about 40.
+
+## Judge a sample
+
+Write a line for each ballot, with its number in the pile and `winner`, `loser` or `other`, as in
+`417 winner`. A `#` starts a comment. Then give the same options and the file, or `-` for standard
+input:
+
+    out/ballots-enough --winner 850 --loser 338 --other 12 --rounds 20,20,40 --risk 5% example/sample.txt
+
+It prints the table again, and then:
+
+    Sample: 40 ballots entered.
+    Round 1: 15 of 20 for the winner, 16 needed.
+    Round 2: 28 of 40 for the winner, 27 needed.
+    CONFIRMED: round 2 reached its threshold, so the check can stop.
+
+| Exit code | Meaning |
+|-|-|
+| 0 | The winner is confirmed, or no sample was given |
+| 1 | The sample was refused, as for a ballot entered twice. Each such line is named |
+| 2 | The options allow no table, or the sample couldn't be read or the output written |
+| 3 | Not confirmed yet. Draw more ballots, or else count them all |
+| 4 | No round reached its threshold, so do a full hand count |
+
+The risk only holds if you do three things that the program can't check. Fix the options before you
+draw, and don't change them. Draw at random from the whole pile. Enter every ballot, in the order
+that it was drawn.
+
+## What's proved
+
+- If the contest was really tied, the share of all draw sequences that the table stops, over all
+  rounds together, is at most the accepted risk. src/draws.stet defines those sequences.
+- The table's chances of stopping are exact, both for a tie and for the reported totals.
+- The table has the rounds that were asked for. Each needs more than half of the sample, and beyond
+  that, the fewest votes that keep to its share of the risk.
+- A table is refused only if the winner has no more than half of all the ballots, or the rounds draw
+  more ballots than there are.
+- A sample never holds a ballot's number twice, or one from outside the pile, and any other ballot is
+  added to it.
+- The verdict is "confirmed" exactly when a finished round has the votes that it needs. It's "full
+  hand count" exactly when every round is finished and none has.
+
+## What's only tested
+
+- Reading the options and the sample's lines, the printed text and its rounding, and the exit codes.
+- The expected workload, and that a winner who really lost is also confirmed within the risk. Both
+  are checked against every shuffle of generated piles of up to 10 ballots, as are the tables.
+- Tables of up to 800 draws, from piles of real size, are compared with a separate calculation.
