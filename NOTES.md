@@ -12,8 +12,8 @@
   a mistyped number, and skipping it would drop a ballot that was really drawn.
 
 ## Rules that must always hold
-1. If the contest was really tied, the chance of stopping, over all rounds together, never exceeds
-   the risk that we chose.
+1. If the contest was really tied, or the reported winner really lost, the chance of stopping, over
+   all rounds together, never exceeds the risk that we chose.
 2. The risk that we're shown is the table's exact risk, and rounding never makes it look smaller.
 3. We're never asked for more votes than a round's share of the risk requires, except that a winner
    is never confirmed without more than half of the sample.

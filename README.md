@@ -62,8 +62,9 @@ that it was drawn.
 
 ## What's proved
 
-- If the contest was really tied, the share of all draw sequences that the table stops, over all
-  rounds together, is at most the accepted risk. src/draws.stet defines those sequences.
+- If the reported winner really tied or lost, by any margin and with any number of blanks, the share
+  of all draw sequences that the table stops, over all rounds together, is at most the accepted risk.
+  src/draws.stet defines those sequences.
 - The table's chances of stopping are exact, both for a tie and for the reported totals.
 - The table has the rounds that were asked for. Each needs more than half of the sample, and beyond
   that, the fewest votes that keep to its share of the risk.
@@ -77,6 +78,6 @@ that it was drawn.
 ## What's only tested
 
 - Reading the options and the sample's lines, the printed text and its rounding, and the exit codes.
-- The expected workload, and that a winner who really lost is also confirmed within the risk. Both
-  are checked against every shuffle of generated piles of up to 10 ballots, as are the tables.
+- The expected workload. It's checked against every shuffle of generated piles of up to 10 ballots,
+  as are the tables.
 - Tables of up to 800 draws, from piles of real size, are compared with a separate calculation.

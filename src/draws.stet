@@ -17,6 +17,8 @@ pub spec fn stops(rounds: [Round], drawn: Int, votes: Int) -> Bool {
 
 // The number of ways to draw `count` of these ballots, one after another.
 pub spec fn orders(ballots: Int, count: Int) -> Int {
+  claim if ballots >= 0 { result >= 0 }
+
   if count <= 0 { 1 } else { orders(ballots, count - 1) * (ballots - (count - 1)) }
 }
 

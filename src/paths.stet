@@ -5,6 +5,7 @@ import ./draws { Pile, Round, count_orders, orders, reaching, running, stops }
 
 // The number of paths of `drawn` draws with `votes` for the winner that no round has stopped.
 pub spec fn path_count(rounds: [Round], drawn: Int, votes: Int) -> Int {
+  claim result >= 0
   decreases drawn
 
   if votes < 0 or votes > drawn or stops(rounds, drawn, votes) { return 0 }
@@ -96,7 +97,7 @@ pub fn Paths.tail(self, pile: Pile, lowest: Int, limit: Integer?) -> Tail {
 }
 
 // The number of sequences that follow any one path with this many votes.
-spec fn weight(pile: Pile, drawn: Int, votes: Int) -> Int {
+pub spec fn weight(pile: Pile, drawn: Int, votes: Int) -> Int {
   orders(pile.winner, votes) * orders(pile.rest, drawn - votes)
 }
 
@@ -114,7 +115,7 @@ fn with_one_vote_fewer(per_path: Integer, pile: Pile, drawn: Int, votes: Int) ->
   division.quotient
 }
 
-proof fn paths_give_sequences(rounds: [Round], pile: Pile, drawn: Int, votes: Int) {
+pub proof fn paths_give_sequences(rounds: [Round], pile: Pile, drawn: Int, votes: Int) {
   claim running(rounds, pile, drawn, votes)
     == path_count(rounds, drawn, votes) * weight(pile, drawn, votes)
   decreases drawn
@@ -146,7 +147,7 @@ proof fn none_reach(rounds: [Round], pile: Pile, drawn: Int, votes: Int) {
   }
 }
 
-proof fn too_few_to_draw(ballots: Int, count: Int) {
+pub proof fn too_few_to_draw(ballots: Int, count: Int) {
   require 0 <= ballots < count
   claim orders(ballots, count) == 0
 }

@@ -7,6 +7,7 @@ import big { Integer }
 import ./contest { Contest, Risk, RoundSizes, certain }
 import ./draws { Pile, Round, continuations, count_orders, drawn_by, orders, reaching, stopped }
 import ./paths { Paths }
+import ./wrong_winner { further_behind_stops_less }
 
 // An exact chance of stopping, as counts of draw sequences.
 pub data Chance { stopped: Integer, out_of: Integer }
@@ -23,6 +24,14 @@ pub type Table {
   // If the contest was really tied, the chance of stopping never exceeds the risk.
   claim stopped(@rounds, @contest.tied()) * certain
     <= @risk.percent.units * orders(@contest.ballots(), drawn_by(@rounds))
+
+  // Nor does it if the reported winner really lost, however many of the rest are blank.
+  claim every real: Pile {
+    if real.winner + real.rest == @contest.ballots() and real.winner <= real.rest {
+      stopped(@rounds, real) * certain
+        <= @risk.percent.units * orders(@contest.ballots(), drawn_by(@rounds))
+    }
+  }
 
   claim @chances.size == @rounds.size > 0
   claim every later in 0..@rounds.size {
@@ -105,6 +114,15 @@ pub fn Table.new(contest: Contest, sizes: RoundSizes, risk: Risk) -> Table {
 
     so_far = add_round(edit paths, so_far, size, sizes.sizes.size, contest, risk)
     chances.push(so_far)
+  }
+
+  // The thresholds were set for a tie, and no wrong result stops more often than that.
+  prove every real: Pile {
+    if real.winner + real.rest == contest.ballots() and real.winner <= real.rest {
+      stopped(paths.rounds, real) <= stopped(paths.rounds, contest.tied())
+    }
+  } by {
+    further_behind_stops_less(paths.rounds, real, contest.tied())
   }
 
   Table { contest, risk, rounds: paths.rounds, chances }

@@ -1,0 +1,89 @@
+// Shows that no wrong result is confirmed more often than a tie, so a table that's safe for a tie
+// is safe for a winner who really lost.
+//
+// A path only stops once most of its draws are votes for the winner. The further behind the winner
+// really is, the fewer sequences follow such a path.
+import ./draws { Pile, Round, continuations, drawn_by, orders, reaching, stopped }
+import ./paths { path_count, paths_give_sequences, too_few_to_draw, weight }
+
+// Whether these piles are of one size, and the winner is at least as far behind in the first.
+pub spec fn is_further_behind(behind: Pile, closer: Pile) -> Bool {
+  behind.winner + behind.rest == closer.winner + closer.rest
+    and behind.winner <= closer.winner <= closer.rest
+}
+
+pub proof fn further_behind_stops_less(rounds: [Round], behind: Pile, closer: Pile) {
+  require is_further_behind(behind, closer)
+  require every round in rounds {
+    0 < round.drawn <= closer.winner + closer.rest and round.drawn < 2 * round.needed
+  }
+
+  claim stopped(rounds, behind) <= stopped(rounds, closer)
+  decreases rounds.size
+
+  if rounds.last() is some(last) {
+    earlier = rounds[..rounds.size - 1]
+    further_behind_stops_less(earlier, behind, closer)
+    further_behind_reaches_less(earlier, behind, closer, last.drawn, last.needed)
+    extensions = continuations(closer, drawn_by(earlier), last.drawn)
+    prove continuations(behind, drawn_by(earlier), last.drawn) == extensions
+    prove extensions >= 0
+    prove stopped(earlier, behind) * extensions <= stopped(earlier, closer) * extensions
+  }
+}
+
+proof fn further_behind_reaches_less(
+  rounds: [Round],
+  behind: Pile,
+  closer: Pile,
+  drawn: Int,
+  votes: Int,
+) {
+  require is_further_behind(behind, closer), drawn < 2 * votes
+  claim reaching(rounds, behind, drawn, votes) <= reaching(rounds, closer, drawn, votes)
+  decreases drawn + 1 - votes
+
+  if votes <= drawn {
+    further_behind_reaches_less(rounds, behind, closer, drawn, votes + 1)
+    paths_give_sequences(rounds, behind, drawn, votes)
+    paths_give_sequences(rounds, closer, drawn, votes)
+    further_behind_weighs_less(behind, closer, votes, drawn - votes)
+    prove path_count(rounds, drawn, votes) * weight(behind, drawn, votes)
+      <= path_count(rounds, drawn, votes) * weight(closer, drawn, votes)
+  }
+}
+
+// Each draw of another ballot is paired with a vote for the winner. A pair can be drawn in more
+// ways from the closer pile, and so can each vote that's left over.
+proof fn further_behind_weighs_less(behind: Pile, closer: Pile, votes: Int, others: Int) {
+  require is_further_behind(behind, closer), 0 <= others <= votes
+  claim orders(behind.winner, votes) * orders(behind.rest, others)
+    <= orders(closer.winner, votes) * orders(closer.rest, others)
+  decreases votes
+
+  taken = votes - 1
+  if votes > behind.winner {
+    too_few_to_draw(behind.winner, votes)
+  } else if votes > others {
+    further_behind_weighs_less(behind, closer, taken, others)
+    products_keep_order(
+      orders(behind.winner, taken) * orders(behind.rest, others),
+      orders(closer.winner, taken) * orders(closer.rest, others),
+      behind.winner - taken,
+      closer.winner - taken,
+    )
+  } else if votes > 0 {
+    further_behind_weighs_less(behind, closer, taken, taken)
+    products_keep_order(
+      orders(behind.winner, taken) * orders(behind.rest, taken),
+      orders(closer.winner, taken) * orders(closer.rest, taken),
+      (behind.winner - taken) * (behind.rest - taken),
+      (closer.winner - taken) * (closer.rest - taken),
+    )
+  }
+}
+
+proof fn products_keep_order(low: Int, high: Int, low_factor: Int, high_factor: Int) {
+  require 0 <= low <= high, 0 <= low_factor <= high_factor
+  claim low * low_factor <= high * high_factor
+}
