@@ -22,6 +22,7 @@ pub type Sample {
 
 pub type Mistake =
   | unreadable
+  | comment_runs_on
   | not_in_pile(number: Int, pile_size: Int)
   | entered_twice(number: Int, first_line: Int)
 
@@ -32,6 +33,8 @@ pub RefusedLine is Shown {
   fn text(self) -> LogLine {
     match @mistake {
       :unreadable => "line {@line}: expected a ballot's number, and then winner, loser or other"
+      :comment_runs_on =>
+        "line {@line}: its comment runs on into the next line. End each line with LF or CR LF"
       :not_in_pile(number, pile_size) =>
         "line {@line}: there's no ballot {number}, since they're numbered from 1 to {pile_size}"
       :entered_twice(number, first_line) =>
@@ -68,16 +71,28 @@ pub fn Sample.enter(edit self, ballot: Ballot, line: Int) {
 pub fn parse(text: Str, pile_size: Int) -> Sample {
   var sample = Sample.new(pile_size), refused = List<RefusedLine>()
   for index, written in text.trim_prefix("\u{feff}").lines() {
-    (entry, _comment) = written.cut('#')
-    if entry.is_blank() { continue }
     line = index + 1
-    sample.enter(parse_ballot(entry), line) catch mistake {
-      refused.push(RefusedLine { line, mistake })
-    }
+    sample.enter_line(written, line) catch mistake { refused.push(RefusedLine { line, mistake }) }
   }
 
   if not refused.is_empty() { fail Refused { lines: refused } }
   sample
+}
+
+fn Sample.enter_line(edit self, written: Str, line: Int) {
+  (entry, comment) = written.cut('#')
+  if comment is some(text) and runs_on(text) { fail Mistake.comment_runs_on }
+  if not entry.is_blank() { @enter(parse_ballot(entry), line) }
+}
+
+// An editor may show a new line after one of these characters, though `lines` doesn't begin one. A
+// ballot that was entered there would be lost in the comment.
+fn runs_on(comment: Str) -> Bool {
+  text = comment.trim_end()
+  text.has('\r')
+    or text.contains("\u{85}")
+    or text.contains("\u{2028}")
+    or text.contains("\u{2029}")
 }
 
 fn parse_ballot(entry: Str) -> Ballot {

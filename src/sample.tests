@@ -33,6 +33,17 @@ test "a line that isn't a number and a vote is refused" {
   expect refusals(line) == ["line 1: expected a ballot's number, and then winner, loser or other"]
 }
 
+test "a ballot can't be lost in a comment that only looks as if it has ended" {
+  line_break = each("\r", "\u{85}", "\u{2028}", "\u{2029}")
+  before = each("1 winner # torn", "# Round 1")
+  expect refusals("{before}{line_break}2 loser\n3 winner\n")
+    == ["line 1: its comment runs on into the next line. End each line with LF or CR LF"]
+}
+
+test "a carriage return at the end of a comment hides nothing" {
+  expect parse("1 winner # torn\r\r\n2 loser # folded\r", 100).ballots.size == 2
+}
+
 test "every refused line is reported" {
   expect refusals("0 winner\n\n5 loser\n101 winner\n5 loser\n") == [
     "line 1: there's no ballot 0, since they're numbered from 1 to 100",
