@@ -70,14 +70,16 @@ that it was drawn.
   that, the fewest votes that keep to its share of the risk.
 - A table is refused only if the winner has no more than half of all the ballots, or the rounds draw
   more ballots than there are.
-- A sample never holds a ballot's number twice, or one from outside the pile, and any other ballot is
-  added to it.
+- A sample's text is refused as a whole exactly when a ballot's number is repeated or outside the
+  pile, or a line can't be read. Otherwise the sample is the ballots on its lines, with none dropped,
+  added, changed or moved. src/entries.stet defines what a line means.
 - The verdict is "confirmed" exactly when a finished round has the votes that it needs. It's "full
   hand count" exactly when every round is finished and none has.
 
 ## What's only tested
 
-- Reading the options and the sample's lines, the printed text and its rounding, and the exit codes.
+- Reading the options, which lines a refusal names, the printed text and its rounding, and the exit
+  codes.
 - The expected workload. It's checked against every shuffle of generated piles of up to 10 ballots,
   as are the tables.
 - Tables of up to 800 draws, from piles of real size, are compared with a separate calculation.

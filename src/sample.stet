@@ -1,4 +1,5 @@
 // The ballots that the team has drawn, and the text that they're entered in.
+import ./entries { ballot_on, ballots_on, is_acceptable, is_well_formed }
 
 // What the team saw on a ballot. `other` is one that's blank, spoiled or can't be found.
 pub type Vote = winner | loser | other
@@ -69,8 +70,29 @@ pub fn Sample.enter(edit self, ballot: Ballot, line: Int) {
 // Reads a line such as "4711 winner" for each ballot. If any line is refused, the whole sample is,
 // since skipping it could drop a ballot that was really drawn.
 pub fn parse(text: Str, pile_size: Int) -> Sample {
+  spec lines = text.trim_prefix("\u{feff}").lines()
+  claim succeeds == is_acceptable(lines, pile_size)
+
+  // No ballot is dropped, added, changed or moved.
+  claim if succeeds {
+    result.ballots == ballots_on(lines) and result.pile_size == pile_size
+  }
+
+  // Two lines with the same number have the sample refused, whatever else is in it.
+  claim every later in 0..lines.size {
+    every earlier in 0..later {
+      if ballot_on(lines[earlier]) is some(first) and ballot_on(lines[later]) is some(second) {
+        if first.number == second.number { fails }
+      }
+    }
+  }
+
   var sample = Sample.new(pile_size), refused = List<RefusedLine>()
   for index, written in text.trim_prefix("\u{feff}").lines() {
+    invariant sample.pile_size == pile_size
+    invariant refused.is_empty() == is_acceptable(lines[..index], pile_size)
+    invariant if refused.is_empty() { sample.ballots == ballots_on(lines[..index]) }
+
     line = index + 1
     sample.enter_line(written, line) catch mistake { refused.push(RefusedLine { line, mistake }) }
   }
@@ -80,6 +102,22 @@ pub fn parse(text: Str, pile_size: Int) -> Sample {
 }
 
 fn Sample.enter_line(edit self, written: Str, line: Int) {
+  claim succeeds
+    == (is_well_formed(written)
+      and if ballot_on(written) is some(ballot) {
+        1 <= ballot.number <= @pile_size
+          and not (old @ballots).any(earlier => earlier.number == ballot.number)
+      })
+
+  claim @ballots
+    == if succeeds and ballot_on(written) is some(ballot) {
+      old @ballots + [ballot]
+    } else {
+      old @ballots
+    }
+
+  claim @pile_size == old @pile_size
+
   (entry, comment) = written.cut('#')
   if comment is some(text) and runs_on(text) { fail Mistake.comment_runs_on }
   if not entry.is_blank() { @enter(parse_ballot(entry), line) }

@@ -63,4 +63,41 @@ test "a sample is read in full, unless a number is repeated" (entries: List<(Num
   }
 }
 
+// The pile has 8 ballots, so 0 and 9 aren't in it.
+type Typed = Int where 0 <= it <= 9
+type Line = plain(Typed, Vote) | untidy(Typed, Vote) | misspelled(Typed) | comment(Typed) | empty
+
+fn Line.written(self) -> Text {
+  match self {
+    :plain(number, vote) => "{number} {vote.name}\n"
+    :untidy(number, vote) => " 00{number}\t{vote.name.upper_ascii()}# 8 winner\r\n"
+    :misspelled(number) => "{number} winer\n"
+    :comment(number) => "# {number} winner\n"
+    :empty => " \r\n"
+  }
+}
+
+test "a refusal names just the lines that are wrong" (lines: List<Line>) {
+  var ballots = List<Ballot>(), wrong = List<Int>()
+  for index, line in lines {
+    match line {
+      :plain(number, vote) | :untidy(number, vote) => if 1 <= number <= 8
+          and ballots.all(ballot => ballot.number != number) {
+        ballots.push(Ballot { number, vote })
+      } else {
+        wrong.push(index + 1)
+      }
+      :misspelled(_) => wrong.push(index + 1)
+      :comment(_) | :empty => {}
+    }
+  }
+
+  entered = parse(lines.map(line => line.written()).join(""), 8) catch e {
+    expect wrong.size > 0 and e.lines.map(refused => refused.line) == wrong
+    return
+  }
+
+  expect wrong.is_empty() and entered.ballots == ballots
+}
+
 test "any text is either read or refused" (text: Text) { _ = refusals(text) }

@@ -1,0 +1,49 @@
+// What the lines of an entered sample mean. The claims of `sample.parse` are stated in these terms.
+import ./sample { Ballot, Vote }
+
+spec fn is_blank(line: [u8]) -> Bool {
+  every char in utf8_chars(line.cut('#').0) { is_blank_char(char) }
+}
+
+spec fn vote_named(word: [u8]) -> Vote? {
+  if word == "winner" { return :winner }
+  if word == "loser" { return :loser }
+  if word == "other" { return :other }
+  none
+}
+
+// The ballot on a line such as "4711 winner  # torn".
+pub spec fn ballot_on(line: [u8]) -> Ballot? {
+  words = line.cut('#').0.word_list()
+  if is_blank(line) or words.size != 2 { return none }
+  number = words[0].parse_digits(10) else return none
+  vote = vote_named(words[1].lower_ascii()) else return none
+  Ballot { number, vote }
+}
+
+pub spec fn ballots_on(lines: [Str]) -> [Ballot] { lines.filter_map(line => ballot_on(line)) }
+
+// Whether this line's comment goes on after a character that may be shown as a line break.
+spec fn hides_a_line(line: [u8]) -> Bool {
+  comment = line.cut('#').1 else return false
+  text = comment.trim_end()
+  text.has('\r')
+    or text.contains("\u{85}")
+    or text.contains("\u{2028}")
+    or text.contains("\u{2029}")
+}
+
+pub spec fn is_well_formed(line: [u8]) -> Bool {
+  not hides_a_line(line) and (is_blank(line) or ballot_on(line) is not none)
+}
+
+// Whether every line can be read, and its ballot is in the pile and on no other line.
+pub spec fn is_acceptable(lines: [Str], pile_size: Int) -> Bool {
+  every at, line in lines {
+    is_well_formed(line)
+      and if ballot_on(line) is some(ballot) {
+        1 <= ballot.number <= pile_size
+          and every earlier in 0..at { ballot_on(lines[earlier])?.number != some(ballot.number) }
+      }
+  }
+}
