@@ -54,9 +54,24 @@ pub spec fn stopped(rounds: [Round], pile: Pile) -> Int {
     + reaching(earlier, pile, last.drawn, last.needed)
 }
 
+// The number of sequences of that length that no round stops. They lead to a full hand count.
+pub spec fn unstopped(rounds: [Round], pile: Pile) -> Int {
+  reaching(rounds, pile, drawn_by(rounds), 0)
+}
+
 // The number of ways to extend one sequence of `drawn` ballots until it has `length`.
 pub spec fn continuations(pile: Pile, drawn: Int, length: Int) -> Int {
   orders(pile.winner + pile.rest - drawn, length - drawn)
+}
+
+pub proof fn orders_split(ballots: Int, first: Int, more: Int) {
+  require first >= 0, more >= 0
+  claim orders(ballots, first + more) == orders(ballots, first) * orders(ballots - first, more)
+}
+
+pub proof fn orders_are_positive(ballots: Int, count: Int) {
+  require count <= ballots
+  claim orders(ballots, count) > 0
 }
 
 pub fn count_orders(ballots: Int, count: Int) -> Integer {

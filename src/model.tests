@@ -90,6 +90,10 @@ test "the thresholds, the chances and the workload match every shuffle" (setup: 
     expect is_share_stopped(chances.if_as_reported, reported, rows[..index + 1])
   }
 
+  hand_count = built.hand_count_chance()
+  never_stopped = reported.count(order => stopping_point(order, rows) is none)
+  expect is_same_ratio(hand_count.stopped, hand_count.out_of, never_stopped, reported.size)
+
   work = workload.expected(built)
   looked_at = reported.sum(order => stopping_point(order, rows) else setup.ballots)
   expect is_same_ratio(work.ballots, work.sequences, looked_at, reported.size)

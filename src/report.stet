@@ -11,11 +11,6 @@ pub fn stopping_table(plan: Table) -> Text {
   contest = plan.contest
   other = if contest.other > 0 { ", {contest.other.with_commas()} blank or spoiled" } else { "" }
   overall = plan.chances[plan.chances.size - 1]
-  hand_count = Chance {
-    stopped: overall.if_as_reported.out_of.sub(overall.if_as_reported.stopped),
-    out_of: overall.if_as_reported.out_of,
-  }
-
   work = workload.expected(plan)
   average = with_places(rounded(work.ballots.mul_int(10), work.sequences, :half_up), 1)
 
@@ -26,7 +21,7 @@ pub fn stopping_table(plan: Table) -> Text {
     {rows(plan)}
     Risk of confirming a tie: {risk_shown(overall.if_tied, plan.risk)} (accepted: {plan.risk})
     Expected workload if the report is right: {average} ballots
-    Chance of a full hand count if the report is right: {percent(hand_count, 1, :up)}
+    Chance of a full hand count if the report is right: {percent(plan.hand_count_chance(), 1, :up)}
 
     """
 }

@@ -5,7 +5,11 @@
 // asks for the fewest votes that keep to that, and always for more than half of the sample.
 import big { Integer }
 import ./contest { Contest, Risk, RoundSizes, certain }
-import ./draws { Pile, Round, continuations, count_orders, drawn_by, orders, reaching, stopped }
+import ./draws {
+  Pile, Round, continuations, count_orders, drawn_by, orders, orders_are_positive, orders_split,
+  reaching, stopped, unstopped,
+}
+import ./outcomes { every_sequence_counts_once }
 import ./paths { Paths }
 import ./wrong_winner { further_behind_stops_less }
 
@@ -128,6 +132,17 @@ pub fn Table.new(contest: Contest, sizes: RoundSizes, risk: Risk) -> Table {
   Table { contest, risk, rounds: paths.rounds, chances }
 }
 
+// The chance that no round stops, if the reported totals are right.
+pub fn Table.hand_count_chance(self) -> Chance {
+  claim result.stopped.value() == unstopped(@rounds, @contest.reported())
+  claim result.out_of.value() == orders(@contest.ballots(), drawn_by(@rounds))
+  claim 0 <= result.stopped.value() <= result.out_of.value()
+
+  proof every_sequence_counts_once(@rounds, @contest.reported())
+  overall = @chances[@chances.size - 1].if_as_reported
+  Chance { stopped: overall.out_of.sub(overall.stopped), out_of: overall.out_of }
+}
+
 fn fit_in(sizes: [Size], ballots: Int) -> Bool {
   require ballots >= 0
   claim result == (sizes.sum() <= ballots)
@@ -241,16 +256,6 @@ proof fn shares_grow(
   require out_of > 0, extensions > 0, risk > 0
   require spent * certain * planned <= risk * rounds * out_of
   claim spent * extensions * certain * planned <= risk * (rounds + 1) * (out_of * extensions)
-}
-
-proof fn orders_split(ballots: Int, first: Int, more: Int) {
-  require first >= 0, more >= 0
-  claim orders(ballots, first + more) == orders(ballots, first) * orders(ballots - first, more)
-}
-
-proof fn orders_are_positive(ballots: Int, count: Int) {
-  require count <= ballots
-  claim orders(ballots, count) > 0
 }
 
 proof fn at_most_quotient(count: Int, quotient: Int, share: Int, planned: Int) {
