@@ -66,6 +66,8 @@ that it was drawn.
   of all draw sequences that the table stops, over all rounds together, is at most the accepted risk.
   src/draws.stet defines those sequences.
 - The table's chances of stopping are exact, both for a tie and for the reported totals.
+  So are the chance of a full hand count and the expected workload, which always lies between the
+  first round and the whole pile.
 - The table has the rounds that were asked for. Each needs more than half of the sample, and beyond
   that, the fewest votes that keep to its share of the risk.
 - A table is refused only if the winner has no more than half of all the ballots, or the rounds draw
@@ -80,6 +82,6 @@ that it was drawn.
 
 - Reading the options, which lines a refusal names, the printed text and its rounding, and the exit
   codes.
-- The expected workload. It's checked against every shuffle of generated piles of up to 10 ballots,
-  as are the tables.
+- The definitions that the proofs rest on. Tables and workloads are checked against every shuffle of
+  generated piles of up to 10 ballots.
 - Tables of up to 800 draws, from piles of real size, are compared with a separate calculation.
