@@ -68,6 +68,8 @@ that it was drawn.
 - The table's chances of stopping are exact, both for a tie and for the reported totals.
   So are the chance of a full hand count and the expected workload, which always lies between the
   first round and the whole pile.
+- A risk that's written as a figure is rounded up, by less than one in its last place, and never past
+  the accepted risk.
 - The table has the rounds that were asked for. Each needs more than half of the sample, and beyond
   that, the fewest votes that keep to its share of the risk.
 - A table is refused only if the winner has no more than half of all the ballots, or the rounds draw

@@ -1,9 +1,8 @@
 // Words the results for people.
-import big { Integer }
 import unicode
-import ./contest { Risk }
+import ./figures { percent, ratio, risk_shown }
 import ./sample { Sample }
-import ./stopping { Chance, Table }
+import ./stopping { Table, chances_are_counts }
 import ./verdict { Verdict, winner_votes }
 import ./workload
 
@@ -11,8 +10,9 @@ pub fn stopping_table(plan: Table) -> Text {
   contest = plan.contest
   other = if contest.other > 0 { ", {contest.other.with_commas()} blank or spoiled" } else { "" }
   overall = plan.chances[plan.chances.size - 1]
+  proof chances_are_counts(plan, plan.chances.size - 1)
   work = workload.expected(plan)
-  average = with_places(rounded(work.ballots.mul_int(10), work.sequences, :half_up), 1)
+  average = ratio(work.ballots, work.sequences, 1, :half_up)
 
   """
     Reported: {contest.winner.with_commas()} for the winner, {contest.loser.with_commas()} for the loser{other}.
@@ -79,6 +79,7 @@ fn rows(plan: Table) -> Text {
   var drawn_before = 0
   for index, round in plan.rounds {
     chances = plan.chances[index]
+    proof chances_are_counts(plan, index)
     cells.push([
       "{index + 1}",
       (round.drawn - drawn_before).with_commas(),
@@ -95,27 +96,4 @@ fn rows(plan: Table) -> Text {
 
 fn ballots(count: Int) -> Text {
   "{count.with_commas()} {if count == 1 { "ballot" } else { "ballots" }}"
-}
-
-// Rounds up, so that the risk never looks smaller than it is. With more places than the accepted
-// risk has, that can't make it look larger than the accepted one either.
-fn risk_shown(chance: Chance, accepted: Risk) -> Text {
-  (_, fraction) = accepted.percent.text().without_trailing_zeros().cut('.')
-  percent(chance, (fraction else "").size + 3, :up)
-}
-
-fn percent(chance: Chance, places: Size, rounding: Round) -> Text {
-  scaled = chance.stopped.mul(Integer.from_int(10).pow(places + 2))
-  "{with_places(rounded(scaled, chance.out_of, rounding), places)}%"
-}
-
-fn rounded(total: Integer, sequences: Integer, rounding: Round) -> Integer {
-  total.div_rounded(sequences, rounding) else panic("there's at least one draw sequence")
-}
-
-// Writes 12345 with one place as 1,234.5.
-fn with_places(units: Integer, places: Size) -> Text {
-  digits = units.decimal().pad_start(places + 1, '0')
-  point = digits.size - places
-  "{digits[..point]}.{digits[point..]}".with_commas()
 }

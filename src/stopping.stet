@@ -143,6 +143,18 @@ pub fn Table.hand_count_chance(self) -> Chance {
   Chance { stopped: overall.out_of.sub(overall.stopped), out_of: overall.out_of }
 }
 
+pub proof fn chances_are_counts(plan: Table, index: Int) {
+  require 0 <= index < plan.chances.size
+
+  spec chances = plan.chances[index]
+  claim chances.if_tied.stopped.value() >= 0 and chances.if_tied.out_of.value() > 0
+  claim chances.if_as_reported.stopped.value() >= 0 and chances.if_as_reported.out_of.value() > 0
+
+  every_sequence_counts_once(plan.rounds[..index + 1], plan.contest.tied())
+  every_sequence_counts_once(plan.rounds[..index + 1], plan.contest.reported())
+  orders_are_positive(plan.contest.ballots(), plan.rounds[index].drawn)
+}
+
 fn fit_in(sizes: [Size], ballots: Int) -> Bool {
   require ballots >= 0
   claim result == (sizes.sum() <= ballots)
