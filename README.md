@@ -68,8 +68,10 @@ that it was drawn.
 - The table's chances of stopping are exact, both for a tie and for the reported totals.
   So are the chance of a full hand count and the expected workload, which always lies between the
   first round and the whole pile.
-- A risk that's written as a figure is rounded up, by less than one in its last place, and never past
-  the accepted risk.
+- Each figure that's written for those is the exact value, rounded by less than one in its last place.
+  Risks and the chance of a full hand count go up, the chance of stopping as reported goes down, and
+  the workload goes to the nearest tenth. The overall risk is never rounded past the accepted one,
+  and `--exact` gives its true counts.
 - The table has the rounds that were asked for. Each needs more than half of the sample, and beyond
   that, the fewest votes that keep to its share of the risk.
 - A table is refused only if the winner has no more than half of all the ballots, or the rounds draw
@@ -82,7 +84,7 @@ that it was drawn.
 
 ## What's only tested
 
-- Reading the options, which lines a refusal names, the printed text and its rounding, and the exit
+- Reading the options, which lines a refusal names, the layout of the printed text, and the exit
   codes.
 - The definitions that the proofs rest on. Tables and workloads are checked against every shuffle of
   generated piles of up to 10 ballots.

@@ -1,33 +1,81 @@
 // Words the results for people.
 import unicode
-import ./figures { percent, ratio, risk_shown }
+import ./draws { drawn_by, orders, stopped, unstopped }
+import ./figures {
+  is_nearest, is_rounded_down, is_rounded_up, is_within, percent, places_in, ratio, risk_shown,
+}
 import ./sample { Sample }
 import ./stopping { Table, chances_are_counts }
 import ./verdict { Verdict, winner_votes }
-import ./workload
+import ./workload { drawn_until_stopped }
+
+// The number of draw sequences that are as long as all the rounds together.
+spec fn all_sequences(plan: Table) -> Int { orders(plan.contest.ballots(), drawn_by(plan.rounds)) }
 
 pub fn stopping_table(plan: Table) -> Text {
+  // Each figure stands after its own words.
+  claim result.ends_with(
+    "Risk of confirming a tie: {tie_risk(plan)} (accepted: {plan.risk})\n"
+      + "Expected workload if the report is right: {average_workload(plan)} ballots\n"
+      + "Chance of a full hand count if the report is right: {hand_count_chance(plan)}\n"
+  )
+
   contest = plan.contest
   other = if contest.other > 0 { ", {contest.other.with_commas()} blank or spoiled" } else { "" }
-  overall = plan.chances[plan.chances.size - 1]
-  proof chances_are_counts(plan, plan.chances.size - 1)
-  work = workload.expected(plan)
-  average = ratio(work.ballots, work.sequences, 1, :half_up)
-
-  """
+  rows = """
     Reported: {contest.winner.with_commas()} for the winner, {contest.loser.with_commas()} for the loser{other}.
     Draw at random from {ballots(contest.ballots())}, numbered from 1, and put none back.
 
-    {rows(plan)}
-    Risk of confirming a tie: {risk_shown(overall.if_tied, plan.risk)} (accepted: {plan.risk})
-    Expected workload if the report is right: {average} ballots
-    Chance of a full hand count if the report is right: {percent(plan.hand_count_chance(), 1, :up)}
+    {unicode.format_table(cells(plan), [unicode.Align.right; 6])}
+
+    """
+  rows + summary(plan)
+}
+
+fn summary(plan: Table) -> Text {
+  """
+    Risk of confirming a tie: {tie_risk(plan)} (accepted: {plan.risk})
+    Expected workload if the report is right: {average_workload(plan)} ballots
+    Chance of a full hand count if the report is right: {hand_count_chance(plan)}
 
     """
 }
 
+fn tie_risk(plan: Table) -> Text {
+  claim is_rounded_up(result, 100 * stopped(plan.rounds, plan.contest.tied()), all_sequences(plan))
+  claim places_in(result) >= 3 and is_within(result, plan.risk)
+
+  proof chances_are_counts(plan, plan.chances.size - 1)
+  risk_shown(plan.chances[plan.chances.size - 1].if_tied, plan.risk)
+}
+
+fn average_workload(plan: Table) -> Text {
+  spec pile = plan.contest.reported()
+  spec looked_at = drawn_until_stopped(plan.rounds, pile, drawn_by(plan.rounds))
+    + unstopped(plan.rounds, pile) * plan.contest.ballots()
+  claim is_nearest(result, looked_at, all_sequences(plan)) and places_in(result) == 1
+
+  work = workload.expected(plan)
+  ratio(work.ballots, work.sequences, 1, :half_up)
+}
+
+fn hand_count_chance(plan: Table) -> Text {
+  claim is_rounded_up(
+    result,
+    100 * unstopped(plan.rounds, plan.contest.reported()),
+    all_sequences(plan),
+  )
+  claim places_in(result) == 1
+
+  proof chances_are_counts(plan, plan.chances.size - 1)
+  percent(plan.hand_count_chance(), 1, :up)
+}
+
 // The counts behind the risk of confirming a tie. They can run to thousands of digits.
 pub fn exact_risk(plan: Table) -> Text {
+  spec top = signed_decimal(stopped(plan.rounds, plan.contest.tied()))
+  claim result.bytes.ends_with(": " + top + "/" + signed_decimal(all_sequences(plan)) + "\n")
+
   chance = plan.chances[plan.chances.size - 1].if_tied
   "Exact risk, as draw sequences of a tie that stop over all of them: {chance.stopped}/{chance.out_of}\n"
 }
@@ -71,27 +119,56 @@ pub fn judgment(plan: Table, entered: Sample, outcome: Verdict) -> Text {
   }
 }
 
-fn rows(plan: Table) -> Text {
-  var cells: List<List<Text>> = [
+// Two lines of headings, and then a row for each round.
+fn cells(plan: Table) -> List<List<Text>> {
+  claim result.size == 2 + plan.rounds.size
+  claim every index in 0..plan.rounds.size { describes_round(result[2 + index], plan, index) }
+
+  var rows: List<List<Text>> = [
     ["", "", "Drawn", "Winner's", "Stopped by now", "Stopped by now"],
     ["Round", "Draw", "in all", "votes needed", "if tied", "if as reported"],
   ]
-  var drawn_before = 0
-  for index, round in plan.rounds {
-    chances = plan.chances[index]
-    proof chances_are_counts(plan, index)
-    cells.push([
-      "{index + 1}",
-      (round.drawn - drawn_before).with_commas(),
-      round.drawn.with_commas(),
-      if round.needed > round.drawn { "can't stop" } else { round.needed.with_commas() },
-      risk_shown(chances.if_tied, plan.risk),
-      percent(chances.if_as_reported, 1, :down),
-    ])
-    drawn_before = round.drawn
-  }
+  for index in 0..plan.rounds.size { rows.push(row(plan, index)) }
 
-  unicode.format_table(cells, [unicode.Align.right; 6])
+  rows
+}
+
+spec fn describes_round(row: [Text], plan: Table, index: Int) -> Bool {
+  opaque
+  if row.size != 6 or not (0 <= index < plan.rounds.size) { return false }
+  round = plan.rounds[index]
+  so_far = plan.rounds[..index + 1]
+  sequences = orders(plan.contest.ballots(), round.drawn)
+  row[0] == signed_decimal(index + 1)
+    and row[1] == decimal_with_commas(round.drawn - drawn_by(plan.rounds[..index]))
+    and row[2] == decimal_with_commas(round.drawn)
+    and (if round.needed <= round.drawn {
+      row[3] == decimal_with_commas(round.needed)
+    } else {
+      row[3] == "can't stop"
+    })
+    and is_rounded_up(row[4], 100 * stopped(so_far, plan.contest.tied()), sequences)
+    and places_in(row[4]) >= 3
+    and is_rounded_down(row[5], 100 * stopped(so_far, plan.contest.reported()), sequences)
+    and places_in(row[5]) == 1
+}
+
+fn row(plan: Table, index: Int) -> List<Text> {
+  require 0 <= index < plan.rounds.size
+  claim describes_round(result, plan, index)
+
+  round = plan.rounds[index]
+  drawn_before = if index == 0 { 0 } else { plan.rounds[index - 1].drawn }
+  chances = plan.chances[index]
+  proof chances_are_counts(plan, index)
+  [
+    "{index + 1}",
+    (round.drawn - drawn_before).with_commas(),
+    round.drawn.with_commas(),
+    if round.needed > round.drawn { "can't stop" } else { round.needed.with_commas() },
+    risk_shown(chances.if_tied, plan.risk),
+    percent(chances.if_as_reported, 1, :down),
+  ]
 }
 
 fn ballots(count: Int) -> Text {
