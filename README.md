@@ -81,11 +81,13 @@ that it was drawn.
   added, changed or moved. src/entries.stet defines what a line means.
 - The verdict is "confirmed" exactly when a finished round has the votes that it needs. It's "full
   hand count" exactly when every round is finished and none has.
+- The table is built from the options as they were read, and what's judged is the sample as it was
+  read. A refused sample gets no table and no verdict. Given a sample, the program exits with 0 only
+  for "confirmed" and with 4 only for "full hand count", and the judgment's last line says the same.
 
 ## What's only tested
 
-- Reading the options, which lines a refusal names, the layout of the printed text, and the exit
-  codes.
+- Reading the options, which lines a refusal names, and the layout of the printed text.
 - The definitions that the proofs rest on. Tables and workloads are checked against every shuffle of
   generated piles of up to 10 ballots.
 - Tables of up to 800 draws, from piles of real size, are compared with a separate calculation.

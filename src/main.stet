@@ -33,6 +33,10 @@ table exit_code(outcome: Verdict) -> u8 {
 }
 
 fn main() -> u8 {
+  // No failure can be taken for a verdict, and no verdict is changed on its way out.
+  claim if run failed { result == 1 or result == 2 }
+  claim every run(_) returned code { result == code }
+
   options = cli.read<Options>("ballots-enough", reject_repeats: true) catch e {
     return cli.report(e)
   }
@@ -53,6 +57,40 @@ fn main() -> u8 {
 }
 
 fn run(options: Options) -> u8 {
+  // The table is the one that was asked for.
+  claim before Table.new(totals, sizes, risk) {
+    totals.winner == options.winner
+      and totals.loser == options.loser
+      and totals.other == options.other
+      and sizes == options.rounds
+      and risk == options.risk
+  }
+
+  // What's judged is the sample as it was read, from the pile that the table is for.
+  claim before sample.parse(text, _) {
+    any io.Reader.read_all returned contents { text == contents.utf8_lossy() }
+  }
+
+  claim before verdict.judge(judged_by, judged) {
+    (any Table.new(_, _, _) returned built { built == judged_by })
+      and judged.pile_size == judged_by.contest.ballots()
+      and any sample.parse(_, _) returned parsed { parsed.ballots == judged.ballots }
+  }
+
+  // A refused sample gets no table and no verdict.
+  claim if sample.parse failed { fails and io.write_stdout never called }
+
+  // The verdict is the one that's reported, and it decides the exit code.
+  claim before report.judgment(_, _, reported) {
+    any verdict.judge(_, _) returned found { found == reported }
+  }
+
+  claim if succeeds and options.sample is not none {
+    any verdict.judge(_, _) returned found {
+      (result == 0) == (found is :confirmed(_)) and (result == 4) == (found is :hand_count)
+    }
+  }
+
   contest = Contest { winner: options.winner, loser: options.loser, other: options.other }
 
   // The sample comes first, so that nobody waits for a large table only to hear of a typing

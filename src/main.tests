@@ -1,5 +1,5 @@
 // These tests run the real main on a simulated machine.
-import server/scenarios { CommandResult, run_command, write_file }
+import server/scenarios { CommandResult, run_command, start_command, write_file }
 
 fn with_tool(scene: fn()) { scenarios.run(main, autostart: false, scene) }
 
@@ -126,6 +126,37 @@ test "a ballot entered twice leaves the sample unjudged, even after a threshold"
 test "a missing sample isn't taken for an empty one" with scenarios {
   with_tool(() => {
     expect run_command("{small} drawn.txt") == refusal("\"drawn.txt\": no such file or folder")
+  })
+}
+
+test "a ballot's number is checked against the whole pile, blanks included" with scenarios {
+  with_tool(() => {
+    expect run_command("{small} --other 1 -", input: "11 other\n").exit_code == 3
+    expect run_command("{small} --other 1 -", input: "12 other\n") == CommandResult {
+      exit_code: 1,
+      stderr: """
+        ballots-enough: line 1: there's no ballot 12, since they're numbered from 1 to 11
+        ballots-enough: the sample wasn't judged. Correct it and run this again
+
+        """,
+    }
+  })
+}
+
+test "a byte that isn't UTF-8 only matters outside a comment" with scenarios {
+  with_tool(() => {
+    expect run_command("{small} -", input: concat(["1 winner # ", [0xe9], "\n"])).exit_code == 3
+    expect run_command("{small} -", input: concat(["1", [0xe9], " winner\n"])).exit_code == 1
+  })
+}
+
+test "a verdict that couldn't be written doesn't exit as confirmed" with scenarios {
+  with_tool(() => {
+    write_file("drawn.txt", "1 winner\n2 winner\n3 winner\n4 winner\n")
+    expect run_command("{small} drawn.txt").exit_code == 0
+    process = start_command("{small} drawn.txt", has_piped_output: true)
+    process.close_output()
+    expect process.wait_for_exit(10s) == 2
   })
 }
 

@@ -82,6 +82,8 @@ pub fn exact_risk(plan: Table) -> Text {
 
 // A line for each round that was judged, and then what the team has to do.
 pub fn judgment(plan: Table, entered: Sample, outcome: Verdict) -> Text {
+  claim result.ends_with(instruction(plan, entered, outcome))
+
   judged = match outcome {
     :confirmed(index) => plan.rounds[..index + 1]
     :unfinished(index) => plan.rounds[..index]
@@ -107,7 +109,14 @@ pub fn judgment(plan: Table, entered: Sample, outcome: Verdict) -> Text {
     }
   }
 
-  text + match outcome {
+  text + instruction(plan, entered, outcome)
+}
+
+fn instruction(plan: Table, entered: Sample, outcome: Verdict) -> Text {
+  claim result.starts_with("CONFIRMED") == (outcome is :confirmed(_))
+  claim result.starts_with("FULL HAND COUNT") == (outcome is :hand_count)
+
+  match outcome {
     :confirmed(index) =>
       "CONFIRMED: round {index + 1} reached its threshold, so the check can stop.\n"
     :unfinished(index) => {
