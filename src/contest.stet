@@ -7,7 +7,12 @@ pub data Contest { winner: Size, loser: Size, other: Size = 0 }
 pub fn Contest.ballots(self) -> Int { @winner + @loser + @other }
 
 // The pile if the first count was right.
-pub fn Contest.reported(self) -> Pile { Pile { winner: @winner, rest: @loser + @other } }
+pub fn Contest.reported(self) -> Pile {
+  claim result.winner == @winner and result.rest == @loser + @other
+  claim result.winner + result.rest == @ballots()
+
+  Pile { winner: @winner, rest: @loser + @other }
+}
 
 // The pile that's hardest to tell from a win. It doesn't trust the reported number of blanks.
 pub fn Contest.tied(self) -> Pile {
@@ -33,6 +38,12 @@ pub RoundSizes is FromText {
   misfit = "must be numbers above 0 with commas between them, such as 100,200,400"
 
   fn read(text: Str) -> RoundSizes? {
+    spec parts = text.bytes.parts(',')
+    claim if result is some(rounds) {
+      rounds.sizes.size == parts.size
+        and every index, part in parts { part.trim().parse_digits(10) == some(rounds.sizes[index]) }
+    }
+
     var sizes = List<Size>()
     for part in text.split(',') {
       size = try Size.of(try part.trim().parse_digits(10))
@@ -48,6 +59,11 @@ pub type Percent = Decimal(16)
 
 // A certainty, in the units of a Percent.
 pub const certain = 1_000_000_000_000_000_000
+
+// The table's code and its claims both use `certain`, so they wouldn't notice if it were wrong.
+pub proof fn certain_is_100_percent(percent: Percent) {
+  claim (percent == 100) == (percent.units == certain)
+}
 
 // The accepted chance of confirming a wrong result.
 pub data Risk { percent: Percent } where 0 < percent < 100

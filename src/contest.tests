@@ -22,3 +22,22 @@ test "a risk is never guessed at or rounded" {
   expect Risk.read(each("5", "0.05", "%", "0%", "100%", "-5%", "5,5%", "0.00000000000000019%"))
     is none
 }
+
+type Whole = Int where 0 <= it <= 120
+type Digit = Int where 0 <= it <= 9
+type Fraction = List<Digit> where it.size <= 16
+
+test "a risk is read to its last digit" (whole: Whole, fraction: Fraction) {
+  var text = "{whole}", units = whole * 10_000_000_000_000_000
+  if not fraction.is_empty() { text += "." }
+  for index, digit in fraction {
+    text += "{digit}"
+    units += digit * 10.pow(15 - index)
+  }
+
+  expect Risk.read("{text}%")?.percent.units == if units > 0 and whole < 100 { units } else { none }
+}
+
+test "any round sizes are read back as they're printed" (rounds: RoundSizes) {
+  expect RoundSizes.read("{rounds}") == rounds
+}
