@@ -123,6 +123,36 @@ test "a ballot entered twice leaves the sample unjudged, even after a threshold"
   })
 }
 
+const example: [u8] = embed "../example/sample.txt"
+
+test "the example prints what README.md shows" with scenarios {
+  with_tool(() => {
+    options = "--winner 850 --loser 338 --other 12 --rounds 20,20,40 --risk 5%"
+    expect run_command("{options} -", input: example) == CommandResult {
+      stdout: """
+        Reported: 850 for the winner, 338 for the loser, 12 blank or spoiled.
+        Draw at random from 1,200 ballots, numbered from 1, and put none back.
+
+                      Drawn      Winner's  Stopped by now  Stopped by now
+        Round  Draw  in all  votes needed         if tied  if as reported
+            1    20      20            16          0.558%           26.1%
+            2    20      40            27          2.080%           75.2%
+            3    40      80            49          3.831%           98.1%
+
+        Risk of confirming a tie: 3.831% (accepted: 5%)
+        Expected workload if the report is right: 65.5 ballots
+        Chance of a full hand count if the report is right: 1.9%
+
+        Sample: 40 ballots entered.
+        Round 1: 15 of 20 for the winner, 16 needed.
+        Round 2: 28 of 40 for the winner, 27 needed.
+        CONFIRMED: round 2 reached its threshold, so the check can stop.
+
+        """,
+    }
+  })
+}
+
 test "a missing sample isn't taken for an empty one" with scenarios {
   with_tool(() => {
     expect run_command("{small} drawn.txt") == refusal("\"drawn.txt\": no such file or folder")
