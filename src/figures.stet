@@ -50,6 +50,8 @@ pub fn risk_shown(chance: Chance, accepted: Risk) -> Text {
   figure = percent(chance, places + 3, :up)
   prove power(10, places + 3) == 1000 * power(10, places)
   spec limit = 100 * accepted.percent.units * power(10, places) / certain * 1000
+
+  // The accepted risk is a whole number of the figure's units, so rounding up can't step over it.
   prove limit * certain == 100 * accepted.percent.units * scale_of(figure)
   proof rounding_up_keeps_limit(figure, chance, accepted, limit)
   figure
@@ -60,7 +62,6 @@ fn places_needed(risk: Risk) -> Size {
   claim result <= 16 and (100 * risk.percent.units * power(10, result)) % certain == 0
 
   var places = 16, units = risk.percent.units
-  prove 100 * power(10, 16) == certain by { unfold power(10, 16) 17 }
   while places > 0 and units % 10 == 0 {
     invariant 0 <= places <= 16 and units * certain == 100 * risk.percent.units * power(10, places)
 
@@ -79,7 +80,6 @@ pub fn percent(chance: Chance, places: Size, rounding: Round) -> Text {
   claim if rounding is :down { is_rounded_down(result, top, chance.out_of.value()) }
 
   figure = ratio(chance.stopped.mul_int(100), chance.out_of, places, rounding)
-  proof sign_adds_nothing(figure)
   "{figure}%"
 }
 
@@ -105,7 +105,6 @@ fn with_places(units: Integer, places: Size) -> Text {
   whole = digits[..point].with_commas()
   proof padding_reads_back(units, places + 1)
   proof commas_add_nothing(digits[..point])
-  prove whole == decimal_with_commas(value_of_digits(digits[..point], 10))
   proof parts_read_back(whole, digits[point..])
   "{whole}.{digits[point..]}"
 }
@@ -119,21 +118,13 @@ proof fn padding_reads_back(units: Integer, width: Int) {
   claim value_of_digits(digits, 10) == number and every c in digits { c.is_digit() }
   claim digits.size <= max(width, 1) or digits[0] != '0'
 
-  decimal_back(number)
-  prove every c in signed_decimal(number) { c.is_digit() }
   digits_are_chars(signed_decimal(number))
-  no_leading_zero(number)
   zeros_add_nothing(width - signed_decimal(number).size, signed_decimal(number))
 }
 
 proof fn digits_are_chars(digits: [u8]) {
   require every c in digits { c.is_digit() }
   claim digits.char_count() == digits.size
-}
-
-proof fn no_leading_zero(number: Int) {
-  require number >= 0
-  claim if number == 0 { decimal(number).size == 1 } else { decimal(number)[0] != '0' }
 }
 
 proof fn commas_add_nothing(digits: [u8]) {
@@ -143,9 +134,7 @@ proof fn commas_add_nothing(digits: [u8]) {
   claim digits == decimal(number)
   claim decimal_with_commas(number).filter(c => c.is_digit()) == digits
 
-  one_decimal(digits)
   decimal_without_commas(number)
-  filter_same(decimal_with_commas(number), c => c.is_digit(), c => c != ',')
 }
 
 proof fn parts_read_back(whole: [u8], fraction: [u8]) {
@@ -154,17 +143,10 @@ proof fn parts_read_back(whole: [u8], fraction: [u8]) {
   spec figure = whole + "." + fraction
   claim figure.filter(c => c.is_digit()) == whole.filter(c => c.is_digit()) + fraction
   claim places_in(figure) == fraction.size
-
-  prove figure.find('.') == some(whole.size)
-  prove figure[whole.size + 1..] == fraction
 }
 
 proof fn zeros_add_nothing(zeros: Int, digits: [u8]) {
   claim value_of_digits(repeated_byte('0', zeros) + digits, 10) == value_of_digits(digits, 10)
-}
-
-proof fn sign_adds_nothing(figure: [u8]) {
-  claim units_in(figure + "%") == units_in(figure) and places_in(figure + "%") == places_in(figure)
 }
 
 // `limit` is the accepted risk, in the figure's own units.

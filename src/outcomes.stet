@@ -26,10 +26,8 @@ pub proof fn every_sequence_counts_once(rounds: [Round], pile: Pile) {
     start = drawn_by(earlier)
     every_sequence_counts_once(earlier, pile)
     none_lost_between_rounds(earlier, pile, start, last.drawn)
-    prove rounds == earlier + [last]
     round_removes_its_tail(earlier, last, pile, 0)
     orders_split(pile.winner + pile.rest, start, last.drawn - start)
-    reaching_is_a_count(earlier, pile, last.drawn, last.needed)
   }
 }
 

@@ -97,7 +97,7 @@ pub fn Paths.tail(self, pile: Pile, lowest: Int, limit: Integer?) -> Tail {
 }
 
 // The number of sequences that follow any one path with this many votes.
-pub spec fn weight(pile: Pile, drawn: Int, votes: Int) -> Int {
+spec fn weight(pile: Pile, drawn: Int, votes: Int) -> Int {
   orders(pile.winner, votes) * orders(pile.rest, drawn - votes)
 }
 
@@ -142,7 +142,6 @@ proof fn none_reach(rounds: [Round], pile: Pile, drawn: Int, votes: Int) {
 
   if votes <= drawn {
     paths_give_sequences(rounds, pile, drawn, votes)
-    if votes > pile.winner { too_few_to_draw(pile.winner, votes) }
     none_reach(rounds, pile, drawn, votes + 1)
   }
 }

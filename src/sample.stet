@@ -89,7 +89,6 @@ pub fn parse(text: Str, pile_size: Int) -> Sample {
 
   var sample = Sample.new(pile_size), refused = List<RefusedLine>()
   for index, written in text.trim_prefix("\u{feff}").lines() {
-    invariant sample.pile_size == pile_size
     invariant refused.is_empty() == is_acceptable(lines[..index], pile_size)
     invariant if refused.is_empty() { sample.ballots == ballots_on(lines[..index]) }
 

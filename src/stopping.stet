@@ -143,6 +143,7 @@ pub fn Table.hand_count_chance(self) -> Chance {
   Chance { stopped: overall.out_of.sub(overall.stopped), out_of: overall.out_of }
 }
 
+// What the report needs in order to divide one count by another.
 pub proof fn chances_are_counts(plan: Table, index: Int) {
   require 0 <= index < plan.chances.size
 
@@ -225,8 +226,6 @@ fn add_round(
   prove paths.rounds[..earlier.size] == earlier
   prove stopped(paths.rounds, contest.tied()) == spent.value() + tied.sequences.value()
   spec lowered = earlier + [Round { drawn: paths.drawn, needed: tied.votes - 1 }]
-  prove stopped(lowered, contest.tied())
-    == spent.value() + reaching(earlier, contest.tied(), paths.drawn, tied.votes - 1)
   spec share = risk.percent.units * paths.rounds.size * out_of.value()
   prove out_of.value() == orders(contest.ballots(), paths.drawn)
   proof at_most_quotient(stopped(paths.rounds, contest.tied()), allowed.value(), share, planned)

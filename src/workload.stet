@@ -54,7 +54,6 @@ pub fn expected(plan: Table) -> Workload {
       extensions.remainder.value(),
     )
     proof round_adds_its_tail(plan.rounds[..index + 1], pile, length)
-    prove plan.rounds[..index + 1][..index] == plan.rounds[..index]
 
     stopped_by_now = chance.stopped.mul(extensions.quotient)
     prove stopped_by_now.value() == stopped_within(plan.rounds[..index + 1], pile, length)
@@ -92,11 +91,10 @@ proof fn round_adds_its_tail(rounds: [Round], pile: Pile, length: Int) {
   tail = reaching(earlier, pile, last.drawn, last.needed)
   orders_split(pile.winner + pile.rest - start, last.drawn - start, length - last.drawn)
   reaching_is_a_count(earlier, pile, last.drawn, last.needed)
-  prove drawn_by(rounds) == last.drawn
   prove stopped(rounds, pile)
     == stopped(earlier, pile) * continuations(pile, start, last.drawn) + tail
-  prove continuations(pile, start, length)
-    == continuations(pile, start, last.drawn) * continuations(pile, last.drawn, length)
+
+  // What the round adds is the sequences that it's the first to stop, each extended to `length`.
   prove added == tail * continuations(pile, last.drawn, length)
 }
 
@@ -116,8 +114,6 @@ proof fn drawn_lies_between(rounds: [Round], pile: Pile, length: Int, fewest: In
     earlier = rounds[..rounds.size - 1]
     drawn_lies_between(earlier, pile, length, fewest)
     round_adds_its_tail(rounds, pile, length)
-    added = stopped_within(rounds, pile, length) - stopped_within(earlier, pile, length)
-    prove fewest * added <= drawn_by(rounds) * added <= ballots * added
   }
 }
 

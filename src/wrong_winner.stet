@@ -3,8 +3,8 @@
 //
 // A path only stops once most of its draws are votes for the winner. The further behind the winner
 // really is, the fewer sequences follow such a path.
-import ./draws { Pile, Round, continuations, drawn_by, orders, reaching, stopped }
-import ./paths { path_count, paths_give_sequences, too_few_to_draw, weight }
+import ./draws { Pile, Round, orders, reaching, stopped }
+import ./paths { paths_give_sequences, too_few_to_draw }
 
 // Whether these piles are of one size, and the winner is at least as far behind in the first.
 pub spec fn is_further_behind(behind: Pile, closer: Pile) -> Bool {
@@ -25,10 +25,6 @@ pub proof fn further_behind_stops_less(rounds: [Round], behind: Pile, closer: Pi
     earlier = rounds[..rounds.size - 1]
     further_behind_stops_less(earlier, behind, closer)
     further_behind_reaches_less(earlier, behind, closer, last.drawn, last.needed)
-    extensions = continuations(closer, drawn_by(earlier), last.drawn)
-    prove continuations(behind, drawn_by(earlier), last.drawn) == extensions
-    prove extensions >= 0
-    prove stopped(earlier, behind) * extensions <= stopped(earlier, closer) * extensions
   }
 }
 
@@ -48,8 +44,6 @@ proof fn further_behind_reaches_less(
     paths_give_sequences(rounds, behind, drawn, votes)
     paths_give_sequences(rounds, closer, drawn, votes)
     further_behind_weighs_less(behind, closer, votes, drawn - votes)
-    prove path_count(rounds, drawn, votes) * weight(behind, drawn, votes)
-      <= path_count(rounds, drawn, votes) * weight(closer, drawn, votes)
   }
 }
 
@@ -63,6 +57,7 @@ proof fn further_behind_weighs_less(behind: Pile, closer: Pile, votes: Int, othe
 
   taken = votes - 1
   if votes > behind.winner {
+    // The winner doesn't have that many votes, so no sequence follows the path.
     too_few_to_draw(behind.winner, votes)
   } else if votes > others {
     further_behind_weighs_less(behind, closer, taken, others)
