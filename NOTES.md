@@ -17,7 +17,7 @@
 2. The risk that we're shown is the table's exact risk, and rounding never makes it look smaller.
 3. We're never asked for more votes than a round's share of the risk requires, except that a winner
    is never confirmed without more than half of the sample.
-4. A ballot entered twice is refused.
+4. A ballot entered twice is refused, and no ballot that we enter is dropped or moved.
 5. The winner is confirmed only at the end of a round, with the votes that the table asks for.
 6. A sample that never reaches the table's threshold always leads to a full hand count.
 

@@ -62,32 +62,42 @@ that it was drawn.
 
 ## What's proved
 
+The proofs cover every contest and sample, of any size, on runs that finish. They don't rule out a
+crash or running out of memory.
+
 - If the reported winner really tied or lost, by any margin and with any number of blanks, the share
   of all draw sequences that the table stops, over all rounds together, is at most the accepted risk.
-  src/draws.stet defines those sequences.
-- The table's chances of stopping are exact, both for a tie and for the reported totals.
-  So are the chance of a full hand count and the expected workload, which always lies between the
-  first round and the whole pile.
-- Each figure that's written for those is the exact value, rounded by less than one in its last place.
-  Risks and the chance of a full hand count go up, the chance of stopping as reported goes down, and
-  the workload goes to the nearest tenth. The overall risk is never rounded past the accepted one,
-  and `--exact` gives its true counts.
+  That takes the total number of ballots to be right. src/draws.stet defines those sequences.
+- The table's chances of stopping are exact, both for a tie and for the reported totals. So are the
+  chance of a full hand count and the expected workload, which always lies between the first round
+  and the whole pile.
+- The digits of each figure in the table's rows and in the three lines below it are the exact value,
+  rounded by less than one in the last place. Risks and the chance of a full hand count go up, the
+  chance of stopping as reported goes down, and the workload goes to the nearest tenth. The overall
+  risk is never rounded past the accepted one, and the line for `--exact` has its true counts.
 - The table has the rounds that were asked for. Each needs more than half of the sample, and beyond
   that, the fewest votes that keep to its share of the risk.
 - A table is refused only if the winner has no more than half of all the ballots, or the rounds draw
   more ballots than there are.
-- A sample's text is refused as a whole exactly when a ballot's number is repeated or outside the
-  pile, or a line can't be read. Otherwise the sample is the ballots on its lines, with none dropped,
-  added, changed or moved. src/entries.stet defines what a line means.
+- A sample is refused as a whole exactly when a ballot's number is repeated or outside the pile, or a
+  line can't be read. Otherwise it's the ballots on its lines, with none dropped, added, changed or
+  moved. src/entries.stet defines what a line means.
 - The verdict is "confirmed" exactly when a finished round has the votes that it needs. It's "full
-  hand count" exactly when every round is finished and none has.
-- The table is built from the options as they were read, and what's judged is the sample as it was
-  read. A refused sample gets no table and no verdict. Given a sample, the program exits with 0 only
-  for "confirmed" and with 4 only for "full hand count", and the judgment's last line says the same.
+  hand count" exactly when every round is finished and none has. The judgment's last line begins
+  with CONFIRMED or FULL HAND COUNT in just those cases.
+- Once the options are read, the table is built from them, and what's judged is the sample as it was
+  read. A refused sample gets no table and no verdict. Given a sample, the program then exits with 0
+  only for "confirmed", and with 4 only for "full hand count".
 
 ## What's only tested
 
-- Reading the options, which lines a refusal names, and the layout of the printed text.
-- The definitions that the proofs rest on. Tables and workloads are checked against every shuffle of
-  generated piles of up to 10 ballots.
-- Tables of up to 800 draws, from piles of real size, are compared with a separate calculation.
+- That src/draws.stet describes real drawing, and counts just the samples that get "confirmed".
+  Tables, workloads and verdicts are checked against every shuffle of generated piles of up to 10
+  ballots.
+- Reading the command line, including the risk's digits. Of `--rounds`, it's proved that the sizes
+  that are accepted are those that were written.
+- Laying the rows out under their headings, the commas and % signs in rounded figures, the rest of
+  the wording, and writing it all to standard output. For 67 contests, with up to 2,020 draws and
+  piles of up to 2^57 ballots, the whole printed table is compared with a separate calculation.
+- The judgment's lines for each round, how many more ballots it asks for, which lines a refusal
+  names, and which of the exit codes 1, 2 and 3 is used.
