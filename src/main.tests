@@ -123,6 +123,16 @@ test "a ballot entered twice leaves the sample unjudged, even after a threshold"
   })
 }
 
+test "a ballot after a vertical tab or a form feed isn't lost in a comment" with scenarios {
+  with_tool(() => {
+    line_break = each("\u{b}", "\u{c}")
+    input = "1 winner\n2 winner # torn{line_break}5 loser\n3 winner\n4 winner\n"
+    done = run_command("{small} -", input: input)
+    expect done.exit_code == 1 and done.stdout == ""
+    expect done.stderr.starts_with("ballots-enough: line 2: its comment")
+  })
+}
+
 const example: [u8] = embed "../example/sample.txt"
 
 test "the example prints what README.md shows" with scenarios {
