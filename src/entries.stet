@@ -23,14 +23,15 @@ pub spec fn ballot_on(line: [u8]) -> Ballot? {
 
 pub spec fn ballots_on(lines: [Str]) -> [Ballot] { lines.filter_map(line => ballot_on(line)) }
 
-// Whether this line's comment goes on after a character that may be shown as a line break.
+// Whether this character stays on its line, however it's shown: a tab, or anything but a control
+// character and Unicode's two separators.
+spec fn stays_on_line(char: Int) -> Bool {
+  char == 0x09 or 0x20 <= char <= 0x7e or (char >= 0xa0 and char != 0x2028 and char != 0x2029)
+}
+
 spec fn hides_a_line(line: [u8]) -> Bool {
   comment = line.cut('#').1 else return false
-  text = comment.trim_end()
-  text.has('\r')
-    or text.contains("\u{85}")
-    or text.contains("\u{2028}")
-    or text.contains("\u{2029}")
+  any char in utf8_chars(comment.trim_end()) { not stays_on_line(char) }
 }
 
 pub spec fn is_well_formed(line: [u8]) -> Bool {

@@ -1,3 +1,5 @@
+import unicode
+
 fn refusals(text: Str) -> List<Text> {
   _ = parse(text, 100) catch e { return e.lines.map(line => "{line}") }
   []
@@ -38,6 +40,23 @@ test "a ballot can't be lost in a comment that only looks as if it has ended" {
   before = each("1 winner # torn", "# Round 1")
   expect refusals("{before}{line_break}2 loser\n3 winner\n")
     == ["line 1: its comment runs on into the next line. End each line with LF or CR LF"]
+}
+
+// Unicode's own tables decide, so that no list of ours can leave a line break out.
+fn may_begin_a_line(char: Char) -> Bool {
+  char != '\t' and unicode.category(char) is :control | :line_separator | :paragraph_separator
+}
+
+test "a comment can hold any character but one that may begin a line" {
+  var misjudged = List<Text>()
+  for point in 0..=0x10ffff {
+    char = Char.of(u32(point)) else continue
+    if char == '\n' { continue }
+    is_refused = not refusals("1 winner # torn{char}2 loser").is_empty()
+    if is_refused != may_begin_a_line(char) { misjudged.push(point.hex(4)) }
+  }
+
+  expect misjudged == []
 }
 
 test "a carriage return at the end of a comment hides nothing" {
