@@ -28,8 +28,9 @@
   change it, though a mistake among them still has the sample refused.
 - A round that's too small to stop within its share of the risk is shown as "can't stop".
 - `007` and `7` are the same ballot, and a vote may be written in capitals.
-- Lines end with LF or CR LF. A comment that runs on past another kind of line break (a lone CR,
-  U+0085, U+2028 or U+2029) has the sample refused, since it could hide a ballot.
+- Lines end with LF or CR LF. A comment that holds another kind of line break, or any control
+  character but a tab, has the sample refused, since it could hide a ballot. Tabs, carriage returns
+  and form feeds at its very end are ignored.
 - The risk needs its % sign, lies between 0% and 100%, and has at most 16 decimal places.
 - An option that's given twice is refused.
 - Risks are rounded up, to three more places than the accepted risk has. The chance of a full hand

@@ -34,8 +34,7 @@ pub RefusedLine is Shown {
   fn text(self) -> LogLine {
     match @mistake {
       :unreadable => "line {@line}: expected a ballot's number, and then winner, loser or other"
-      :comment_runs_on =>
-        "line {@line}: its comment runs on into the next line. End each line with LF or CR LF"
+      :comment_runs_on => "line {@line}: its comment holds a line break or a control character. End each line with LF or CR LF"
       :not_in_pile(number, pile_size) =>
         "line {@line}: there's no ballot {number}, since they're numbered from 1 to {pile_size}"
       :entered_twice(number, first_line) =>
@@ -122,14 +121,15 @@ fn Sample.enter_line(edit self, written: Str, line: Int) {
   if not entry.is_blank() { @enter(parse_ballot(entry), line) }
 }
 
-// An editor may show a new line after one of these characters, though `lines` doesn't begin one. A
-// ballot that was entered there would be lost in the comment.
+// An editor or a terminal may show a new line after one of these characters, though `lines` doesn't
+// begin one. A ballot that was entered there would be lost in the comment.
 fn runs_on(comment: Str) -> Bool {
-  text = comment.trim_end()
-  text.has('\r')
-    or text.contains("\u{85}")
-    or text.contains("\u{2028}")
-    or text.contains("\u{2029}")
+  for char in comment.trim_end().chars {
+    is_control = char is '\u{0}'..='\u{1f}' | '\u{7f}'..='\u{9f}'
+    if (is_control and char != '\t') or char is '\u{2028}' | '\u{2029}' { return true }
+  }
+
+  false
 }
 
 fn parse_ballot(entry: Str) -> Ballot {

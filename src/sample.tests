@@ -38,8 +38,9 @@ test "a line that isn't a number and a vote is refused" {
 test "a ballot can't be lost in a comment that only looks as if it has ended" {
   line_break = each("\r", "\u{85}", "\u{2028}", "\u{2029}")
   before = each("1 winner # torn", "# Round 1")
-  expect refusals("{before}{line_break}2 loser\n3 winner\n")
-    == ["line 1: its comment runs on into the next line. End each line with LF or CR LF"]
+  expect refusals("{before}{line_break}2 loser\n3 winner\n") == [
+    "line 1: its comment holds a line break or a control character. End each line with LF or CR LF",
+  ]
 }
 
 // Unicode's own tables decide, so that no list of ours can leave a line break out.
