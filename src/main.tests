@@ -133,6 +133,14 @@ test "a ballot after a vertical tab or a form feed isn't lost in a comment" with
   })
 }
 
+test "a ballot whose number is written with a # isn't taken for a comment" with scenarios {
+  with_tool(() => {
+    done = run_command("{small} -", input: "1 winner\n2 winner\n#5 loser\n3 winner\n4 winner\n")
+    expect done.exit_code == 1 and done.stdout == ""
+    expect done.stderr.starts_with("ballots-enough: line 3: ")
+  })
+}
+
 const example: [u8] = embed "../example/sample.txt"
 
 test "the example prints what README.md shows" with scenarios {
