@@ -64,6 +64,19 @@ test "a carriage return at the end of a comment hides nothing" {
   expect parse("1 winner # torn\r\r\n2 loser # folded\r", 100).ballots.size == 2
 }
 
+type InPile = Int where 1 <= it <= 100
+
+test "a stray key anywhere on a ballot's line never makes it vanish" (number: InPile, vote: Vote) {
+  line = "{each("", "  ")}{number} {vote.name}{each("", " # torn")}"
+  for at in line.skip(0, " ")..=line.size {
+    for key in 0..128 {
+      typed = "{line[..at]}{Char(u8(key))}{line[at..]}"
+      entered = parse(typed, 1000) catch _ { continue }
+      expect (typed, entered.ballots.map(ballot => ballot.vote)) == (typed, [vote])
+    }
+  }
+}
+
 test "every refused line is reported" {
   expect refusals("0 winner\n\n5 loser\n101 winner\n5 loser\n") == [
     "line 1: there's no ballot 0, since they're numbered from 1 to 100",
