@@ -36,8 +36,8 @@ Rounds that add up to 5,000 ballots take under a second, 10,000 about 5 seconds 
 ## Judge a sample
 
 Write a line for each ballot, with its number in the pile and `winner`, `loser` or `other`, as in
-`417 winner`. A `#` starts a comment. Then give the same options and the file, or `-` for standard
-input:
+`417 winner`. A `#` starts a comment, which is never counted. A line that begins like `#417` could be
+either, so it's refused. Then give the same options and the file, or `-` for standard input:
 
     out/ballots-enough --winner 850 --loser 338 --other 12 --rounds 20,20,40 --risk 5% example/sample.txt
 

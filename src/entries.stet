@@ -34,8 +34,16 @@ spec fn hides_a_line(line: [u8]) -> Bool {
   any char in utf8_chars(comment.trim_end()) { not stays_on_line(char) }
 }
 
+// Whether this line is all comment, but may be meant as a ballot, as "#4711 winner" is.
+spec fn may_be_a_ballot(line: [u8]) -> Bool {
+  comment = line.cut('#').1 else return false
+  is_blank(line) and comment.size > 0 and comment[0].is_digit()
+}
+
 pub spec fn is_well_formed(line: [u8]) -> Bool {
-  not hides_a_line(line) and (is_blank(line) or ballot_on(line) is not none)
+  not hides_a_line(line)
+    and not may_be_a_ballot(line)
+    and (is_blank(line) or ballot_on(line) is not none)
 }
 
 // Whether every line can be read, and its ballot is in the pile and on no other line.

@@ -24,6 +24,7 @@ pub type Sample {
 pub type Mistake =
   | unreadable
   | comment_runs_on
+  | comment_or_ballot
   | not_in_pile(number: Int, pile_size: Int)
   | entered_twice(number: Int, first_line: Int)
 
@@ -35,6 +36,8 @@ pub RefusedLine is Shown {
     match @mistake {
       :unreadable => "line {@line}: expected a ballot's number, and then winner, loser or other"
       :comment_runs_on => "line {@line}: its comment holds a line break or a control character. End each line with LF or CR LF"
+      :comment_or_ballot =>
+        "line {@line}: write a ballot's number without a #, or put a space after a comment's #"
       :not_in_pile(number, pile_size) =>
         "line {@line}: there's no ballot {number}, since they're numbered from 1 to {pile_size}"
       :entered_twice(number, first_line) =>
@@ -117,7 +120,11 @@ fn Sample.enter_line(edit self, written: Str, line: Int) {
   claim @pile_size == old @pile_size
 
   (entry, comment) = written.cut('#')
-  if comment is some(text) and runs_on(text) { fail Mistake.comment_runs_on }
+  if comment is some(text) {
+    if runs_on(text) { fail Mistake.comment_runs_on }
+    if entry.is_blank() and text.get(0) is some('0'..='9') { fail Mistake.comment_or_ballot }
+  }
+
   if not entry.is_blank() { @enter(parse_ballot(entry), line) }
 }
 

@@ -64,6 +64,12 @@ test "a carriage return at the end of a comment hides nothing" {
   expect parse("1 winner # torn\r\r\n2 loser # folded\r", 100).ballots.size == 2
 }
 
+test "a line that begins with # and a digit is refused, but other comments aren't" {
+  expect refusals(each("#7 loser", " #007 loser # torn", "#7: loser"))
+    == ["line 1: write a ballot's number without a #, or put a space after a comment's #"]
+  expect refusals("#\n#Round 1\n# 1st round\n7 loser #2 in its box\n") == []
+}
+
 type InPile = Int where 1 <= it <= 100
 
 test "a stray key anywhere on a ballot's line never makes it vanish" (number: InPile, vote: Vote) {
