@@ -171,6 +171,15 @@ test "the example prints what README.md shows" with scenarios {
   })
 }
 
+test "the file that's named is the one that's judged, with or without --exact" with scenarios {
+  with_tool(() => {
+    write_file("drawn.txt", "1 loser\n")
+    winning = "1 winner\n2 winner\n3 winner\n4 winner\n"
+    done = run_command("{small}{each("", " --exact")} drawn.txt", input: winning)
+    expect done.exit_code == 3 and done.stdout.contains("\nSample: 1 ballot entered.\n")
+  })
+}
+
 test "a missing sample isn't taken for an empty one" with scenarios {
   with_tool(() => {
     expect run_command("{small} drawn.txt") == refusal("\"drawn.txt\": no such file or folder")
