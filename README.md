@@ -27,11 +27,12 @@ To build it:
     Chance of a full hand count if the report is right: 1.9%
 
 `--other` is for blank and spoiled ballots, and `--rounds` says how many more ballots each round
-draws. Add `--exact` to see the risk as a fraction. The rounds get equal shares of the risk, and what
-one can't use passes to the next. The workload is the average number of ballots looked at, where a
-full hand count is the whole pile.
+draws. Write 2500 and not 2,500, which is two rounds. Add `--exact` to see the risk as a fraction.
+The rounds get equal shares of the risk, and what one can't use passes to the next. The workload is
+the average number of ballots looked at, where a full hand count is the whole pile.
 
 Rounds that add up to 5,000 ballots take under a second, 10,000 about 5 seconds and 20,000 about 40.
+Thousands of tiny rounds take longer: 10,000 rounds of one ballot need half a minute and 500 MB.
 
 ## Judge a sample
 
@@ -68,10 +69,10 @@ crash or running out of memory.
 - If the reported winner really tied or lost, by any margin and with any number of blanks, the share
   of all draw sequences that the table stops, over all rounds together, is at most the accepted risk.
   That takes the total number of ballots to be right. src/draws.stet defines those sequences.
-- The table's chances of stopping are exact, both for a tie and for the reported totals. So are the
-  chance of a full hand count and the expected workload, which always lies between the first round
-  and the whole pile.
-- The digits of each figure in the table's rows and in the three lines below it are the exact value,
+- The table's chances of stopping are exact, both for the reported totals and for the worst tie, in
+  which the winner has half of all the ballots, rounded down. So are the chance of a full hand count
+  and the expected workload, which always lies between the first round and the whole pile.
+- Each figure that's worked out for the table's rows and the three lines below it is the exact value,
   rounded by less than one in the last place. Risks and the chance of a full hand count go up, the
   chance of stopping as reported goes down, and the workload goes to the nearest tenth. The overall
   risk is never rounded past the accepted one, and the line for `--exact` has its true counts.
@@ -81,7 +82,8 @@ crash or running out of memory.
   more ballots than there are.
 - A sample is refused as a whole exactly when a ballot's number is repeated or outside the pile, or a
   line can't be read. Otherwise it's the ballots on its lines, with none dropped, added, changed or
-  moved. src/entries.stet defines what a line means.
+  moved. Nothing after a `#` is a ballot, so `# 417 loser` is skipped. src/entries.stet defines what
+  a line means.
 - The verdict is "confirmed" exactly when a finished round has the votes that it needs. It's "full
   hand count" exactly when every round is finished and none has. The judgment's last line begins
   with CONFIRMED or FULL HAND COUNT in just those cases.
@@ -94,8 +96,10 @@ crash or running out of memory.
 - That src/draws.stet describes real drawing, and counts just the samples that get "confirmed".
   Tables, workloads and verdicts are checked against every shuffle of generated piles of up to 10
   ballots.
-- Reading the command line, including the risk's digits. Of `--rounds`, it's proved that the sizes
-  that are accepted are those that were written.
+- Reading the command line, including the risk's digits and which file is opened. Of `--rounds`, it's
+  proved that the sizes that are accepted are the numbers between its commas.
+- That one stray key on a ballot's line can't make it vanish. It can still change its number.
+- Repeating the reported totals and the accepted risk in the output.
 - Laying the rows out under their headings, the commas and % signs in rounded figures, the rest of
   the wording, and writing it all to standard output. For 67 contests, with up to 2,020 draws and
   piles of up to 2^57 ballots, the whole printed table is compared with a separate calculation.
