@@ -1,44 +1,48 @@
 # Notes
 
 ## Open questions about the spec
-- **How is the risk shared among the rounds?** The spec only limits the total. Each round gets an
-  equal share, and what a round can't use passes to the next.
-- **What is a tie when some ballots are blank or spoiled, or their number is odd?** The first count
-  may be wrong about blanks too, so a tie is the best that a wrong winner can do: half of all the
-  ballots, rounded down. So a winner who was reported with no more than that gets no table, even at
-  450 to 50 with 500 blanks. Blanks also cost work: at 510 to 190, with rounds of 100,100,200 and a
-  5% risk, 300 blanks take the chance of a full hand count from 0.1% to 89.2%. The alternative is to
-  leave blanks out of the sample's count, and test the winner against the loser alone.
-- **Is a round's size its own ballots, or the total so far?** Its own.
-- **May a round's size have a thousands comma?** No. `--rounds 2,500` is two rounds, of 2 and 500,
-  and `1,050` is 1 and 50, as the table then shows. The risk still holds. The alternative is another
-  separator between rounds, since `20,200` could mean either.
-- **How is a ballot identified?** By its number in the pile, from 1 to the number of ballots.
-- **Does a ballot entered twice spoil the whole sample?** Yes, until the line is corrected. It may be
-  a mistyped number, and skipping it would drop a ballot that was really drawn.
-- **May a comment hold what reads as a ballot?** Yes, so that a line can be set aside, as in
-  `# 417 loser`. But a ballot that gets there by mistake is skipped, and only the count of ballots
-  entered shows it. That happens if two files are joined, and the first ends in a comment with no
-  line break. The alternative is to refuse every comment that has a number followed by a vote.
-- **Should ballots entered after a confirming round be able to undo it?** They can't, even if they
-  are the whole pile and show that the winner lost. They're reported as "Not used". That is within
-  the accepted risk. The alternative is a warning when the sample disproves the reported totals.
-- **How large a sample has to be quick?** 20,000 draws take about half a minute and 40,000 about six
-  minutes, each time that a sample is judged. The alternative is to save the table between runs.
+- **Does "all other wording stays" cover two refusals that would now mislead?** Each keeps its words
+  and gets an ending. A line that can't be read also names `missing`, or a lost ballot would be
+  entered as `other`. Rounds that fit in the pile, but not in its votes, are told that the blanks
+  are set aside.
 
 ## Rules that must always hold
-1. If the contest was really tied, or the reported winner really lost, the chance of stopping, over
-   all rounds together, never exceeds the risk that we chose.
+1. If the reported winner really tied or lost, then however many ballots are really blank or missing,
+   the chance of stopping, over all rounds together, never exceeds the risk that's shown, which never
+   exceeds the one that we chose.
 2. The risk that we're shown is the table's exact risk, and rounding never makes it look smaller.
-3. We're never asked for more votes than a round's share of the risk requires, except that a winner
-   is never confirmed without more than half of the sample.
+3. A threshold is the fewest votes that keep to three limits: the round's share of the risk, more
+   than half of the votes drawn, and (2k − n)² × (T − 1) ≥ n × (T − n) for k votes out of n. T is the
+   number of all ballots, rounded down to an even number.
 4. A ballot entered twice is refused, and no ballot that we enter is dropped or moved.
 5. The winner is confirmed only at the end of a round, with the votes that the table asks for.
 6. A sample that never reaches the table's threshold always leads to a full hand count.
+7. Entering a blank among a sample's votes never changes a round's count, and never leads to a
+   confirmation that the votes alone wouldn't.
+8. We're never asked to draw more ballots than are left, and a round that can't be finished leads to
+   a full hand count.
 
 ## Other rules
-- A ballot entered as `other` (blank, spoiled or not found) takes its place in a round, and doesn't
-  help the winner.
+- `other` is a ballot that's in hand and is blank or spoiled. It's set aside, and takes no place in a
+  round. `missing` is one that can't be found or agreed on, and counts exactly as `loser`. Both obey
+  the other rules for lines, whether or not `--other` was given.
+- A table is refused exactly when the winner has no more votes than the loser, or the rounds add up
+  to more than their votes together.
+- The tie that's shown has T/2 votes each, whatever `--other` says, and a round that goes past T adds
+  nothing to its risk. `--exact` counts sequences of its votes, as long as all the rounds but at most T.
+- The chances "as reported" are for drawing from the reported votes for the two. The workload
+  includes the ballots that are set aside.
+- Each round gets an equal share of the risk, and what a round can't use passes to the next.
+- A round's size is its own votes, and not the total so far. It has no thousands comma, so
+  `--rounds 2,500` is two rounds, and `1,050` is 1 and 50.
+- A ballot is identified by its number in the pile, from 1 to the number of all ballots.
+- A ballot entered twice spoils the whole sample, until the line is corrected.
+- A comment may hold what reads as a ballot, as in `# 417 loser`, and it's skipped.
+- A round ends at its last vote. After a confirming round or the table's last, "Not used" counts every
+  ballot entered later, of any kind. A round that can't be finished gets no line, and no "Not used".
+- Ballots entered after a confirming round never undo it, even if they're the whole pile and show that
+  the winner lost.
+- Today's speed is enough, so the table is built again each time that a sample is judged.
 - A threshold is only judged once its round is complete. Ballots entered after the verdict don't
   change it, though a mistake among them still has the sample refused.
 - A round that's too small to stop within its share of the risk is shown as "can't stop".
@@ -51,4 +55,4 @@
 - Risks are rounded up, to three more places than the accepted risk has. The chance of a full hand
   count is rounded up too, the chance of stopping as reported down, and the workload to the nearest
   tenth.
-- If the rounds add up to 15,000 ballots or more, standard error first says that it will take a while.
+- If the rounds add up to 15,000 votes or more, standard error first says that it will take a while.
