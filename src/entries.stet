@@ -9,6 +9,7 @@ spec fn vote_named(word: [u8]) -> Vote? {
   if word == "winner" { return :winner }
   if word == "loser" { return :loser }
   if word == "other" { return :other }
+  if word == "missing" { return :missing }
   none
 }
 

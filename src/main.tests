@@ -8,6 +8,7 @@ fn refusal(message: Str) -> CommandResult {
 }
 
 const small = "--winner 8 --loser 2 --rounds 2,2,3 --risk 10%"
+const with_blanks = "--winner 15 --loser 2 --other 3 --rounds 4,4 --risk 10%"
 
 // From a tie, 4 of 4 has the chance 5/210, and 5 of 7 has 1/12, of which 1/84 has stopped already.
 const small_table = """
@@ -106,6 +107,21 @@ test "a sample that never reaches a threshold leads to a full hand count" with s
       "Not used: 2 ballots entered after round 3.",
       "FULL HAND COUNT: no round reached its threshold, so count every ballot by hand.",
     ])
+  })
+}
+
+test "a missing ballot counts exactly as one for the loser" with scenarios {
+  with_tool(() => {
+    votes = each("winner winner winner loser", "winner loser winner winner loser winner winner")
+    expect judge_votes(votes.replace("loser", "missing")) == judge_votes(votes)
+  })
+}
+
+test "a blank ballot can't be entered again as missing" with scenarios {
+  with_tool(() => {
+    done = run_command("{with_blanks} -", input: "7 other\n12 winner\n007 missing\n")
+    expect done.exit_code == 1 and done.stdout == ""
+    expect done.stderr.starts_with("ballots-enough: line 3: ballot 7 was already entered on line 1")
   })
 }
 

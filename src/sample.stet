@@ -1,8 +1,9 @@
 // The ballots that the team has drawn, and the text that they're entered in.
 import ./entries { ballot_on, ballots_on, is_acceptable, is_well_formed }
 
-// What the team saw on a ballot. `other` is one that's blank, spoiled or can't be found.
-pub type Vote = winner | loser | other
+// What the team saw on a ballot. `other` is one that's in hand, and is blank or spoiled. `missing`
+// is one that can't be found or agreed on. It may be the loser's, so that's how it counts.
+pub type Vote = winner | loser | other | missing
 
 pub data Ballot { number: Int, vote: Vote }
 
@@ -34,7 +35,7 @@ pub data Refused { lines: List<RefusedLine> }
 pub RefusedLine is Shown {
   fn text(self) -> LogLine {
     match @mistake {
-      :unreadable => "line {@line}: expected a ballot's number, and then winner, loser or other"
+      :unreadable => "line {@line}: expected a ballot's number, and then winner, loser or other, or missing if it can't be found or agreed on"
       :comment_runs_on => "line {@line}: its comment holds a line break or a control character. End each line with LF or CR LF"
       :comment_or_ballot =>
         "line {@line}: write a ballot's number without a #, or put a space after a comment's #"

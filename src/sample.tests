@@ -6,18 +6,19 @@ fn refusals(text: Str) -> List<Text> {
 }
 
 test "ballots keep the order that they were drawn in" {
-  text = "\u{feff}# Round 1\r\n100 winner\r\n\r\n  1\tLoser  # torn\n042 other"
+  text = "\u{feff}# Round 1\r\n100 winner\r\n\r\n  1\tLoser  # torn\n042 other\n9 MISSING"
   expect parse(text, 100).ballots == [
     Ballot { number: 100, vote: :winner },
     Ballot { number: 1, vote: :loser },
     Ballot { number: 42, vote: :other },
+    Ballot { number: 9, vote: :missing },
   ]
 }
 
 expect parse("", 100).ballots.is_empty()
 
 test "a ballot entered twice is refused, however it's written and whatever its vote" {
-  again = each("7 winner", "7 loser", "007 other")
+  again = each("7 winner", "7 loser", "007 other", "7 missing")
   expect refusals("7 winner\n8 loser\n{again}\n")
     == ["line 3: ballot 7 was already entered on line 1"]
 }
@@ -32,7 +33,9 @@ test "a line that isn't a number and a vote is refused" {
     "1,000 winner",
     "99999999999999999999 winner",
   )
-  expect refusals(line) == ["line 1: expected a ballot's number, and then winner, loser or other"]
+  expect refusals(line) == [
+    "line 1: expected a ballot's number, and then winner, loser or other, or missing if it can't be found or agreed on",
+  ]
 }
 
 test "a ballot can't be lost in a comment that only looks as if it has ended" {

@@ -8,6 +8,7 @@ fn judged(letters: Str) -> Verdict {
     vote: Vote = match letter {
       'W' => :winner
       'L' => :loser
+      '?' => :missing
       else => :other
     }
 
@@ -31,6 +32,11 @@ test "a threshold only counts once its round is complete" {
 test "a blank ballot takes a place in its round, and doesn't help the winner" {
   expect judged("WWW-W") == :unfinished(2)
   expect judged("WWW-W--") == :hand_count
+}
+
+test "a missing ballot takes a place in its round, and doesn't help the winner" {
+  expect judged("WWW?W") == :unfinished(2)
+  expect judged("WWW?W??") == :hand_count
 }
 
 test "ballots that come after the verdict don't change it" {

@@ -135,7 +135,7 @@ def check_verdicts(*setup):
         for at, (size, drawn) in enumerate(zip(sizes, ends)):
             wanted = needed[at] if at == met else needed[at] - 1
             more = wanted - votes.count("winner")
-            votes += ["winner"] * more + [["loser", "other"][count % 2] for count in range(size - more)]
+            votes += ["winner"] * more + [["loser", "other", "missing"][count % 3] for count in range(size - more)]
             lines.append(f"Round {at + 1}: {wanted:,} of {drawn:,} for the winner, {needed[at]:,} needed.")
             if at == met:
                 lines.append(f"CONFIRMED: round {at + 1} reached its threshold, so the check can stop.")
