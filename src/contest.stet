@@ -14,9 +14,10 @@ pub fn Contest.reported(self) -> Pile {
   Pile { winner: @winner, rest: @loser + @other }
 }
 
-// The pile that's hardest to tell from a win. It doesn't trust the reported number of blanks.
+// The pile that's hardest to tell from a win. It doesn't trust the reported number of blanks,
+// so it has all the ballots, but for one if their number is odd.
 pub fn Contest.tied(self) -> Pile {
-  claim result.winner + result.rest == @ballots() and result.winner <= result.rest
+  claim result.winner == result.rest and @ballots() - 1 <= 2 * result.winner <= @ballots()
 
   // A reported winner who didn't really win has no more votes than in this pile.
   claim every won: Size, lost: Size {
@@ -24,7 +25,7 @@ pub fn Contest.tied(self) -> Pile {
   }
 
   half = @ballots() / 2
-  Pile { winner: half, rest: @ballots() - half }
+  Pile { winner: half, rest: half }
 }
 
 // How many more ballots each round draws.

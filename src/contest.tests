@@ -1,5 +1,5 @@
 expect Contest { winner: 60, loser: 40 }.tied() == Pile { winner: 50, rest: 50 }
-expect Contest { winner: 60, loser: 40, other: 5 }.tied() == Pile { winner: 52, rest: 53 }
+expect Contest { winner: 60, loser: 40, other: 5 }.tied() == Pile { winner: 52, rest: 52 }
 expect Contest { winner: 60, loser: 40, other: 5 }.reported() == Pile { winner: 60, rest: 45 }
 
 expect RoundSizes.read("100") == RoundSizes { sizes: [100] }

@@ -46,7 +46,12 @@ pub spec fn drawn_by(rounds: [Round]) -> Int {
   if rounds.last() is some(last) { last.drawn } else { 0 }
 }
 
-// The number of sequences, as long as all the rounds together, that one of the rounds stops.
+// The number of sequences that are as long as all the rounds together, or else use up the pile.
+pub spec fn all_sequences(rounds: [Round], pile: Pile) -> Int {
+  continuations(pile, 0, drawn_by(rounds))
+}
+
+// The number of those that one of the rounds stops. A round that goes past the pile stops none.
 pub spec fn stopped(rounds: [Round], pile: Pile) -> Int {
   last = rounds.last() else return 0
   earlier = rounds[..rounds.size - 1]
@@ -59,9 +64,12 @@ pub spec fn unstopped(rounds: [Round], pile: Pile) -> Int {
   reaching(rounds, pile, drawn_by(rounds), 0)
 }
 
-// The number of ways to extend one sequence of `drawn` ballots until it has `length`.
+// The number of ways to extend one sequence of `drawn` ballots until it has `length`, or the pile
+// is used up.
 pub spec fn continuations(pile: Pile, drawn: Int, length: Int) -> Int {
-  orders(pile.winner + pile.rest - drawn, length - drawn)
+  claim result > 0
+
+  orders(pile.winner + pile.rest - drawn, min(length, pile.winner + pile.rest) - drawn)
 }
 
 pub proof fn orders_split(ballots: Int, first: Int, more: Int) {
@@ -82,6 +90,14 @@ pub fn count_orders(ballots: Int, count: Int) -> Integer {
   for taken in 0..count { product = product.mul_int(ballots - taken) }
 
   product
+}
+
+pub fn count_continuations(pile: Pile, drawn: Int, length: Int) -> Integer {
+  require 0 <= drawn <= length, drawn <= pile.winner + pile.rest
+  claim result.value() == continuations(pile, drawn, length)
+
+  left = pile.winner + pile.rest - drawn
+  count_orders(left, min(length - drawn, left))
 }
 
 expect "{count_orders(5, 0)} {count_orders(5, 3)} {count_orders(5, 6)}" == "1 60 0"

@@ -11,7 +11,7 @@ type Ballots = Int where 1 <= it <= 10
 type WholePercent = Int where 1 <= it <= 99
 
 // Every order of a pile, as a list of whether each ballot is the winner's. All are equally likely.
-fn shuffles(ballots: Ballots, for_winner: Int) -> List<List<Bool>> {
+fn shuffles(ballots: Int, for_winner: Int) -> List<List<Bool>> {
   var all = List<List<Bool>>()
   for bits in 0..(1 << ballots) {
     order = List.filled_by(ballots, at => ((bits >> at) & 1) == 1)
@@ -24,7 +24,9 @@ fn shuffles(ballots: Ballots, for_winner: Int) -> List<List<Bool>> {
 // How many ballots have been drawn when this order stops, if it does. A row is (drawn, needed).
 fn stopping_point(order: [Bool], rows: [(Int, Int)]) -> Int? {
   for (drawn, needed) in rows {
-    if order[..drawn].count(is_winner => is_winner) >= needed { return drawn }
+    if drawn <= order.size and order[..drawn].count(is_winner => is_winner) >= needed {
+      return drawn
+    }
   }
 
   none
@@ -35,7 +37,7 @@ fn count_stopped(orders: [List<Bool>], rows: [(Int, Int)]) -> Int {
 }
 
 fn model_rows(ballots: Ballots, ends: [Int], percent: Int) -> List<(Int, Int)> {
-  ties = shuffles(ballots, ballots / 2)
+  ties = shuffles(ballots - ballots % 2, ballots / 2)
   var rows = List<(Int, Int)>()
   for index, drawn in ends {
     rows.push((drawn, drawn / 2 + 1))
@@ -83,7 +85,7 @@ test "the thresholds, the chances and the workload match every shuffle" (setup: 
   rows = model_rows(setup.ballots, setup.ends(), setup.percent)
   expect built.rounds.map(round => (round.drawn, round.needed)) == rows
 
-  tied = shuffles(setup.ballots, setup.ballots / 2)
+  tied = shuffles(setup.ballots - setup.ballots % 2, setup.ballots / 2)
   reported = shuffles(setup.ballots, setup.winner())
   for index, chances in built.chances {
     expect is_share_stopped(chances.if_tied, tied, rows[..index + 1])

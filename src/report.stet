@@ -1,6 +1,6 @@
 // Words the results for people.
 import unicode
-import ./draws { drawn_by, orders, stopped, unstopped }
+import ./draws { all_sequences, drawn_by, stopped, unstopped }
 import ./figures {
   is_nearest, is_rounded_down, is_rounded_up, is_within, percent, places_in, ratio, risk_shown,
 }
@@ -8,9 +8,6 @@ import ./sample { Sample }
 import ./stopping { Table, chances_are_counts }
 import ./verdict { Verdict, winner_votes }
 import ./workload { drawn_until_stopped }
-
-// The number of draw sequences that are as long as all the rounds together.
-spec fn all_sequences(plan: Table) -> Int { orders(plan.contest.ballots(), drawn_by(plan.rounds)) }
 
 pub fn stopping_table(plan: Table) -> Text {
   // Each figure stands after its own words.
@@ -42,7 +39,8 @@ fn summary(plan: Table) -> Text {
 }
 
 fn tie_risk(plan: Table) -> Text {
-  claim is_rounded_up(result, 100 * stopped(plan.rounds, plan.contest.tied()), all_sequences(plan))
+  spec tie = plan.contest.tied()
+  claim is_rounded_up(result, 100 * stopped(plan.rounds, tie), all_sequences(plan.rounds, tie))
   claim places_in(result) >= 3 and is_within(result, plan.risk)
 
   proof chances_are_counts(plan, plan.chances.size - 1)
@@ -53,18 +51,15 @@ fn average_workload(plan: Table) -> Text {
   spec pile = plan.contest.reported()
   spec looked_at = drawn_until_stopped(plan.rounds, pile, drawn_by(plan.rounds))
     + unstopped(plan.rounds, pile) * plan.contest.ballots()
-  claim is_nearest(result, looked_at, all_sequences(plan)) and places_in(result) == 1
+  claim is_nearest(result, looked_at, all_sequences(plan.rounds, pile)) and places_in(result) == 1
 
   work = workload.expected(plan)
   ratio(work.ballots, work.sequences, 1, :half_up)
 }
 
 fn hand_count_chance(plan: Table) -> Text {
-  claim is_rounded_up(
-    result,
-    100 * unstopped(plan.rounds, plan.contest.reported()),
-    all_sequences(plan),
-  )
+  spec pile = plan.contest.reported()
+  claim is_rounded_up(result, 100 * unstopped(plan.rounds, pile), all_sequences(plan.rounds, pile))
   claim places_in(result) == 1
 
   proof chances_are_counts(plan, plan.chances.size - 1)
@@ -74,7 +69,8 @@ fn hand_count_chance(plan: Table) -> Text {
 // The counts behind the risk of confirming a tie. They can run to thousands of digits.
 pub fn exact_risk(plan: Table) -> Text {
   spec top = signed_decimal(stopped(plan.rounds, plan.contest.tied()))
-  claim result.bytes.ends_with(": " + top + "/" + signed_decimal(all_sequences(plan)) + "\n")
+  spec bottom = signed_decimal(all_sequences(plan.rounds, plan.contest.tied()))
+  claim result.bytes.ends_with(": " + top + "/" + bottom + "\n")
 
   chance = plan.chances[plan.chances.size - 1].if_tied
   "Exact risk, as draw sequences of a tie that stop over all of them: {chance.stopped}/{chance.out_of}\n"
@@ -147,7 +143,8 @@ spec fn describes_round(row: [Text], plan: Table, index: Int) -> Bool {
   if row.size != 6 or not (0 <= index < plan.rounds.size) { return false }
   round = plan.rounds[index]
   so_far = plan.rounds[..index + 1]
-  sequences = orders(plan.contest.ballots(), round.drawn)
+  tie = plan.contest.tied()
+  reported = plan.contest.reported()
   row[0] == signed_decimal(index + 1)
     and row[1] == decimal_with_commas(round.drawn - drawn_by(plan.rounds[..index]))
     and row[2] == decimal_with_commas(round.drawn)
@@ -156,9 +153,9 @@ spec fn describes_round(row: [Text], plan: Table, index: Int) -> Bool {
     } else {
       row[3] == "can't stop"
     })
-    and is_rounded_up(row[4], 100 * stopped(so_far, plan.contest.tied()), sequences)
+    and is_rounded_up(row[4], 100 * stopped(so_far, tie), all_sequences(so_far, tie))
     and places_in(row[4]) >= 3
-    and is_rounded_down(row[5], 100 * stopped(so_far, plan.contest.reported()), sequences)
+    and is_rounded_down(row[5], 100 * stopped(so_far, reported), all_sequences(so_far, reported))
     and places_in(row[5]) == 1
 }
 

@@ -6,8 +6,8 @@
 import big { Integer }
 import ./contest { Contest, Risk, RoundSizes, certain }
 import ./draws {
-  Pile, Round, continuations, count_orders, drawn_by, orders, orders_are_positive, orders_split,
-  reaching, stopped, unstopped,
+  Pile, Round, all_sequences, continuations, count_continuations, drawn_by, orders,
+  orders_are_positive, orders_split, reaching, stopped, unstopped,
 }
 import ./outcomes { every_sequence_counts_once }
 import ./paths { Paths }
@@ -27,7 +27,7 @@ pub type Table {
 }
   // If the contest was really tied, the chance of stopping never exceeds the risk.
   claim stopped(@rounds, @contest.tied()) * certain
-    <= @risk.percent.units * orders(@contest.ballots(), drawn_by(@rounds))
+    <= @risk.percent.units * all_sequences(@rounds, @contest.tied())
 
   // Nor does it if the reported winner really lost, however many of the rest are blank.
   claim every real: Pile {
@@ -48,7 +48,7 @@ pub type Table {
 
 pub spec fn is_exact(chance: Chance, rounds: [Round], pile: Pile) -> Bool {
   chance.stopped.value() == stopped(rounds, pile)
-    and chance.out_of.value() == orders(pile.winner + pile.rest, drawn_by(rounds))
+    and chance.out_of.value() == all_sequences(rounds, pile)
 }
 
 pub spec fn are_exact(chances: Chances, rounds: [Round], contest: Contest) -> Bool {
@@ -59,7 +59,7 @@ pub spec fn are_exact(chances: Chances, rounds: [Round], contest: Contest) -> Bo
 // Whether these first rounds, out of `planned`, keep to their shares of the risk.
 pub spec fn fits_share(rounds: [Round], planned: Int, contest: Contest, risk: Risk) -> Bool {
   stopped(rounds, contest.tied()) * certain * planned
-    <= risk.percent.units * rounds.size * orders(contest.ballots(), drawn_by(rounds))
+    <= risk.percent.units * rounds.size * all_sequences(rounds, contest.tied())
 }
 
 // Whether the last of these rounds asks for the fewest votes that it may.
@@ -135,7 +135,7 @@ pub fn Table.new(contest: Contest, sizes: RoundSizes, risk: Risk) -> Table {
 // The chance that no round stops, if the reported totals are right.
 pub fn Table.hand_count_chance(self) -> Chance {
   claim result.stopped.value() == unstopped(@rounds, @contest.reported())
-  claim result.out_of.value() == orders(@contest.ballots(), drawn_by(@rounds))
+  claim result.out_of.value() == all_sequences(@rounds, @contest.reported())
   claim 0 <= result.stopped.value() <= result.out_of.value()
 
   proof every_sequence_counts_once(@rounds, @contest.reported())
@@ -192,25 +192,22 @@ fn add_round(
 
   spec earlier = paths.rounds
   spec start = paths.drawn
-  extensions = count_orders(contest.ballots() - paths.drawn, size)
+  tied_before = extended(before.if_tied, contest.tied(), paths.drawn, size)
+  reported_before = extended(before.if_as_reported, contest.reported(), paths.drawn, size)
   for done in 0..size {
     invariant paths.drawn == start + done and paths.rounds == earlier
 
     paths.draw()
   }
 
-  // The earlier counts are of shorter sequences, so each is scaled up to this round's length.
-  out_of = before.if_tied.out_of.mul(extensions)
-  spent = before.if_tied.stopped.mul(extensions)
+  out_of = tied_before.out_of
+  spent = tied_before.stopped
   allowed = allowance(out_of, risk, paths.rounds.size + 1, planned)
 
-  proof orders_split(contest.ballots(), start, size)
-  proof orders_are_positive(contest.ballots() - start, size)
-  proof orders_are_positive(contest.ballots(), start)
   proof shares_grow(
     before.if_tied.stopped.value(),
     before.if_tied.out_of.value(),
-    extensions.value(),
+    continuations(contest.tied(), start, paths.drawn),
     risk.percent.units,
     earlier.size,
     planned,
@@ -227,7 +224,7 @@ fn add_round(
   prove stopped(paths.rounds, contest.tied()) == spent.value() + tied.sequences.value()
   spec lowered = earlier + [Round { drawn: paths.drawn, needed: tied.votes - 1 }]
   spec share = risk.percent.units * paths.rounds.size * out_of.value()
-  prove out_of.value() == orders(contest.ballots(), paths.drawn)
+  prove out_of.value() == all_sequences(paths.rounds, contest.tied())
   proof at_most_quotient(stopped(paths.rounds, contest.tied()), allowed.value(), share, planned)
   proof at_most_quotient(stopped(lowered, contest.tied()), allowed.value(), share, planned)
   prove fits_share(paths.rounds, planned, contest, risk)
@@ -236,10 +233,22 @@ fn add_round(
   Chances {
     if_tied: Chance { stopped: spent.add(tied.sequences), out_of },
     if_as_reported: Chance {
-      stopped: before.if_as_reported.stopped.mul(extensions).add(reported.sequences),
-      out_of,
+      stopped: reported_before.stopped.add(reported.sequences),
+      out_of: reported_before.out_of,
     },
   }
+}
+
+// Scales a chance that counts sequences of `drawn` ballots up to those that have `more`.
+fn extended(chance: Chance, pile: Pile, drawn: Int, more: Size) -> Chance {
+  require 0 <= drawn <= pile.winner + pile.rest
+  proved require chance.out_of.value() == continuations(pile, 0, drawn)
+  claim result.stopped.value() == chance.stopped.value() * continuations(pile, drawn, drawn + more)
+  claim result.out_of.value() == chance.out_of.value() * continuations(pile, drawn, drawn + more)
+  claim result.out_of.value() == continuations(pile, 0, drawn + more)
+
+  extensions = count_continuations(pile, drawn, drawn + more)
+  Chance { stopped: chance.stopped.mul(extensions), out_of: chance.out_of.mul(extensions) }
 }
 
 // The most sequences, out of these, that a tie may stop in `rounds` of the `planned` rounds.

@@ -39,16 +39,20 @@ class Draws:
         self.drawn += size
 
     def chance(self, votes):
-        return Fraction(self.going.get(votes, 0), self.sets)
+        return self.share(self.going.get(votes, 0))
 
     def stop(self, needed):
         """Removes the samples that have these votes, and returns their chance."""
-        return Fraction(sum(self.going.pop(votes, 0) for votes in range(needed, self.drawn + 1)), self.sets)
+        return self.share(sum(self.going.pop(votes, 0) for votes in range(needed, self.drawn + 1)))
+
+    def share(self, samples):
+        return Fraction(samples, self.sets) if self.drawn <= self.ballots else Fraction(0)
 
 
 def reference(ballots, sizes, risk):
     """Returns the thresholds, and the chance that each round confirms a tie."""
-    tie, spent, needed, chances = Draws(ballots, ballots // 2), Fraction(0), [], []
+    even = ballots - ballots % 2
+    tie, spent, needed, chances = Draws(even, even // 2), Fraction(0), [], []
     for number, size in enumerate(sizes, 1):
         tie.draw(size)
         votes = tie.drawn
@@ -96,7 +100,8 @@ def expected_table(winner, loser, other, sizes, percent):
     widths = [max(map(len, column)) for column in zip(*rows)]
     hand_count = 1 - sum(reported)
     workload = sum(chance * drawn for chance, drawn in zip(reported, ends)) + hand_count * ballots
-    sequences = perm(ballots, ends[-1])
+    even = ballots - ballots % 2
+    sequences = perm(even, min(ends[-1], even))
     blanks = f", {other:,} blank or spoiled" if other else ""
     lines = [
         f"Reported: {winner:,} for the winner, {loser:,} for the loser{blanks}.",
