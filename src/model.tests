@@ -37,11 +37,13 @@ fn count_stopped(orders: [List<Bool>], rows: [(Int, Int)]) -> Int {
 }
 
 fn model_rows(ballots: Ballots, ends: [Int], percent: Int) -> List<(Int, Int)> {
-  ties = shuffles(ballots - ballots % 2, ballots / 2)
+  even = ballots - ballots % 2
+  ties = shuffles(even, even / 2)
   var rows = List<(Int, Int)>()
   for index, drawn in ends {
     rows.push((drawn, drawn / 2 + 1))
-    while count_stopped(ties, rows) * 100 * ends.size > percent * (index + 1) * ties.size {
+    while count_stopped(ties, rows) * 100 * ends.size > percent * (index + 1) * ties.size
+        or (2 * rows[index].1 - drawn).pow(2) * (even - 1) < drawn * (even - drawn) {
       rows[index].1 += 1
     }
   }

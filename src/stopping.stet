@@ -2,7 +2,7 @@
 //
 // The risk is shared equally among the rounds, and what one can't use passes to the next: after
 // round r of n, the chance that a tie has been confirmed is at most r/n of the risk. Each round
-// asks for the fewest votes that keep to that, and always for more than half of the sample.
+// asks for the fewest votes that keep to that, and always for a clear lead in the sample.
 import big { Integer }
 import ./contest { Contest, Risk, RoundSizes, certain }
 import ./draws {
@@ -11,7 +11,7 @@ import ./draws {
 }
 import ./outcomes { every_sequence_counts_once }
 import ./paths { Paths }
-import ./wrong_winner { further_behind_stops_less }
+import ./wrong_winner { further_behind_stops_less, is_clear_lead }
 
 // An exact chance of stopping, as counts of draw sequences.
 pub data Chance { stopped: Integer, out_of: Integer }
@@ -66,7 +66,9 @@ pub spec fn fits_share(rounds: [Round], planned: Int, contest: Contest, risk: Ri
 pub spec fn asks_fewest(rounds: [Round], planned: Int, contest: Contest, risk: Risk) -> Bool {
   last = rounds.last() else return true
   if not fits_share(rounds, planned, contest, risk) { return false }
-  if last.needed <= last.drawn / 2 + 1 { return true }
+  tie_size = 2 * contest.tied().winner
+  if not is_clear_lead(last.needed, last.drawn, tie_size) { return false }
+  if not is_clear_lead(last.needed - 1, last.drawn, tie_size) { return true }
   lowered = rounds[..rounds.size - 1] + [Round { ..last, needed: last.needed - 1 }]
   not fits_share(lowered, planned, contest, risk)
 }
@@ -215,7 +217,8 @@ fn add_round(
   prove spent.value() <= allowed.value()
 
   // The tie sets the threshold, and the reported pile is then counted down to the same one.
-  tied = paths.tail(contest.tied(), paths.drawn / 2 + 1, allowed.sub(spent))
+  lowest = least_clear_lead(paths.drawn, 2 * contest.tied().winner)
+  tied = paths.tail(contest.tied(), lowest, allowed.sub(spent))
   reported = paths.tail(contest.reported(), tied.votes, none)
   paths.end_round(tied.votes)
 
@@ -228,7 +231,7 @@ fn add_round(
   proof at_most_quotient(stopped(paths.rounds, contest.tied()), allowed.value(), share, planned)
   proof at_most_quotient(stopped(lowered, contest.tied()), allowed.value(), share, planned)
   prove fits_share(paths.rounds, planned, contest, risk)
-  prove tied.votes == paths.drawn / 2 + 1 or not fits_share(lowered, planned, contest, risk)
+  prove tied.votes == lowest or not fits_share(lowered, planned, contest, risk)
 
   Chances {
     if_tied: Chance { stopped: spent.add(tied.sequences), out_of },
@@ -236,6 +239,20 @@ fn add_round(
       stopped: reported_before.stopped.add(reported.sequences),
       out_of: reported_before.out_of,
     },
+  }
+}
+
+// The fewest votes, out of `drawn`, that are a clear lead for a tie of `size` ballots.
+fn least_clear_lead(drawn: Int, size: Int) -> Int {
+  require 0 < drawn <= size + 1
+  claim result <= drawn and is_clear_lead(result, drawn, size)
+  claim every fewer in 0..result { not is_clear_lead(fewer, drawn, size) }
+
+  var votes = drawn / 2 + 1
+  loop {
+    lead = i128(2 * votes - drawn)
+    if lead * lead * (size - 1) >= i128(drawn) * (size - drawn) { return votes }
+    votes += 1
   }
 }
 

@@ -24,8 +24,11 @@ test "a round that draws the whole pile asks for a majority, at no risk" {
   expect plan(6, 4, "10", "5%").tie_risk() == "0/3628800"
 }
 
-test "however high the risk, the winner needs more than half of the sample" {
-  expect plan(60, 40, "10,11", "99%").thresholds() == [6, 11]
+test "however high the risk, the winner needs a clear lead in the sample" {
+  expect plan(60, 40, "10,11", "99%").thresholds() == [7, 13]
+  expect plan(60, 40, "99", "99%").thresholds() == [50]  // Both sides of the limit are 99.
+  expect plan(1, 0, "1", "99%").thresholds() == [1]
+  expect plan(1 << 56, 1 << 55, "400", "99%").thresholds() == [210]
 }
 
 test "a contest that no sample can confirm is refused" {

@@ -6,6 +6,13 @@
 import ./draws { Pile, Round, orders, reaching, stopped }
 import ./paths { paths_give_sequences, too_few_to_draw }
 
+// Whether `votes` out of `drawn` is more than half, and far enough ahead that no smaller tie is
+// likelier to draw it than one of `size` ballots. A tie is smaller if more ballots are blank.
+pub spec fn is_clear_lead(votes: Int, drawn: Int, size: Int) -> Bool {
+  lead = 2 * votes - drawn
+  lead > 0 and lead * lead * (size - 1) >= drawn * (size - drawn)
+}
+
 // Whether these piles are of one size, and the winner is at least as far behind in the first.
 pub spec fn is_further_behind(behind: Pile, closer: Pile) -> Bool {
   behind.winner + behind.rest == closer.winner + closer.rest

@@ -56,7 +56,11 @@ def reference(ballots, sizes, risk):
     for number, size in enumerate(sizes, 1):
         tie.draw(size)
         votes = tie.drawn
-        while 2 * votes > tie.drawn and spent + tie.chance(votes) <= risk * number / len(sizes):
+        while (
+            2 * votes > tie.drawn
+            and (2 * votes - tie.drawn) ** 2 * (even - 1) >= tie.drawn * (even - tie.drawn)
+            and spent + tie.chance(votes) <= risk * number / len(sizes)
+        ):
             spent += tie.chance(votes)
             votes -= 1
         needed.append(votes + 1)
