@@ -24,6 +24,10 @@ pub spec fn ballot_on(line: [u8]) -> Ballot? {
 
 pub spec fn ballots_on(lines: [Str]) -> [Ballot] { lines.filter_map(line => ballot_on(line)) }
 
+pub spec fn counted_among(ballots: [Ballot]) -> [Ballot] {
+  ballots.filter(ballot => ballot.vote is :winner | :loser | :missing)
+}
+
 // Whether this character stays on its line, however it's shown: a tab, or anything but a control
 // character and Unicode's two separators.
 spec fn stays_on_line(char: Int) -> Bool {

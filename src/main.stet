@@ -29,7 +29,7 @@ const slow_draws = 15_000
 table exit_code(outcome: Verdict) -> u8 {
   :confirmed(_)  => 0
   :unfinished(_) => 3
-  :hand_count    => 4
+  :hand_count(_) => 4
 }
 
 fn main() -> u8 {
@@ -87,7 +87,7 @@ fn run(options: Options) -> u8 {
 
   claim if succeeds and options.sample is not none {
     any verdict.judge(_, _) returned found {
-      (result == 0) == (found is :confirmed(_)) and (result == 4) == (found is :hand_count)
+      (result == 0) == (found is :confirmed(_)) and (result == 4) == (found is :hand_count(_))
     }
   }
 

@@ -14,6 +14,7 @@ const with_blanks = "--winner 15 --loser 2 --other 3 --rounds 4,4 --risk 10%"
 const small_table = """
   Reported: 8 for the winner, 2 for the loser.
   Draw at random from 10 ballots, numbered from 1, and put none back.
+  Set aside a blank or spoiled ballot, and draw another in its place.
 
                 Drawn      Winner's  Stopped by now  Stopped by now
   Round  Draw  in all  votes needed         if tied  if as reported
@@ -99,14 +100,75 @@ test "a sample that ends early confirms nothing" with scenarios {
 
 test "a sample that never reaches a threshold leads to a full hand count" with scenarios {
   with_tool(() => {
-    expect judge_votes("winner loser winner winner other loser winner winner winner") == judged(4, [
-      "Sample: 9 ballots entered.",
-      "Round 1: 1 of 2 for the winner, too few drawn to stop.",
-      "Round 2: 3 of 4 for the winner, 4 needed.",
-      "Round 3: 4 of 7 for the winner, 5 needed.",
-      "Not used: 2 ballots entered after round 3.",
+    expect judge_votes("winner loser winner winner missing loser winner winner winner")
+      == judged(4, [
+        "Sample: 9 ballots entered.",
+        "Round 1: 1 of 2 for the winner, too few drawn to stop.",
+        "Round 2: 3 of 4 for the winner, 4 needed.",
+        "Round 3: 4 of 7 for the winner, 5 needed.",
+        "Not used: 2 ballots entered after round 3.",
+        "FULL HAND COUNT: no round reached its threshold, so count every ballot by hand.",
+      ])
+  })
+}
+
+test "a round ends at its last vote, and all that's entered later isn't used" with scenarios {
+  with_tool(() => {
+    expect judge_votes("other winner winner winner winner other") == judged(0, [
+      "Sample: 6 ballots entered, 2 set aside.",
+      "Round 1: 2 of 2 for the winner, too few drawn to stop.",
+      "Round 2: 4 of 4 for the winner, 4 needed.",
+      "Not used: 1 ballot entered after round 2.",
+      "CONFIRMED: round 2 reached its threshold, so the check can stop.",
+    ])
+    expect judge_votes("loser loser loser other winner winner winner winner other winner")
+      == judged(4, [
+        "Sample: 10 ballots entered, 2 set aside.",
+        "Round 1: 0 of 2 for the winner, too few drawn to stop.",
+        "Round 2: 1 of 4 for the winner, 4 needed.",
+        "Round 3: 4 of 7 for the winner, 5 needed.",
+        "Not used: 2 ballots entered after round 3.",
+        "FULL HAND COUNT: no round reached its threshold, so count every ballot by hand.",
+      ])
+  })
+}
+
+test "the team is asked for the votes that a round lacks, if that many are left" with scenarios {
+  with_tool(() => {
+    expect judge_votes("other ".repeat(8)) == judged(3, [
+      "Sample: 8 ballots entered, 8 set aside.",
+      "NOT CONFIRMED: draw another 2 ballots to finish round 1, or else do a full hand count.",
+    ])
+    expect judge_votes("other ".repeat(9)) == judged(4, [
+      "Sample: 9 ballots entered, 9 set aside.",
       "FULL HAND COUNT: no round reached its threshold, so count every ballot by hand.",
     ])
+    expect run_command(
+      "--winner 5 --loser 1 --rounds 3,2 --risk 10% -",
+      input: "1 winner\n2 other\n3 loser\n4 winner\n5 other\n",
+    )
+      == CommandResult {
+        exit_code: 4,
+        stdout: """
+          Reported: 5 for the winner, 1 for the loser.
+          Draw at random from 6 ballots, numbered from 1, and put none back.
+          Set aside a blank or spoiled ballot, and draw another in its place.
+
+                        Drawn      Winner's  Stopped by now  Stopped by now
+          Round  Draw  in all  votes needed         if tied  if as reported
+              1     3       3             3          5.000%           50.0%
+              2     2       5             4          5.000%          100.0%
+
+          Risk of confirming a tie: 5.000% (accepted: 10%)
+          Expected workload if the report is right: 4.0 ballots
+          Chance of a full hand count if the report is right: 0.0%
+
+          Sample: 5 ballots entered, 2 set aside.
+          Round 1: 2 of 3 for the winner, 3 needed.
+          FULL HAND COUNT: no round reached its threshold, so count every ballot by hand.
+
+          """,
+      }
   })
 }
 
@@ -166,6 +228,7 @@ test "the example prints what README.md shows" with scenarios {
       stdout: """
         Reported: 850 for the winner, 338 for the loser, 12 blank or spoiled.
         Draw at random from 1,200 ballots, numbered from 1, and put none back.
+        Set aside a blank or spoiled ballot, and draw another in its place.
 
                       Drawn      Winner's  Stopped by now  Stopped by now
         Round  Draw  in all  votes needed         if tied  if as reported

@@ -120,6 +120,6 @@ test "a winner who really tied or lost is confirmed within the risk, or else han
     verdicts = shuffles(setup.ballots, really_won).map(order => judge_order(built, order))
     confirmed = verdicts.count(outcome => outcome is :confirmed(_))
     expect confirmed * 100 <= setup.percent * verdicts.size
-    expect verdicts.count(outcome => outcome is :hand_count) == verdicts.size - confirmed
+    expect verdicts.count(outcome => outcome is :hand_count(_)) == verdicts.size - confirmed
   }
 }

@@ -22,6 +22,7 @@ pub fn stopping_table(plan: Table) -> Text {
   rows = """
     Reported: {contest.winner.with_commas()} for the winner, {contest.loser.with_commas()} for the loser{other}.
     Draw at random from {ballots(contest.ballots())}, numbered from 1, and put none back.
+    Set aside a blank or spoiled ballot, and draw another in its place.
 
     {unicode.format_table(cells(plan), [unicode.Align.right; 6])}
 
@@ -82,13 +83,15 @@ pub fn judgment(plan: Table, entered: Sample, outcome: Verdict) -> Text {
 
   judged = match outcome {
     :confirmed(index) => plan.rounds[..index + 1]
-    :unfinished(index) => plan.rounds[..index]
-    :hand_count => plan.rounds[..]
+    :unfinished(finished) | :hand_count(finished) => plan.rounds[..finished]
   }
 
-  var text = "Sample: {ballots(entered.ballots.size)} entered.\n"
+  counted = entered.counted()
+  blanks = entered.ballots.size - counted.size
+  set_aside = if blanks > 0 { ", {blanks.with_commas()} set aside" } else { "" }
+  var text = "Sample: {ballots(entered.ballots.size)} entered{set_aside}.\n"
   for index, round in judged {
-    votes = winner_votes(entered.ballots[..round.drawn])
+    votes = winner_votes(counted[..round.drawn])
     needed = if round.needed > round.drawn {
       "too few drawn to stop"
     } else {
@@ -98,8 +101,9 @@ pub fn judgment(plan: Table, entered: Sample, outcome: Verdict) -> Text {
     text += "Round {index + 1}: {votes.with_commas()} of {round.drawn.with_commas()} for the winner, {needed}.\n"
   }
 
-  if outcome is not :unfinished(_) {
-    surplus = entered.ballots.size - judged[judged.size - 1].drawn
+  // Ballots of a round that's under way aren't left over, even if it can't be finished.
+  if outcome is :confirmed(_) or judged.size == plan.rounds.size {
+    surplus = entered.entered_after(judged[judged.size - 1].drawn)
     if surplus > 0 {
       text += "Not used: {ballots(surplus)} entered after round {judged.size}.\n"
     }
@@ -110,16 +114,16 @@ pub fn judgment(plan: Table, entered: Sample, outcome: Verdict) -> Text {
 
 fn instruction(plan: Table, entered: Sample, outcome: Verdict) -> Text {
   claim result.starts_with("CONFIRMED") == (outcome is :confirmed(_))
-  claim result.starts_with("FULL HAND COUNT") == (outcome is :hand_count)
+  claim result.starts_with("FULL HAND COUNT") == (outcome is :hand_count(_))
 
   match outcome {
     :confirmed(index) =>
       "CONFIRMED: round {index + 1} reached its threshold, so the check can stop.\n"
     :unfinished(index) => {
-      missing = ballots(plan.rounds[index].drawn - entered.ballots.size)
-      "NOT CONFIRMED: draw another {missing} to finish round {index + 1}, or else do a full hand count.\n"
+      lacking = ballots(plan.rounds[index].drawn - entered.counted().size)
+      "NOT CONFIRMED: draw another {lacking} to finish round {index + 1}, or else do a full hand count.\n"
     }
-    :hand_count =>
+    :hand_count(_) =>
       "FULL HAND COUNT: no round reached its threshold, so count every ballot by hand.\n"
   }
 }

@@ -1,5 +1,5 @@
 // The ballots that the team has drawn, and the text that they're entered in.
-import ./entries { ballot_on, ballots_on, is_acceptable, is_well_formed }
+import ./entries { ballot_on, ballots_on, counted_among, is_acceptable, is_well_formed }
 
 // What the team saw on a ballot. `other` is one that's in hand, and is blank or spoiled. `missing`
 // is one that can't be found or agreed on. It may be the loser's, so that's how it counts.
@@ -68,6 +68,24 @@ pub fn Sample.enter(edit self, ballot: Ballot, line: Int) {
 
   @line_by_number[number] = line
   @ballots.push(ballot)
+}
+
+// The ballots that take a place in a round. The blank and spoiled ones are set aside.
+pub fn Sample.counted(self) -> List<Ballot> {
+  claim result == counted_among(@ballots)
+
+  @ballots.filter(ballot => ballot.vote != :other)
+}
+
+// How many ballots, of any kind, were entered after the last of the first `votes` that count.
+pub fn Sample.entered_after(self, votes: Int) -> Int {
+  var end = 0, lacking = votes
+  while lacking > 0 {
+    if @ballots[end].vote != :other { lacking -= 1 }
+    end += 1
+  }
+
+  @ballots.size - end
 }
 
 // Reads a line such as "4711 winner" for each ballot. If any line is refused, the whole sample is,

@@ -1,55 +1,83 @@
 // Judges a sample against the stopping table.
 import ./draws { drawn_by, stops }
+import ./entries { counted_among }
 import ./sample { Ballot, Sample }
 import ./stopping { Table }
 
 // A `round` is a position in the table, from 0.
 pub type Verdict =
   | confirmed(round: Int)
-  | unfinished(round: Int)  // This round needs more ballots.
-  | hand_count
+  | unfinished(round: Int)  // This round needs more votes.
+  | hand_count(rounds_finished: Int)
 
 pub fn winner_votes(ballots: [Ballot]) -> Int { ballots.count(ballot => ballot.vote == :winner) }
 
-// Whether the first `drawn` ballots stop the check, by the same rule that the risk is counted with.
-pub spec fn stops_at(plan: Table, sample: Sample, drawn: Int) -> Bool {
-  0 <= drawn <= sample.ballots.size
-    and stops(plan.rounds, drawn, sample.ballots[..drawn].count(ballot => ballot.vote is :winner))
+// Whether the first `drawn` votes stop the check, by the same rule that the risk is counted with.
+pub spec fn stops_at(plan: Table, votes: [Ballot], drawn: Int) -> Bool {
+  0 <= drawn <= votes.size
+    and stops(plan.rounds, drawn, votes[..drawn].count(ballot => ballot.vote is :winner))
 }
 
 pub fn judge(plan: Table, sample: Sample) -> Verdict {
+  spec votes = counted_among(sample.ballots)
+  spec left = sample.pile_size - sample.ballots.size
+
   // The first round that reaches its threshold confirms the winner, and nothing else does.
-  claim (result is :confirmed(_))
-    == any round in plan.rounds { stops_at(plan, sample, round.drawn) }
+  claim (result is :confirmed(_)) == any round in plan.rounds { stops_at(plan, votes, round.drawn) }
   claim if result is :confirmed(index) {
     0 <= index < plan.rounds.size
-      and stops_at(plan, sample, plan.rounds[index].drawn)
-      and every earlier in 0..index { not stops_at(plan, sample, plan.rounds[earlier].drawn) }
+      and stops_at(plan, votes, plan.rounds[index].drawn)
+      and every earlier in 0..index { not stops_at(plan, votes, plan.rounds[earlier].drawn) }
   }
 
-  // Any other sample that has finished its rounds leads to a full hand count.
-  claim (result is :hand_count)
-    == (result is not :confirmed(_) and sample.ballots.size >= drawn_by(plan.rounds))
+  // Any other sample leads to a full hand count, unless the ballots that are left could finish
+  // another round.
+  claim (result is :hand_count(_))
+    == (result is not :confirmed(_)
+      and not any round in plan.rounds { votes.size < round.drawn <= votes.size + left })
+  claim if result is :hand_count(finished) {
+    0 <= finished <= plan.rounds.size
+      and every index, round in plan.rounds { (index < finished) == (round.drawn <= votes.size) }
+  }
+
+  // The team is only asked to go on with the round under way, and never for more than is left.
   claim if result is :unfinished(index) {
     0 <= index < plan.rounds.size
-      and drawn_by(plan.rounds[..index]) <= sample.ballots.size < plan.rounds[index].drawn
+      and drawn_by(plan.rounds[..index]) <= votes.size
+      and 0 < plan.rounds[index].drawn - votes.size <= left
   }
 
   // Whatever the table says, a winner who isn't ahead in the sample is never confirmed.
   claim if result is :confirmed(index) {
-    2 * sample.ballots[..plan.rounds[index].drawn].count(ballot => ballot.vote is :winner)
+    2 * votes[..plan.rounds[index].drawn].count(ballot => ballot.vote is :winner)
       > plan.rounds[index].drawn
   }
 
+  counted = sample.counted()
+  not_entered = sample.pile_size - sample.ballots.size
   for index, round in plan.rounds {
     invariant every earlier in 0..index {
-      plan.rounds[earlier].drawn <= sample.ballots.size
-        and not stops_at(plan, sample, plan.rounds[earlier].drawn)
+      plan.rounds[earlier].drawn <= votes.size
+        and not stops_at(plan, votes, plan.rounds[earlier].drawn)
     }
 
-    if sample.ballots.size < round.drawn { return :unfinished(index) }
-    if winner_votes(sample.ballots[..round.drawn]) >= round.needed { return :confirmed(index) }
+    lacking = round.drawn - counted.size
+    if lacking > 0 {
+      return if lacking <= not_entered { :unfinished(index) } else { :hand_count(index) }
+    }
+
+    if winner_votes(counted[..round.drawn]) >= round.needed { return :confirmed(index) }
   }
 
-  :hand_count
+  :hand_count(plan.rounds.size)
+}
+
+// A blank, wherever it's entered, changes no round's votes, nor which round confirms the winner.
+pub proof fn a_blank_changes_nothing(plan: Table, without: Sample, with_blank: Sample, at: Int) {
+  require 0 <= at < with_blank.ballots.size, with_blank.ballots[at].vote is :other
+  require without.ballots == with_blank.ballots[..at] + with_blank.ballots[at + 1..]
+  claim with_blank.counted() == without.counted()
+  claim every index in 0..plan.rounds.size {
+    (judge(plan, with_blank) == :confirmed(index)) == (judge(plan, without) == :confirmed(index))
+  }
 }

@@ -23,23 +23,32 @@ expect judged("WW") == :unfinished(1)
 expect judged("WWWW") == :confirmed(1)
 expect judged("WWWL") == :unfinished(2)
 expect judged("WWWLWLW") == :confirmed(2)
-expect judged("WWWLWLL") == :hand_count
+expect judged("WWWLWLL") == :hand_count(3)
 
 test "a threshold only counts once its round is complete" {
   expect judged("WWWLWW") == :unfinished(2)
 }
 
-test "a blank ballot takes a place in its round, and doesn't help the winner" {
-  expect judged("WWW-W") == :unfinished(2)
-  expect judged("WWW-W--") == :hand_count
+test "a blank ballot takes no place in a round" {
+  expect judged("WWW-") == :unfinished(1)
+  expect judged("WWW-W") == :confirmed(1)
+  expect judged("-WWWL-WL-W") == :confirmed(2)
+}
+
+test "a round that the ballots left can't finish leads to a full hand count" {
+  expect judged("WWWL---") == :unfinished(2)
+  expect judged("WWWL----") == :hand_count(2)
+  expect judged("WWWLWW----") == :hand_count(2)
+  expect judged("--------") == :unfinished(0)
+  expect judged("---------") == :hand_count(0)
 }
 
 test "a missing ballot takes a place in its round, and doesn't help the winner" {
   expect judged("WWW?W") == :unfinished(2)
-  expect judged("WWW?W??") == :hand_count
+  expect judged("WWW?W??") == :hand_count(3)
 }
 
 test "ballots that come after the verdict don't change it" {
   expect judged("WWWWLLLLLL") == :confirmed(1)
-  expect judged("WWWLWLLWWW") == :hand_count
+  expect judged("WWWLWLLWWW") == :hand_count(3)
 }

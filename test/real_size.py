@@ -110,6 +110,7 @@ def expected_table(winner, loser, other, sizes, percent):
     lines = [
         f"Reported: {winner:,} for the winner, {loser:,} for the loser{blanks}.",
         f"Draw at random from {ballots:,} ballots, numbered from 1, and put none back.",
+        "Set aside a blank or spoiled ballot, and draw another in its place.",
         "",
         *("  ".join(map(str.rjust, row, widths)) for row in rows),
         "",
@@ -134,30 +135,33 @@ def check_table(*setup):
     return needed
 
 
-def check_verdicts(*setup):
-    """Enters samples that meet each round's threshold exactly, or miss every one by a vote."""
+def check_verdicts(*setup, blanks):
+    """Enters samples that meet each round's threshold exactly, or miss every one by a vote, among some blanks."""
     winner, loser, other, sizes, _ = setup
     needed, ends = check_table(*setup), list(accumulate(sizes))
-    numbers = random.Random(1).sample(range(1, winner + loser + other + 1), ends[-1])
+    numbers = random.Random(1).sample(range(1, winner + loser + other + 1), ends[-1] + blanks)
     for met in [*range(len(sizes)), None]:
         votes, lines = [], []
         for at, (size, drawn) in enumerate(zip(sizes, ends)):
             wanted = needed[at] if at == met else needed[at] - 1
             more = wanted - votes.count("winner")
-            votes += ["winner"] * more + [["loser", "other", "missing"][count % 3] for count in range(size - more)]
+            votes += ["winner"] * more + [["loser", "missing"][count % 2] for count in range(size - more)]
             lines.append(f"Round {at + 1}: {wanted:,} of {drawn:,} for the winner, {needed[at]:,} needed.")
             if at == met:
                 lines.append(f"CONFIRMED: round {at + 1} reached its threshold, so the check can stop.")
                 break
         else:
             lines.append("FULL HAND COUNT: no round reached its threshold, so count every ballot by hand.")
+        for count in range(blanks):
+            votes.insert(random.Random(count).randrange(len(votes)), "other")
+        first = f"Sample: {len(votes):,} ballots entered{f', {blanks:,} set aside' if blanks else ''}."
         done = run(options_for(*setup), "".join(f"{number} {vote}\n" for number, vote in zip(numbers, votes)))
         assert done.returncode == (4 if met is None else 0), done
-        assert done.stdout.split("\n\n")[-1].splitlines() == [f"Sample: {len(votes):,} ballots entered.", *lines], done
+        assert done.stdout.split("\n\n")[-1].splitlines() == [first, *lines], done
 
 
-check_verdicts(5600, 4300, 100, [200, 200, 400], "5")
-check_verdicts(26_000, 24_000, 0, [2000, 20], "5")
+check_verdicts(5600, 4300, 100, [200, 200, 400], "5", blanks=1200)
+check_verdicts(26_000, 24_000, 0, [2000, 20], "5", blanks=0)
 check_table(130, 71, 0, [40, 60, 90], "0.25")
 check_table(700_001, 300_000, 0, [20] * 10, "10")
 check_table(2**56, 2**55, 2**54, [50, 50], "1")
