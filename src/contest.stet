@@ -6,12 +6,14 @@ pub data Contest { winner: Size, loser: Size, other: Size = 0 }
 
 pub fn Contest.ballots(self) -> Int { @winner + @loser + @other }
 
-// The pile if the first count was right.
-pub fn Contest.reported(self) -> Pile {
-  claim result.winner == @winner and result.rest == @loser + @other
-  claim result.winner + result.rest == @ballots()
+pub fn Contest.votes(self) -> Int { @winner + @loser }
 
-  Pile { winner: @winner, rest: @loser + @other }
+// The votes if the first count was right.
+pub fn Contest.reported(self) -> Pile {
+  claim result.winner == @winner and result.rest == @loser
+  claim result.winner + result.rest == @votes()
+
+  Pile { winner: @winner, rest: @loser }
 }
 
 // The pile that's hardest to tell from a win. It doesn't trust the reported number of blanks,
@@ -28,7 +30,7 @@ pub fn Contest.tied(self) -> Pile {
   Pile { winner: half, rest: half }
 }
 
-// How many more ballots each round draws.
+// How many more votes each round draws.
 pub data RoundSizes { sizes: List<Size> } where sizes.size > 0, every size in sizes { size > 0 }
 
 pub RoundSizes is Shown {

@@ -5,7 +5,9 @@
 // are equally likely, so a chance is one count of sequences divided by another.
 import big { Integer }
 
-// The ballots as they really are: those for the reported winner, and all the rest.
+// The ballots as they really are: those for the reported winner, and the rest, which are the
+// loser's or missing. Blanks are set aside as they're drawn, so they're no part of a Pile or a
+// sequence.
 pub data Pile { winner: Int, rest: Int } where winner >= 0, rest >= 0
 
 // Once `drawn` ballots have been drawn in all, the check stops if the winner has `needed` of them.

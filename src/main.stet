@@ -116,7 +116,7 @@ fn run(options: Options) -> u8 {
 // hang.
 fn warn_if_slow(rounds: RoundSizes, contest: Contest) {
   draws = rounds.sizes.sum(size => i128(size))
-  if slow_draws <= draws <= contest.ballots() {
+  if slow_draws <= draws <= contest.votes() {
     Log.line(
       "ballots-enough: counting the paths of {draws} draws. 20000 take about a minute, and twice as many take eight times as long"
     )

@@ -49,8 +49,8 @@ test "options that allow no table are refused" with scenarios {
   with_tool(() => {
     expect run_command("--winner 5 --loser 5 --rounds 2 --risk 5%")
       == refusal("--winner has to be more than --loser")
-    expect run_command("{small} --other 6") == refusal(
-      "the winner has no more than half of all the ballots, so only a full hand count can confirm the result"
+    expect run_command("--winner 6 --loser 2 --other 12 --rounds 5,4 --risk 10%") == refusal(
+      "the rounds add up to more ballots than there are, once the blank or spoiled ones are set aside"
     )
     expect run_command("--winner 8 --loser 2 --rounds 6,5 --risk 5%")
       == refusal("the rounds add up to more ballots than there are")
@@ -232,13 +232,13 @@ test "the example prints what README.md shows" with scenarios {
 
                       Drawn      Winner's  Stopped by now  Stopped by now
         Round  Draw  in all  votes needed         if tied  if as reported
-            1    20      20            16          0.558%           26.1%
-            2    20      40            27          2.080%           75.2%
-            3    40      80            49          3.831%           98.1%
+            1    20      20            16          0.558%           28.4%
+            2    20      40            27          2.080%           78.4%
+            3    40      80            49          3.831%           98.7%
 
         Risk of confirming a tie: 3.831% (accepted: 5%)
-        Expected workload if the report is right: 65.5 ballots
-        Chance of a full hand count if the report is right: 1.9%
+        Expected workload if the report is right: 57.6 ballots
+        Chance of a full hand count if the report is right: 1.3%
 
         Sample: 40 ballots entered.
         Round 1: 15 of 20 for the winner, 16 needed.
@@ -300,6 +300,7 @@ test "a table that will take long says so first" {
   contest = Contest { winner: 600_000, loser: 400_000 }
   warn_if_slow(RoundSizes { sizes: [5000, 5000] }, contest)
   warn_if_slow(RoundSizes { sizes: [1_000_001] }, contest)  // This is about to be refused.
+  warn_if_slow(RoundSizes { sizes: [1_000_001] }, Contest { ..contest, other: 1 })  // So is this.
   expect Log.line.calls.size == 0
   warn_if_slow(RoundSizes { sizes: [10_000, 10_000] }, contest)
   expect Log.line.calls.size == 1

@@ -2,7 +2,7 @@
 // counts paths, so it also checks the definitions that the proofs rest on.
 import big { Integer }
 import ./helpers { plan }
-import ./sample { Ballot, Sample }
+import ./sample { Ballot, Sample, Vote }
 import ./stopping { Chance, Table }
 import ./verdict
 import ./workload
@@ -10,35 +10,35 @@ import ./workload
 type Ballots = Int where 1 <= it <= 10
 type WholePercent = Int where 1 <= it <= 99
 
-// Every order of a pile, as a list of whether each ballot is the winner's. All are equally likely.
-fn shuffles(ballots: Int, for_winner: Int) -> List<List<Bool>> {
-  var all = List<List<Bool>>()
-  for bits in 0..(1 << ballots) {
-    order = List.filled_by(ballots, at => ((bits >> at) & 1) == 1)
-    if order.count(is_winner => is_winner) == for_winner { all.push(order) }
-  }
-
-  all
+// Every order of a pile. All are equally likely.
+fn shuffles(winner: Int, loser: Int, other: Int = 0) -> List<List<Vote>> {
+  if winner < 0 or loser < 0 or other < 0 { return [] }
+  if winner + loser + other == 0 { return [[]] }
+  shuffles(winner - 1, loser, other).map(order => order + [Vote.winner])
+    + shuffles(winner, loser - 1, other).map(order => order + [Vote.loser])
+    + shuffles(winner, loser, other - 1).map(order => order + [Vote.other])
 }
 
-// How many ballots have been drawn when this order stops, if it does. A row is (drawn, needed).
-fn stopping_point(order: [Bool], rows: [(Int, Int)]) -> Int? {
-  for (drawn, needed) in rows {
-    if drawn <= order.size and order[..drawn].count(is_winner => is_winner) >= needed {
-      return drawn
-    }
+// How many ballots have been looked at when this order stops, if it does. A row is (drawn, needed).
+fn stopping_point(order: [Vote], rows: [(Int, Int)]) -> Int? {
+  var votes = 0, for_winner = 0
+  for index, vote in order {
+    if vote == :other { continue }
+    votes += 1
+    if vote == :winner { for_winner += 1 }
+    if rows.any(((drawn, needed)) => drawn == votes and for_winner >= needed) { return index + 1 }
   }
 
   none
 }
 
-fn count_stopped(orders: [List<Bool>], rows: [(Int, Int)]) -> Int {
+fn count_stopped(orders: [List<Vote>], rows: [(Int, Int)]) -> Int {
   orders.count(order => stopping_point(order, rows) is not none)
 }
 
 fn model_rows(ballots: Ballots, ends: [Int], percent: Int) -> List<(Int, Int)> {
   even = ballots - ballots % 2
-  ties = shuffles(even, even / 2)
+  ties = shuffles(even / 2, even / 2)
   var rows = List<(Int, Int)>()
   for index, drawn in ends {
     rows.push((drawn, drawn / 2 + 1))
@@ -55,31 +55,31 @@ fn is_same_ratio(top: Integer, bottom: Integer, model_top: Int, model_bottom: In
   not bottom.is_zero() and top.mul_int(model_bottom) == bottom.mul_int(model_top)
 }
 
-fn is_share_stopped(chance: Chance, orders: [List<Bool>], rows: [(Int, Int)]) -> Bool {
+fn is_share_stopped(chance: Chance, orders: [List<Vote>], rows: [(Int, Int)]) -> Bool {
   is_same_ratio(chance.stopped, chance.out_of, count_stopped(orders, rows), orders.size)
 }
 
 // Any values give a contest that has a table.
 data Setup { ballots: Ballots, lead: u8, blanks: u8, round_ends: u16, percent: WholePercent }
 
-fn Setup.winner(self) -> Int { @ballots - Int(@lead) % ((@ballots + 1) / 2) }
+fn Setup.other(self) -> Int { Int(@blanks) % @ballots }
+fn Setup.votes(self) -> Int { @ballots - @other() }
+fn Setup.winner(self) -> Int { @votes() - Int(@lead) % ((@votes() + 1) / 2) }
 
-// A round ends after each ballot whose bit is set.
+// A round ends after each vote whose bit is set.
 fn Setup.ends(self) -> List<Int> {
   var ends = List<Int>()
-  for drawn in 1..=@ballots {
+  for drawn in 1..=@votes() {
     if ((Int(@round_ends) >> (drawn - 1)) & 1) == 1 { ends.push(drawn) }
   }
 
-  if ends.is_empty() { [@ballots] } else { ends }
+  if ends.is_empty() { [@votes()] } else { ends }
 }
 
 fn Setup.plan(self) -> Table {
   ends = @ends()
   sizes = List.filled_by(ends.size, at => "{ends[at] - if at == 0 { 0 } else { ends[at - 1] }}")
-  rest = @ballots - @winner()
-  other = Int(@blanks) % (rest + 1)
-  plan(@winner(), rest - other, sizes.join(","), "{@percent}%", other)
+  plan(@winner(), @votes() - @winner(), sizes.join(","), "{@percent}%", @other())
 }
 
 test "the thresholds, the chances and the workload match every shuffle" (setup: Setup) {
@@ -87,8 +87,8 @@ test "the thresholds, the chances and the workload match every shuffle" (setup: 
   rows = model_rows(setup.ballots, setup.ends(), setup.percent)
   expect built.rounds.map(round => (round.drawn, round.needed)) == rows
 
-  tied = shuffles(setup.ballots - setup.ballots % 2, setup.ballots / 2)
-  reported = shuffles(setup.ballots, setup.winner())
+  tied = shuffles(setup.ballots / 2, setup.ballots / 2)
+  reported = shuffles(setup.winner(), setup.votes() - setup.winner(), setup.other())
   for index, chances in built.chances {
     expect is_share_stopped(chances.if_tied, tied, rows[..index + 1])
     expect is_share_stopped(chances.if_as_reported, reported, rows[..index + 1])
@@ -100,14 +100,12 @@ test "the thresholds, the chances and the workload match every shuffle" (setup: 
 
   work = workload.expected(built)
   looked_at = reported.sum(order => stopping_point(order, rows) else setup.ballots)
-  expect is_same_ratio(work.ballots, work.sequences, looked_at, reported.size)
+  expect is_same_ratio(work.ballots, work.over, looked_at, reported.size)
 }
 
-fn judge_order(built: Table, order: [Bool]) -> verdict.Verdict {
+fn judge_order(built: Table, order: [Vote]) -> verdict.Verdict {
   var entered = Sample.new(order.size)
-  for index, is_winner in order {
-    entered.enter(Ballot { number: index + 1, vote: if is_winner { :winner } else { :loser } }, 1)
-  }
+  for index, vote in order { entered.enter(Ballot { number: index + 1, vote }, 1) }
 
   verdict.judge(built, entered)
 }
@@ -116,10 +114,15 @@ test "a winner who really tied or lost is confirmed within the risk, or else han
   setup: Setup,
 ) {
   built = setup.plan()
-  for really_won in 0..=setup.ballots / 2 {
-    verdicts = shuffles(setup.ballots, really_won).map(order => judge_order(built, order))
-    confirmed = verdicts.count(outcome => outcome is :confirmed(_))
-    expect confirmed * 100 <= setup.percent * verdicts.size
-    expect verdicts.count(outcome => outcome is :hand_count(_)) == verdicts.size - confirmed
+  shown = built.chances[built.chances.size - 1].if_tied
+  for won in 0..=setup.ballots / 2 {
+    for lost in won..=setup.ballots - won {
+      orders = shuffles(won, lost, setup.ballots - won - lost)
+      verdicts = orders.map(order => judge_order(built, order))
+      confirmed = verdicts.count(outcome => outcome is :confirmed(_))
+      expect confirmed * 100 <= setup.percent * verdicts.size
+      expect shown.out_of.mul_int(confirmed).compare(shown.stopped.mul_int(verdicts.size)) <= 0
+      expect verdicts.count(outcome => outcome is :hand_count(_)) == verdicts.size - confirmed
+    }
   }
 }

@@ -7,7 +7,7 @@ import ./figures {
 import ./sample { Sample }
 import ./stopping { Table, chances_are_counts }
 import ./verdict { Verdict, winner_votes }
-import ./workload { drawn_until_stopped }
+import ./workload { shares, total_cost }
 
 pub fn stopping_table(plan: Table) -> Text {
   // Each figure stands after its own words.
@@ -49,13 +49,10 @@ fn tie_risk(plan: Table) -> Text {
 }
 
 fn average_workload(plan: Table) -> Text {
-  spec pile = plan.contest.reported()
-  spec looked_at = drawn_until_stopped(plan.rounds, pile, drawn_by(plan.rounds))
-    + unstopped(plan.rounds, pile) * plan.contest.ballots()
-  claim is_nearest(result, looked_at, all_sequences(plan.rounds, pile)) and places_in(result) == 1
+  claim is_nearest(result, total_cost(plan), shares(plan)) and places_in(result) == 1
 
   work = workload.expected(plan)
-  ratio(work.ballots, work.sequences, 1, :half_up)
+  ratio(work.ballots, work.over, 1, :half_up)
 }
 
 fn hand_count_chance(plan: Table) -> Text {

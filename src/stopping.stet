@@ -11,7 +11,7 @@ import ./draws {
 }
 import ./outcomes { every_sequence_counts_once }
 import ./paths { Paths }
-import ./wrong_winner { further_behind_stops_less, is_clear_lead }
+import ./wrong_winner { is_clear_lead, stops_no_more }
 
 // An exact chance of stopping, as counts of draw sequences.
 pub data Chance { stopped: Integer, out_of: Integer }
@@ -29,11 +29,12 @@ pub type Table {
   claim stopped(@rounds, @contest.tied()) * certain
     <= @risk.percent.units * all_sequences(@rounds, @contest.tied())
 
-  // Nor does it if the reported winner really lost, however many of the rest are blank.
+  // If the reported winner really tied or lost, with any number of blanks, the chance of stopping
+  // is no more than that tie's, and so no more than the risk.
   claim every real: Pile {
-    if real.winner + real.rest == @contest.ballots() and real.winner <= real.rest {
-      stopped(@rounds, real) * certain
-        <= @risk.percent.units * orders(@contest.ballots(), drawn_by(@rounds))
+    if real.winner + real.rest <= @contest.ballots() and real.winner <= real.rest {
+      stops_no_more(@rounds, real, @contest.tied())
+        and stopped(@rounds, real) * certain <= @risk.percent.units * all_sequences(@rounds, real)
     }
   }
 
@@ -43,7 +44,7 @@ pub type Table {
   }
   claim every index, chances in @chances { are_exact(chances, @rounds[..index + 1], @contest) }
   claim every round in @rounds {
-    0 < round.drawn <= @contest.ballots() and round.drawn < 2 * round.needed
+    0 < round.drawn <= @contest.votes() and round.drawn < 2 * round.needed
   }
 
 pub spec fn is_exact(chance: Chance, rounds: [Round], pile: Pile) -> Bool {
@@ -75,14 +76,13 @@ pub spec fn asks_fewest(rounds: [Round], planned: Int, contest: Contest, risk: R
 
 pub table Unplannable | message: LogLine {
   not_ahead           | "--winner has to be more than --loser"
-  no_majority
-    | "the winner has no more than half of all the ballots, so only a full hand count can confirm the result"
   too_few_ballots     | "the rounds add up to more ballots than there are"
+  too_few_votes       | "the rounds add up to more ballots than there are, once the blank or spoiled ones are set aside"
 }
 
 pub fn Table.new(contest: Contest, sizes: RoundSizes, risk: Risk) -> Table {
   claim fails
-    == (contest.winner <= contest.loser + contest.other or sizes.sizes.sum() > contest.ballots())
+    == (contest.winner <= contest.loser or sizes.sizes.sum() > contest.winner + contest.loser)
   claim if succeeds {
     result.contest == contest and result.risk == risk and result.rounds.size == sizes.sizes.size
   }
@@ -95,8 +95,8 @@ pub fn Table.new(contest: Contest, sizes: RoundSizes, risk: Risk) -> Table {
   }
 
   if contest.winner <= contest.loser { fail Unplannable.not_ahead }
-  if contest.winner <= contest.loser + contest.other { fail Unplannable.no_majority }
   if not fit_in(sizes.sizes, contest.ballots()) { fail Unplannable.too_few_ballots }
+  if not fit_in(sizes.sizes, contest.votes()) { fail Unplannable.too_few_votes }
 
   spec planned = sizes.sizes.size
   no_chance = Chance { stopped: Integer.from_int(0), out_of: Integer.from_int(1) }
@@ -113,22 +113,13 @@ pub fn Table.new(contest: Contest, sizes: RoundSizes, risk: Risk) -> Table {
     invariant are_exact(so_far, paths.rounds, contest)
     invariant fits_share(paths.rounds, planned, contest, risk)
     invariant every round in paths.rounds {
-      0 < round.drawn <= contest.ballots() and round.drawn < 2 * round.needed
+      0 < round.drawn <= contest.votes() and round.drawn < 2 * round.needed
     }
 
     invariant every at in 0..index { are_exact(chances[at], paths.rounds[..at + 1], contest) }
 
     so_far = add_round(edit paths, so_far, size, sizes.sizes.size, contest, risk)
     chances.push(so_far)
-  }
-
-  // The thresholds were set for a tie, and no wrong result stops more often than that.
-  prove every real: Pile {
-    if real.winner + real.rest == contest.ballots() and real.winner <= real.rest {
-      stopped(paths.rounds, real) <= stopped(paths.rounds, contest.tied())
-    }
-  } by {
-    further_behind_stops_less(paths.rounds, real, contest.tied())
   }
 
   Table { contest, risk, rounds: paths.rounds, chances }
@@ -180,7 +171,7 @@ fn add_round(
   contest: Contest,
   risk: Risk,
 ) -> Chances {
-  proved require size > 0, paths.rounds.size < planned, paths.drawn + size <= contest.ballots()
+  proved require size > 0, paths.rounds.size < planned, paths.drawn + size <= contest.votes()
   proved require paths.drawn == drawn_by(paths.rounds)
   proved require are_exact(before, paths.rounds, contest)
   proved require fits_share(paths.rounds, planned, contest, risk)

@@ -34,6 +34,11 @@ test "however high the risk, the winner needs a clear lead in the sample" {
 test "a contest that no sample can confirm is refused" {
   expect plan(50, 50, "10", "5%") fails Unplannable.not_ahead
   expect plan(0, 0, "1", "5%") fails Unplannable.not_ahead
-  expect plan(50, 45, "10", "5%", other: 5) fails Unplannable.no_majority
   expect plan(60, 40, "50,51", "5%") fails Unplannable.too_few_ballots
+  expect plan(60, 40, "50,51", "5%", other: 500) fails Unplannable.too_few_votes
+}
+
+test "blanks never stand in the way of a table, and the tie doesn't rely on their number" {
+  expect plan(50, 45, "10", "5%", other: 5).thresholds() == plan(55, 45, "10", "5%").thresholds()
+  expect plan(1, 0, "1", "5%", other: 1 << 56).thresholds() == [2]
 }

@@ -1,17 +1,17 @@
 // How many ballots the team can expect to look at.
 import big { Integer }
 import ./draws {
-  Pile, Round, continuations, drawn_by, orders, orders_are_positive, orders_split, reaching,
-  stopped, unstopped,
+  Pile, Round, all_sequences, continuations, drawn_by, orders, orders_split, reaching, stopped,
+  unstopped,
 }
 import ./outcomes { every_sequence_counts_once, reaching_is_a_count }
 import ./stopping { Table }
 
-// An exact average, over `sequences` equally likely draw sequences.
-pub data Workload { ballots: Integer, sequences: Integer }
+// An exact average, as a fraction.
+pub data Workload { ballots: Integer, over: Integer }
 
-// The ballots that are drawn, added up over the sequences of `length` that these rounds stop. Each
-// costs the ballots up to the first round that stops it.
+// The votes that are drawn, added up over the sequences of `length` that these rounds stop. Each
+// costs the votes up to the first round that stops it.
 pub spec fn drawn_until_stopped(rounds: [Round], pile: Pile, length: Int) -> Int {
   last = rounds.last() else return 0
   earlier = rounds[..rounds.size - 1]
@@ -20,29 +20,58 @@ pub spec fn drawn_until_stopped(rounds: [Round], pile: Pile, length: Int) -> Int
   drawn_until_stopped(earlier, pile, length) + stopped_here * last.drawn
 }
 
-// The average if the reported totals are right. A sequence that stops costs the ballots drawn up to
-// there, and any other costs the whole pile.
+// The ballots that are looked at in order to find `wanted` votes, blanks included, added up over
+// every order of the pile. The first ballot is always looked at, and is either a vote or a blank.
+spec fn looked_at(votes: Int, blanks: Int, wanted: Int) -> Int {
+  decreases votes + blanks
+
+  if wanted <= 0 or votes <= 0 or blanks < 0 { return 0 }
+  orders(votes + blanks, votes + blanks)
+    + votes * looked_at(votes - 1, blanks, wanted - 1)
+    + blanks * looked_at(votes, blanks - 1, wanted)
+}
+
+// On average, each vote costs (ballots + 1) / (votes + 1) ballots.
+pub proof fn cost_of_a_vote(votes: Int, blanks: Int, wanted: Int) {
+  spec ballots = votes + blanks
+
+  require 0 <= wanted <= votes, blanks >= 0
+
+  claim looked_at(votes, blanks, wanted) * (votes + 1)
+    == wanted * (ballots + 1) * orders(ballots, ballots)
+}
+
+// The workload if the reported totals are right, as a fraction over `shares(plan)`. A sequence that
+// stops costs its votes, each at the cost above, and any other costs the whole pile.
+pub spec fn total_cost(plan: Table) -> Int {
+  pile = plan.contest.reported()
+  ballots = plan.contest.ballots()
+  drawn_until_stopped(plan.rounds, pile, drawn_by(plan.rounds)) * (ballots + 1)
+    + unstopped(plan.rounds, pile) * ballots * (plan.contest.votes() + 1)
+}
+
+pub spec fn shares(plan: Table) -> Int {
+  all_sequences(plan.rounds, plan.contest.reported()) * (plan.contest.votes() + 1)
+}
+
+// The average number of ballots looked at, including those that are set aside.
 pub fn expected(plan: Table) -> Workload {
   spec pile = plan.contest.reported()
   spec length = drawn_by(plan.rounds)
-  claim result.sequences.value() == orders(plan.contest.ballots(), length)
-  claim result.ballots.value()
-    == drawn_until_stopped(plan.rounds, pile, length)
-      + unstopped(plan.rounds, pile) * plan.contest.ballots()
+  claim result.ballots.value() == total_cost(plan) and result.over.value() == shares(plan)
 
   // The team is never told to expect less than the first round, or more than the whole pile.
-  claim result.sequences.value() > 0
-  claim plan.rounds[0].drawn * result.sequences.value()
+  claim result.over.value() > 0
+  claim plan.rounds[0].drawn * result.over.value()
     <= result.ballots.value()
-    <= plan.contest.ballots() * result.sequences.value()
+    <= plan.contest.ballots() * result.over.value()
 
-  proof orders_are_positive(plan.contest.ballots(), length)
   proof every_sequence_counts_once(plan.rounds, pile)
   sequences = plan.chances[plan.chances.size - 1].if_as_reported.out_of
-  var ballots = Integer.from_int(0), stopped_earlier = Integer.from_int(0)
+  var votes = Integer.from_int(0), stopped_earlier = Integer.from_int(0)
   for index, round in plan.rounds {
     invariant stopped_earlier.value() == stopped_within(plan.rounds[..index], pile, length)
-    invariant ballots.value() == drawn_until_stopped(plan.rounds[..index], pile, length)
+    invariant votes.value() == drawn_until_stopped(plan.rounds[..index], pile, length)
 
     chance = plan.chances[index].if_as_reported
     extensions = sequences.div_rem_floor(chance.out_of) else panic("every round can be drawn")
@@ -57,16 +86,21 @@ pub fn expected(plan: Table) -> Workload {
 
     stopped_by_now = chance.stopped.mul(extensions.quotient)
     prove stopped_by_now.value() == stopped_within(plan.rounds[..index + 1], pile, length)
-    ballots = ballots.add(stopped_by_now.sub(stopped_earlier).mul_int(round.drawn))
+    votes = votes.add(stopped_by_now.sub(stopped_earlier).mul_int(round.drawn))
     stopped_earlier = stopped_by_now
   }
 
   proof drawn_lies_between(plan.rounds, pile, length, plan.rounds[0].drawn)
   prove stopped_earlier.value() == stopped(plan.rounds, pile)
-  prove plan.rounds[0].drawn * unstopped(plan.rounds, pile)
-    <= plan.contest.ballots() * unstopped(plan.rounds, pile)
-  hand_counted = sequences.sub(stopped_earlier).mul_int(plan.contest.ballots())
-  Workload { ballots: ballots.add(hand_counted), sequences }
+  ballots = plan.contest.ballots()
+
+  // The blanks fall evenly among the gaps before, between and after the votes.
+  gaps = plan.contest.votes() + 1
+  hand_counted = sequences.sub(stopped_earlier).mul_int(ballots)
+  Workload {
+    ballots: votes.mul_int(ballots + 1).add(hand_counted.mul_int(gaps)),
+    over: sequences.mul_int(gaps),
+  }
 }
 
 // The number of sequences of `length` that these first rounds stop.

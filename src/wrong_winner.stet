@@ -3,7 +3,7 @@
 //
 // A path only stops once most of its draws are votes for the winner. The further behind the winner
 // really is, the fewer sequences follow such a path.
-import ./draws { Pile, Round, orders, reaching, stopped }
+import ./draws { Pile, Round, all_sequences, orders, reaching, stopped }
 import ./paths { paths_give_sequences, too_few_to_draw }
 
 // Whether `votes` out of `drawn` is more than half, and far enough ahead that no smaller tie is
@@ -11,6 +11,13 @@ import ./paths { paths_give_sequences, too_few_to_draw }
 pub spec fn is_clear_lead(votes: Int, drawn: Int, size: Int) -> Bool {
   lead = 2 * votes - drawn
   lead > 0 and lead * lead * (size - 1) >= drawn * (size - drawn)
+}
+
+// Whether these rounds stop no greater a share of the sequences from `real` than of those from
+// `tie`.
+pub spec fn stops_no_more(rounds: [Round], real: Pile, tie: Pile) -> Bool {
+  stopped(rounds, real) * all_sequences(rounds, tie)
+    <= stopped(rounds, tie) * all_sequences(rounds, real)
 }
 
 // Whether these piles are of one size, and the winner is at least as far behind in the first.

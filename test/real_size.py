@@ -89,7 +89,7 @@ def expected_table(winner, loser, other, sizes, percent):
     """Returns the thresholds, and the text that --exact should print."""
     ballots, ends = winner + loser + other, list(accumulate(sizes))
     needed, tied = reference(ballots, sizes, Fraction(percent) / 100)
-    reported = stopping_chances(ballots, winner, sizes, needed)
+    reported = stopping_chances(winner + loser, winner, sizes, needed)
     places = len(percent.partition(".")[2]) + 3
     rows = [
         ["", "", "Drawn", "Winner's", "Stopped by now", "Stopped by now"],
@@ -103,7 +103,8 @@ def expected_table(winner, loser, other, sizes, percent):
         ])
     widths = [max(map(len, column)) for column in zip(*rows)]
     hand_count = 1 - sum(reported)
-    workload = sum(chance * drawn for chance, drawn in zip(reported, ends)) + hand_count * ballots
+    per_vote = 1 + Fraction(other, winner + loser + 1)
+    workload = sum(chance * drawn * per_vote for chance, drawn in zip(reported, ends)) + hand_count * ballots
     even = ballots - ballots % 2
     sequences = perm(even, min(ends[-1], even))
     blanks = f", {other:,} blank or spoiled" if other else ""
@@ -162,6 +163,8 @@ def check_verdicts(*setup, blanks):
 
 check_verdicts(5600, 4300, 100, [200, 200, 400], "5", blanks=1200)
 check_verdicts(26_000, 24_000, 0, [2000, 20], "5", blanks=0)
+check_table(450, 50, 10**9, [10, 10], "5")
+check_table(850, 338, 12, [20, 20, 40], "5")
 check_table(130, 71, 0, [40, 60, 90], "0.25")
 check_table(700_001, 300_000, 0, [20] * 10, "10")
 check_table(2**56, 2**55, 2**54, [50, 50], "1")
