@@ -8,7 +8,6 @@ fn refusal(message: Str) -> CommandResult {
 }
 
 const small = "--winner 8 --loser 2 --rounds 2,2,3 --risk 10%"
-const with_blanks = "--winner 15 --loser 2 --other 3 --rounds 4,4 --risk 10%"
 
 // From a tie, 4 of 4 has the chance 5/210, and 5 of 7 has 1/12, of which 1/84 has stopped already.
 const small_table = """
@@ -45,6 +44,84 @@ test "blank ballots are part of the pile" with scenarios {
   })
 }
 
+test "blanks don't count against the winner" with scenarios {
+  with_tool(() => {
+    expect run_command("--winner 450 --loser 50 --other 500 --rounds 10,10 --risk 5%")
+      == CommandResult {
+        stdout: """
+          Reported: 450 for the winner, 50 for the loser, 500 blank or spoiled.
+          Draw at random from 1,000 ballots, numbered from 1, and put none back.
+          Set aside a blank or spoiled ballot, and draw another in its place.
+
+                        Drawn      Winner's  Stopped by now  Stopped by now
+          Round  Draw  in all  votes needed         if tied  if as reported
+              1    10      10             9          1.044%           73.6%
+              2    10      20            15          2.609%           99.0%
+
+          Risk of confirming a tie: 2.609% (accepted: 5%)
+          Expected workload if the report is right: 33.9 ballots
+          Chance of a full hand count if the report is right: 1.0%
+
+          """,
+      }
+  })
+}
+
+test "blanks only add the work of setting them aside" with scenarios {
+  with_tool(() => {
+    done = run_command("--winner 5100 --loser 4100 --other 800 --rounds 200,200,400 --risk 5%")
+    expect done.stdout.contains("\nExpected workload if the report is right: 1,370.6 ballots\n")
+  })
+}
+
+test "a round that goes past the tie's votes adds no risk" with scenarios {
+  with_tool(() => {
+    expect run_command("--winner 6 --loser 1 --rounds 3,4 --risk 10% --exact") == CommandResult {
+      stdout: """
+        Reported: 6 for the winner, 1 for the loser.
+        Draw at random from 7 ballots, numbered from 1, and put none back.
+        Set aside a blank or spoiled ballot, and draw another in its place.
+
+                      Drawn      Winner's  Stopped by now  Stopped by now
+        Round  Draw  in all  votes needed         if tied  if as reported
+            1     3       3             3          5.000%           57.1%
+            2     4       7             4          5.000%          100.0%
+
+        Risk of confirming a tie: 5.000% (accepted: 10%)
+        Expected workload if the report is right: 4.7 ballots
+        Chance of a full hand count if the report is right: 0.0%
+        Exact risk, as draw sequences of a tie that stop over all of them: 36/720
+
+        """,
+    }
+  })
+}
+
+test "a high risk still asks for a clear lead" with scenarios {
+  with_tool(() => {
+    expect run_command("--winner 10 --loser 2 --other 1 --rounds 2,2,2,3 --risk 60%")
+      == CommandResult {
+        stdout: """
+          Reported: 10 for the winner, 2 for the loser, 1 blank or spoiled.
+          Draw at random from 13 ballots, numbered from 1, and put none back.
+          Set aside a blank or spoiled ballot, and draw another in its place.
+
+                        Drawn      Winner's  Stopped by now  Stopped by now
+          Round  Draw  in all  votes needed         if tied  if as reported
+              1     2       2    can't stop          0.000%            0.0%
+              2     2       4             3         27.273%           90.9%
+              3     2       6             4         37.013%          100.0%
+              4     3       9             6         38.745%          100.0%
+
+          Risk of confirming a tie: 38.745% (accepted: 60%)
+          Expected workload if the report is right: 4.5 ballots
+          Chance of a full hand count if the report is right: 0.0%
+
+          """,
+      }
+  })
+}
+
 test "options that allow no table are refused" with scenarios {
   with_tool(() => {
     expect run_command("--winner 5 --loser 5 --rounds 2 --risk 5%")
@@ -68,8 +145,8 @@ fn judge_votes(votes: Str) -> CommandResult {
   run_command("{small} -", input: input)
 }
 
-fn judged(exit_code: u8, lines: [Str]) -> CommandResult {
-  CommandResult { exit_code, stdout: "{small_table}\n{lines.join("\n")}\n" }
+fn judged(exit_code: u8, lines: [Str], heading: Str = small_table) -> CommandResult {
+  CommandResult { exit_code, stdout: "{heading}\n{lines.join("\n")}\n" }
 }
 
 test "a sample that reaches a threshold confirms the winner" with scenarios {
@@ -176,6 +253,54 @@ test "a missing ballot counts exactly as one for the loser" with scenarios {
   with_tool(() => {
     votes = each("winner winner winner loser", "winner loser winner winner loser winner winner")
     expect judge_votes(votes.replace("loser", "missing")) == judge_votes(votes)
+  })
+}
+
+const with_blanks = "--winner 15 --loser 2 --other 3 --rounds 4,4 --risk 10%"
+
+const with_blanks_table = """
+  Reported: 15 for the winner, 2 for the loser, 3 blank or spoiled.
+  Draw at random from 20 ballots, numbered from 1, and put none back.
+  Set aside a blank or spoiled ballot, and draw another in its place.
+
+                Drawn      Winner's  Stopped by now  Stopped by now
+  Round  Draw  in all  votes needed         if tied  if as reported
+      1     4       4             4          4.335%           57.3%
+      2     4       8             7          4.811%           83.8%
+
+  Risk of confirming a tie: 4.811% (accepted: 10%)
+  Expected workload if the report is right: 8.4 ballots
+  Chance of a full hand count if the report is right: 16.2%
+
+  """
+
+test "a blank ballot is set aside, but a missing one counts against the winner" with scenarios {
+  with_tool(() => {
+    write_file(
+      "sample.txt",
+      "7 winner\n12 other\n3 winner\n18 OTHER\n9 winner\n1 winner\n20 other\n5 loser\n",
+    )
+    expect run_command("{with_blanks} sample.txt") == judged(
+      0,
+      [
+        "Sample: 8 ballots entered, 3 set aside.",
+        "Round 1: 4 of 4 for the winner, 4 needed.",
+        "Not used: 2 ballots entered after round 1.",
+        "CONFIRMED: round 1 reached its threshold, so the check can stop.",
+      ],
+      with_blanks_table,
+    )
+
+    input = "7 winner\n12 missing\n3 winner\n18 other\n9 winner\n1 winner\n20 other\n"
+    expect run_command("{with_blanks} -", input: input) == judged(
+      3,
+      [
+        "Sample: 7 ballots entered, 2 set aside.",
+        "Round 1: 3 of 4 for the winner, 4 needed.",
+        "NOT CONFIRMED: draw another 3 ballots to finish round 2, or else do a full hand count.",
+      ],
+      with_blanks_table,
+    )
   })
 }
 
