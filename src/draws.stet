@@ -20,6 +20,7 @@ pub spec fn stops(rounds: [Round], drawn: Int, votes: Int) -> Bool {
 // The number of ways to draw `count` of these ballots, one after another.
 pub spec fn orders(ballots: Int, count: Int) -> Int {
   claim if ballots >= 0 { result >= 0 }
+  claim if count <= max(ballots, 0) { result > 0 }
 
   if count <= 0 { 1 } else { orders(ballots, count - 1) * (ballots - (count - 1)) }
 }
@@ -79,9 +80,13 @@ pub proof fn orders_split(ballots: Int, first: Int, more: Int) {
   claim orders(ballots, first + more) == orders(ballots, first) * orders(ballots - first, more)
 }
 
-pub proof fn orders_are_positive(ballots: Int, count: Int) {
-  require count <= ballots
-  claim orders(ballots, count) > 0
+pub proof fn continuations_split(pile: Pile, drawn: Int, length: Int) {
+  require 0 <= drawn <= length
+  claim continuations(pile, 0, length)
+    == continuations(pile, 0, drawn) * continuations(pile, drawn, length)
+
+  size = pile.winner + pile.rest
+  if drawn <= size { orders_split(size, drawn, min(length, size) - drawn) }
 }
 
 pub fn count_orders(ballots: Int, count: Int) -> Integer {

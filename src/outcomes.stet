@@ -31,6 +31,16 @@ pub proof fn every_sequence_counts_once(rounds: [Round], pile: Pile) {
   }
 }
 
+pub proof fn stopped_is_a_count(rounds: [Round], pile: Pile) {
+  claim stopped(rounds, pile) >= 0
+  decreases rounds.size
+
+  if rounds.last() is some(last) {
+    stopped_is_a_count(rounds[..rounds.size - 1], pile)
+    reaching_is_a_count(rounds[..rounds.size - 1], pile, last.drawn, last.needed)
+  }
+}
+
 pub proof fn reaching_is_a_count(rounds: [Round], pile: Pile, drawn: Int, votes: Int) {
   claim reaching(rounds, pile, drawn, votes) >= 0
   decreases drawn + 1 - votes
@@ -42,7 +52,8 @@ pub proof fn reaching_is_a_count(rounds: [Round], pile: Pile, drawn: Int, votes:
 }
 
 proof fn none_lost_between_rounds(rounds: [Round], pile: Pile, start: Int, drawn: Int) {
-  require 0 <= start <= drawn, every round in rounds { round.drawn <= start }
+  require 0 <= start <= drawn <= pile.winner + pile.rest,
+    every round in rounds { round.drawn <= start }
   claim reaching(rounds, pile, drawn, 0)
     == reaching(rounds, pile, start, 0) * continuations(pile, start, drawn)
   decreases drawn

@@ -64,7 +64,7 @@ pub data Tail { votes: Int, sequences: Integer }
 // ends early rather than count more than that.
 pub fn Paths.tail(self, pile: Pile, lowest: Int, limit: Integer?) -> Tail {
   require 0 <= lowest <= @drawn + 1
-  claim lowest <= result.votes <= @drawn + 1
+  claim lowest <= result.votes <= @drawn + 1 and result.votes <= max(lowest, pile.winner + 1)
   claim result.sequences.value() == reaching(@rounds, pile, @drawn, result.votes)
   claim if limit is some(most) and most.value() >= 0 { result.sequences.value() <= most.value() }
   claim result.votes == lowest

@@ -79,8 +79,16 @@ pub fn Sample.counted(self) -> List<Ballot> {
 
 // How many ballots, of any kind, were entered after the last of the first `votes` that count.
 pub fn Sample.entered_after(self, votes: Int) -> Int {
+  require 0 < votes <= @counted().size
+  claim 0 <= result < @ballots.size
+    and counted_among(@ballots[..@ballots.size - result]).size == votes
+    and @ballots[@ballots.size - result - 1].vote is not :other
+
   var end = 0, lacking = votes
   while lacking > 0 {
+    invariant 0 <= end <= @ballots.size and counted_among(@ballots[..end]).size == votes - lacking
+    invariant lacking > 0 or (lacking == 0 and end > 0 and @ballots[end - 1].vote is not :other)
+
     if @ballots[end].vote != :other { lacking -= 1 }
     end += 1
   }

@@ -6,12 +6,12 @@
 import big { Integer }
 import ./contest { Contest, Risk, RoundSizes, certain }
 import ./draws {
-  Pile, Round, all_sequences, continuations, count_continuations, drawn_by, orders,
-  orders_are_positive, orders_split, reaching, stopped, unstopped,
+  Pile, Round, all_sequences, continuations, continuations_split, count_continuations, drawn_by,
+  reaching, stopped, unstopped,
 }
-import ./outcomes { every_sequence_counts_once }
+import ./outcomes { every_sequence_counts_once, stopped_is_a_count }
 import ./paths { Paths }
-import ./wrong_winner { is_clear_lead, stops_no_more }
+import ./wrong_winner { is_clear_lead, more_is_clear_too, stops_no_more, wrong_winner_stops_less }
 
 // An exact chance of stopping, as counts of draw sequences.
 pub data Chance { stopped: Integer, out_of: Integer }
@@ -113,13 +113,32 @@ pub fn Table.new(contest: Contest, sizes: RoundSizes, risk: Risk) -> Table {
     invariant are_exact(so_far, paths.rounds, contest)
     invariant fits_share(paths.rounds, planned, contest, risk)
     invariant every round in paths.rounds {
-      0 < round.drawn <= contest.votes() and round.drawn < 2 * round.needed
+      0 < round.drawn <= contest.votes()
+        and is_clear_lead(round.needed, round.drawn, 2 * contest.tied().winner)
     }
 
     invariant every at in 0..index { are_exact(chances[at], paths.rounds[..at + 1], contest) }
 
     so_far = add_round(edit paths, so_far, size, sizes.sizes.size, contest, risk)
     chances.push(so_far)
+  }
+
+  // The thresholds were set for a tie, and no wrong result stops more often than that.
+  prove every real: Pile {
+    if real.winner + real.rest <= contest.ballots() and real.winner <= real.rest {
+      stops_no_more(paths.rounds, real, contest.tied())
+        and stopped(paths.rounds, real) * certain
+          <= risk.percent.units * all_sequences(paths.rounds, real)
+    }
+  } by {
+    wrong_winner_stops_less(paths.rounds, real, contest.tied())
+    within_risk_too(
+      stopped(paths.rounds, real),
+      all_sequences(paths.rounds, real),
+      stopped(paths.rounds, contest.tied()),
+      all_sequences(paths.rounds, contest.tied()),
+      risk.percent.units,
+    )
   }
 
   Table { contest, risk, rounds: paths.rounds, chances }
@@ -144,9 +163,8 @@ pub proof fn chances_are_counts(plan: Table, index: Int) {
   claim chances.if_tied.stopped.value() >= 0 and chances.if_tied.out_of.value() > 0
   claim chances.if_as_reported.stopped.value() >= 0 and chances.if_as_reported.out_of.value() > 0
 
-  every_sequence_counts_once(plan.rounds[..index + 1], plan.contest.tied())
-  every_sequence_counts_once(plan.rounds[..index + 1], plan.contest.reported())
-  orders_are_positive(plan.contest.ballots(), plan.rounds[index].drawn)
+  stopped_is_a_count(plan.rounds[..index + 1], plan.contest.tied())
+  stopped_is_a_count(plan.rounds[..index + 1], plan.contest.reported())
 }
 
 fn fit_in(sizes: [Size], ballots: Int) -> Bool {
@@ -179,7 +197,7 @@ fn add_round(
   claim paths.rounds.last() is some(round)
     and paths.rounds == old paths.rounds + [round]
     and round.drawn == paths.drawn
-    and round.drawn < 2 * round.needed
+    and is_clear_lead(round.needed, round.drawn, 2 * contest.tied().winner)
   claim are_exact(result, paths.rounds, contest)
   claim asks_fewest(paths.rounds, planned, contest, risk)
 
@@ -205,6 +223,8 @@ fn add_round(
     earlier.size,
     planned,
   )
+  spec share = risk.percent.units * (earlier.size + 1) * out_of.value()
+  proof at_most_quotient(spent.value(), allowed.value(), share, planned)
   prove spent.value() <= allowed.value()
 
   // The tie sets the threshold, and the reported pile is then counted down to the same one.
@@ -212,12 +232,12 @@ fn add_round(
   tied = paths.tail(contest.tied(), lowest, allowed.sub(spent))
   reported = paths.tail(contest.reported(), tied.votes, none)
   paths.end_round(tied.votes)
+  proof more_is_clear_too(lowest, tied.votes, paths.drawn, 2 * contest.tied().winner)
 
   // This threshold keeps to the share, and one vote fewer wouldn't.
   prove paths.rounds[..earlier.size] == earlier
   prove stopped(paths.rounds, contest.tied()) == spent.value() + tied.sequences.value()
   spec lowered = earlier + [Round { drawn: paths.drawn, needed: tied.votes - 1 }]
-  spec share = risk.percent.units * paths.rounds.size * out_of.value()
   prove out_of.value() == all_sequences(paths.rounds, contest.tied())
   proof at_most_quotient(stopped(paths.rounds, contest.tied()), allowed.value(), share, planned)
   proof at_most_quotient(stopped(lowered, contest.tied()), allowed.value(), share, planned)
@@ -255,6 +275,7 @@ fn extended(chance: Chance, pile: Pile, drawn: Int, more: Size) -> Chance {
   claim result.out_of.value() == chance.out_of.value() * continuations(pile, drawn, drawn + more)
   claim result.out_of.value() == continuations(pile, 0, drawn + more)
 
+  proof continuations_split(pile, drawn, drawn + more)
   extensions = count_continuations(pile, drawn, drawn + more)
   Chance { stopped: chance.stopped.mul(extensions), out_of: chance.out_of.mul(extensions) }
 }
@@ -284,6 +305,12 @@ proof fn shares_grow(
   require out_of > 0, extensions > 0, risk > 0
   require spent * certain * planned <= risk * rounds * out_of
   claim spent * extensions * certain * planned <= risk * (rounds + 1) * (out_of * extensions)
+}
+
+proof fn within_risk_too(stops: Int, out_of: Int, tie_stops: Int, tie_out_of: Int, risk: Int) {
+  require out_of > 0, tie_out_of > 0, stops * tie_out_of <= tie_stops * out_of
+  require tie_stops * certain <= risk * tie_out_of
+  claim stops * certain <= risk * out_of
 }
 
 proof fn at_most_quotient(count: Int, quotient: Int, share: Int, planned: Int) {

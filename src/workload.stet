@@ -39,6 +39,15 @@ pub proof fn cost_of_a_vote(votes: Int, blanks: Int, wanted: Int) {
 
   claim looked_at(votes, blanks, wanted) * (votes + 1)
     == wanted * (ballots + 1) * orders(ballots, ballots)
+
+  decreases ballots
+
+  if wanted > 0 {
+    orders_split(ballots, 1, ballots - 1)
+    prove orders(ballots, ballots) == ballots * orders(ballots - 1, ballots - 1)
+    cost_of_a_vote(votes - 1, blanks, wanted - 1)
+    if blanks > 0 { cost_of_a_vote(votes, blanks - 1, wanted) }
+  }
 }
 
 // The workload if the reported totals are right, as a fraction over `shares(plan)`. A sequence that
@@ -90,8 +99,10 @@ pub fn expected(plan: Table) -> Workload {
     stopped_earlier = stopped_by_now
   }
 
-  proof drawn_lies_between(plan.rounds, pile, length, plan.rounds[0].drawn)
+  proof cost_lies_between(plan)
   prove stopped_earlier.value() == stopped(plan.rounds, pile)
+  prove sequences.value() - stopped_earlier.value() == unstopped(plan.rounds, pile)
+  prove votes.value() == drawn_until_stopped(plan.rounds, pile, length)
   ballots = plan.contest.ballots()
 
   // The blanks fall evenly among the gaps before, between and after the votes.
@@ -149,6 +160,43 @@ proof fn drawn_lies_between(rounds: [Round], pile: Pile, length: Int, fewest: In
     drawn_lies_between(earlier, pile, length, fewest)
     round_adds_its_tail(rounds, pile, length)
   }
+}
+
+proof fn cost_lies_between(plan: Table) {
+  claim plan.rounds[0].drawn * shares(plan)
+    <= total_cost(plan)
+    <= plan.contest.ballots() * shares(plan)
+
+  pile = plan.contest.reported()
+  length = drawn_by(plan.rounds)
+  every_sequence_counts_once(plan.rounds, pile)
+  drawn_lies_between(plan.rounds, pile, length, plan.rounds[0].drawn)
+  prove stopped_within(plan.rounds, pile, length) == stopped(plan.rounds, pile)
+  prove all_sequences(plan.rounds, pile)
+    == stopped(plan.rounds, pile) + unstopped(plan.rounds, pile)
+  blanks_keep_the_bounds(
+    drawn_until_stopped(plan.rounds, pile, length),
+    stopped(plan.rounds, pile),
+    unstopped(plan.rounds, pile),
+    plan.rounds[0].drawn,
+    plan.contest.votes(),
+    plan.contest.ballots(),
+  )
+}
+
+proof fn blanks_keep_the_bounds(
+  drawn: Int,
+  stops: Int,
+  others: Int,
+  fewest: Int,
+  votes: Int,
+  ballots: Int,
+) {
+  require stops >= 0, others >= 0, 0 < fewest <= votes <= ballots
+  require fewest * stops <= drawn <= votes * stops
+
+  spec over = (stops + others) * (votes + 1)
+  claim fewest * over <= drawn * (ballots + 1) + others * ballots * (votes + 1) <= ballots * over
 }
 
 // Dividing the longer sequences by the shorter ones gives the ways to extend one, exactly.
