@@ -60,7 +60,6 @@ fn hand_count_chance(plan: Table) -> Text {
   claim is_rounded_up(result, 100 * unstopped(plan.rounds, pile), all_sequences(plan.rounds, pile))
   claim places_in(result) == 1
 
-  proof chances_are_counts(plan, plan.chances.size - 1)
   percent(plan.hand_count_chance(), 1, :up)
 }
 

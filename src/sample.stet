@@ -87,7 +87,6 @@ pub fn Sample.entered_after(self, votes: Int) -> Int {
   var end = 0, lacking = votes
   while lacking > 0 {
     invariant 0 <= end <= @ballots.size and counted_among(@ballots[..end]).size == votes - lacking
-    invariant lacking > 0 or (lacking == 0 and end > 0 and @ballots[end - 1].vote is not :other)
 
     if @ballots[end].vote != :other { lacking -= 1 }
     end += 1

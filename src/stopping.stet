@@ -105,19 +105,16 @@ pub fn Table.new(contest: Contest, sizes: RoundSizes, risk: Risk) -> Table {
   for index, size in sizes.sizes {
     invariant paths.rounds.size == index and chances.size == index
     invariant paths.drawn == drawn_by(paths.rounds) and paths.drawn == sizes.sizes[..index].sum()
-    invariant every later in 0..index {
-      every at in 0..later { paths.rounds[at].drawn < paths.rounds[later].drawn }
-    }
 
     // Each round starts from the exact chances of those before it, which kept to their shares.
     invariant are_exact(so_far, paths.rounds, contest)
     invariant fits_share(paths.rounds, planned, contest, risk)
+
+    // This is what makes the table safe however many ballots are really blank.
     invariant every round in paths.rounds {
       0 < round.drawn <= contest.votes()
         and is_clear_lead(round.needed, round.drawn, 2 * contest.tied().winner)
     }
-
-    invariant every at in 0..index { are_exact(chances[at], paths.rounds[..at + 1], contest) }
 
     so_far = add_round(edit paths, so_far, size, sizes.sizes.size, contest, risk)
     chances.push(so_far)
@@ -164,7 +161,6 @@ pub proof fn chances_are_counts(plan: Table, index: Int) {
   claim chances.if_as_reported.stopped.value() >= 0 and chances.if_as_reported.out_of.value() > 0
 
   stopped_is_a_count(plan.rounds[..index + 1], plan.contest.tied())
-  stopped_is_a_count(plan.rounds[..index + 1], plan.contest.reported())
 }
 
 fn fit_in(sizes: [Size], ballots: Int) -> Bool {
@@ -241,7 +237,6 @@ fn add_round(
   prove out_of.value() == all_sequences(paths.rounds, contest.tied())
   proof at_most_quotient(stopped(paths.rounds, contest.tied()), allowed.value(), share, planned)
   proof at_most_quotient(stopped(lowered, contest.tied()), allowed.value(), share, planned)
-  prove fits_share(paths.rounds, planned, contest, risk)
   prove tied.votes == lowest or not fits_share(lowered, planned, contest, risk)
 
   Chances {

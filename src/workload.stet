@@ -44,7 +44,6 @@ pub proof fn cost_of_a_vote(votes: Int, blanks: Int, wanted: Int) {
 
   if wanted > 0 {
     orders_split(ballots, 1, ballots - 1)
-    prove orders(ballots, ballots) == ballots * orders(ballots - 1, ballots - 1)
     cost_of_a_vote(votes - 1, blanks, wanted - 1)
     if blanks > 0 { cost_of_a_vote(votes, blanks - 1, wanted) }
   }
@@ -102,7 +101,6 @@ pub fn expected(plan: Table) -> Workload {
   proof cost_lies_between(plan)
   prove stopped_earlier.value() == stopped(plan.rounds, pile)
   prove sequences.value() - stopped_earlier.value() == unstopped(plan.rounds, pile)
-  prove votes.value() == drawn_until_stopped(plan.rounds, pile, length)
   ballots = plan.contest.ballots()
 
   // The blanks fall evenly among the gaps before, between and after the votes.
@@ -136,8 +134,6 @@ proof fn round_adds_its_tail(rounds: [Round], pile: Pile, length: Int) {
   tail = reaching(earlier, pile, last.drawn, last.needed)
   orders_split(pile.winner + pile.rest - start, last.drawn - start, length - last.drawn)
   reaching_is_a_count(earlier, pile, last.drawn, last.needed)
-  prove stopped(rounds, pile)
-    == stopped(earlier, pile) * continuations(pile, start, last.drawn) + tail
 
   // What the round adds is the sequences that it's the first to stop, each extended to `length`.
   prove added == tail * continuations(pile, last.drawn, length)

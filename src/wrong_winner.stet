@@ -82,18 +82,11 @@ proof fn wrong_winner_reaches_less(
       more_is_clear_too(last.needed, votes, drawn, 2 * tie.winner)
       surplus_makes_it_rarer(real.winner, real.rest, votes, drawn - votes)
       blanks_make_it_rarer(real.winner, tie.winner, votes, drawn - votes)
-      at_most_chains(
-        odds(real.winner, real.rest, votes, drawn - votes),
-        odds(real.winner, real.winner, votes, drawn - votes),
-        odds(tie.winner, tie.rest, votes, drawn - votes),
-      )
       from_real = odds(real.winner, real.rest, votes, drawn - votes)
       from_tie = odds(tie.winner, tie.rest, votes, drawn - votes)
       paths = path_count(earlier, drawn, votes)
       prove from_real.out_of == continuations(real, 0, drawn)
       prove from_tie.out_of == continuations(tie, 0, drawn)
-      prove running(earlier, real, drawn, votes) == paths * from_real.following
-      prove running(earlier, tie, drawn, votes) == paths * from_tie.following
       products_keep_order(
         from_real.following * from_tie.out_of,
         from_tie.following * from_real.out_of,
@@ -120,11 +113,6 @@ spec fn is_at_most(low: Odds, high: Odds) -> Bool {
   low.out_of > 0 and high.out_of > 0 and low.following * high.out_of <= high.following * low.out_of
 }
 
-proof fn at_most_chains(low: Odds, middle: Odds, high: Odds) {
-  require is_at_most(low, middle), is_at_most(middle, high)
-  claim is_at_most(low, high)
-}
-
 // If `high` is `low` times `up / down`, and that's at least 1, it's no smaller.
 proof fn scaled_up(low: Odds, high: Odds, up: Int, down: Int) {
   require low.following >= 0, low.out_of > 0, high.out_of > 0, 0 < down <= up
@@ -141,12 +129,13 @@ proof fn surplus_makes_it_rarer(winner: Int, rest: Int, won: Int, lost: Int) {
   drawn = won + lost
   if rest > winner {
     surplus_makes_it_rarer(winner, rest - 1, won, lost)
+
+    // Taking out one of the loser's votes changes both counts by a known factor.
     one_ballot_fewer(rest, lost)
     one_ballot_fewer(size, drawn)
     more = odds(winner, rest, won, lost)
     fewer = odds(winner, rest - 1, won, lost)
     scaled_up(more, fewer, (rest - lost) * size, rest * (size - drawn))
-    at_most_chains(more, fewer, odds(winner, winner, won, lost))
   }
 }
 
@@ -174,7 +163,6 @@ proof fn blanks_make_it_rarer(small: Int, large: Int, won: Int, lost: Int) {
     prove 2 * (up - down)
       == large * ((won - lost) * (won - lost) * (size - 1) - drawn * (size - drawn))
     scaled_up(fewer, more, up, down)
-    at_most_chains(odds(small, small, won, lost), fewer, more)
   }
 }
 
