@@ -8,6 +8,7 @@
 185 winner
 137 loser
 41 loser
+902 other    # blank, so it's set aside and another is drawn
 823 winner
 1126 winner
 593 winner
@@ -30,7 +31,7 @@
 338 winner
 635 winner
 594 winner
-763 loser
+763 missing  # not in its box, so it counts for the loser
 178 loser
 692 winner
 795 winner

@@ -365,7 +365,7 @@ test "the example prints what README.md shows" with scenarios {
         Expected workload if the report is right: 57.6 ballots
         Chance of a full hand count if the report is right: 1.3%
 
-        Sample: 40 ballots entered.
+        Sample: 41 ballots entered, 1 set aside.
         Round 1: 15 of 20 for the winner, 16 needed.
         Round 2: 28 of 40 for the winner, 27 needed.
         CONFIRMED: round 2 reached its threshold, so the check can stop.
