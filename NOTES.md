@@ -1,10 +1,7 @@
 # Notes
 
 ## Open questions about the spec
-- **Does "all other wording stays" cover two refusals that would now mislead?** Each keeps its words
-  and gets an ending. A line that can't be read also names `missing`, or a lost ballot would be
-  entered as `other`. Rounds that fit in the pile, but not in its votes, are told that the blanks
-  are set aside.
+None.
 
 ## Rules that must always hold
 1. If the reported winner really tied or lost, then however many ballots are really blank or missing,
@@ -14,13 +11,20 @@
 3. A threshold is the fewest votes that keep to three limits: the round's share of the risk, more
    than half of the votes drawn, and (2k − n)² × (T − 1) ≥ n × (T − n) for k votes out of n. T is the
    number of all ballots, rounded down to an even number.
-4. A ballot entered twice is refused, and no ballot that we enter is dropped or moved.
+4. A ballot entered twice is refused, and no ballot that we enter is dropped. None is moved, except
+   into the order of a seed's draw.
 5. The winner is confirmed only at the end of a round, with the votes that the table asks for.
 6. A sample that never reaches the table's threshold always leads to a full hand count.
 7. Entering a blank among a sample's votes never changes a round's count, and never leads to a
-   confirmation that the votes alone wouldn't.
+   confirmation that the votes alone wouldn't. With a seed, a round does wait for each blank that it
+   calls for to be entered, and is then judged on its votes alone.
 8. We're never asked to draw more ballots than are left, and a round that can't be finished leads to
    a full hand count.
+9. With a seed, a round is judged only on exactly the ballots that it calls for. Reordering lines never
+   changes the verdict, and leaving lines out of an accepted sample never gains a confirmation.
+10. A pull list never names a ballot twice, outside the pile or already entered. Entering all its
+    ballots as votes finishes the round.
+11. Every ballot has exactly one place, within its box's count, and no two share one.
 
 ## Other rules
 - `other` is a ballot that's in hand and is blank or spoiled. It's set aside, and takes no place in a
@@ -28,6 +32,8 @@
   the other rules for lines, whether or not `--other` was given.
 - A table is refused exactly when the winner has no more votes than the loser, or the rounds add up
   to more than their votes together.
+- The refusal of a line that can't be read also names `missing`. Rounds that fit in the pile, but not
+  in its votes, are told that the blanks are set aside.
 - The tie that's shown has T/2 votes each, whatever `--other` says, and a round that goes past T adds
   nothing to its risk. `--exact` counts sequences of its votes, as long as all the rounds but at most T.
 - The chances "as reported" are for drawing from the reported votes for the two. The workload
@@ -41,7 +47,7 @@
 - A round ends at its last vote. After a confirming round or the table's last, "Not used" counts every
   ballot entered later, of any kind. A round that can't be finished gets no line, and no "Not used".
 - Ballots entered after a confirming round never undo it, even if they're the whole pile and show that
-  the winner lost.
+  the winner lost. With a seed, they do have to be ballots that some round calls for.
 - Today's speed is enough, so the table is built again each time that a sample is judged.
 - A threshold is only judged once its round is complete. Ballots entered after the verdict don't
   change it, though a mistake among them still has the sample refused.
@@ -56,3 +62,24 @@
   count is rounded up too, the chance of stopping as reported down, and the workload to the nearest
   tenth.
 - If the rounds add up to 15,000 votes or more, standard error first says that it will take a while.
+
+### With a seed
+- A seed is 20 or more of the digits 0 to 9, and nothing else. It's hashed as typed, so leading zeros
+  count.
+- Try i picks ballot 1 + (SHA-256 of `SEED,i`, big-endian) mod (all ballots). A ballot that's picked
+  again is skipped.
+- A round calls for the draw's ballots from the first, until those not entered as `other` number its
+  "Drawn in all". It's finished once they're all entered. If the pile runs out first, it calls for the
+  whole pile and can't be finished. A blank that's entered early counts toward that at once.
+- Ballots that are entered early wait for their round, but "Sample:" counts them. "Not used" counts
+  those that come later in the draw than the last round that was judged. "Draw another" counts the
+  pull list.
+- A ballot that no round calls for has the sample refused, with exit code 1. Those lines are named in
+  the file's order, once every line can be read and the table has been built.
+- With no sample, the pull list is round 1's. There's none after CONFIRMED or FULL HAND COUNT, and
+  `--list` then prints nothing. `--list` changes no exit code, and leaves out `--exact`'s line.
+- A box's count is digits alone, and white space parts it from the name. The name is trimmed of spaces,
+  tabs, carriage returns and form feeds. One that's all white space, of any kind, is absent.
+- Two boxes' names are the same only if they'd be printed the same, so capitals tell them apart.
+- The boxes are read before the sample. Every wrong line is named, and the counts are only added up
+  once there's none.
