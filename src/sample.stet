@@ -7,18 +7,22 @@ pub type Vote = winner | loser | other | missing
 
 pub data Ballot { number: Int, vote: Vote }
 
+data Entry { line: Int, vote: Vote }
+
 pub type Sample {
   pub readonly pile_size: Int,
   pub readonly ballots: List<Ballot>,  // These are in the order that they were drawn.
-  line_by_number: Map<Int, Int>,
+  entry_by_number: Map<Int, Entry>,
 }
   // No ballot counts twice.
   claim every later in 0..@ballots.size {
     every earlier in 0..later { @ballots[earlier].number != @ballots[later].number }
   }
   claim every ballot in @ballots { 1 <= ballot.number <= @pile_size }
-  claim every ballot in @ballots { @line_by_number.has(ballot.number) }
-  claim every number, _ in @line_by_number {
+  claim every ballot in @ballots {
+    @entry_by_number.get(ballot.number)?.vote == some(ballot.vote)
+  }
+  claim every number, _ in @entry_by_number {
     any ballot in @ballots { ballot.number == number }
   }
 
@@ -28,6 +32,7 @@ pub type Mistake =
   | comment_or_ballot
   | not_in_pile(number: Int, pile_size: Int)
   | entered_twice(number: Int, first_line: Int)
+  | not_called_for(number: Int)
 
 pub data RefusedLine { line: Int, mistake: Mistake }
 pub data Refused { lines: List<RefusedLine> }
@@ -43,6 +48,7 @@ pub RefusedLine is Shown {
         "line {@line}: there's no ballot {number}, since they're numbered from 1 to {pile_size}"
       :entered_twice(number, first_line) =>
         "line {@line}: ballot {number} was already entered on line {first_line}"
+      :not_called_for(number) => "line {@line}: no round calls for ballot {number}. Check its number, the seed and the options"
     }
   }
 }
@@ -50,7 +56,7 @@ pub RefusedLine is Shown {
 pub fn Sample.new(pile_size: Int) -> Sample {
   claim result.pile_size == pile_size and result.ballots.is_empty()
 
-  Sample { pile_size, ballots: [], line_by_number: Map() }
+  Sample { pile_size, ballots: [], entry_by_number: Map() }
 }
 
 pub fn Sample.enter(edit self, ballot: Ballot, line: Int) {
@@ -62,12 +68,30 @@ pub fn Sample.enter(edit self, ballot: Ballot, line: Int) {
 
   number = ballot.number
   if number < 1 or number > @pile_size { fail Mistake.not_in_pile(number, @pile_size) }
-  if @line_by_number.get(number) is some(first_line) {
-    fail Mistake.entered_twice(number, first_line)
+  if @entry_by_number.get(number) is some(first) { fail Mistake.entered_twice(number, first.line) }
+
+  @entry_by_number[number] = Entry { line, vote: ballot.vote }
+  @ballots.push(ballot)
+}
+
+// What was entered for this ballot, if anything was.
+pub fn Sample.vote_on(self, number: Int) -> Vote? { @entry_by_number.get(number)?.vote }
+
+// The same ballots, in the order that they're called for. Any other ballot has the sample refused.
+pub fn Sample.in_order_of(self, called: [Int]) -> Sample {
+  is_called = Set.of(called)
+  var refused = List<RefusedLine>()
+  for number, entry in @entry_by_number {
+    if not is_called.has(number) {
+      refused.push(RefusedLine { line: entry.line, mistake: :not_called_for(number) })
+    }
   }
 
-  @line_by_number[number] = line
-  @ballots.push(ballot)
+  if not refused.is_empty() { fail Refused { lines: refused } }
+  Sample {
+    ..self,
+    ballots: called.filter_map(number => Ballot { number, vote: try @vote_on(number) }),
+  }
 }
 
 // The ballots that take a place in a round. The blank and spoiled ones are set aside.

@@ -143,3 +143,20 @@ test "a refusal names just the lines that are wrong" (lines: List<Line>) {
 }
 
 test "any text is either read or refused" (text: Text) { _ = refusals(text) }
+
+test "a sample is put in the order that it's called for, whatever is still to be entered" {
+  expect parse("5 loser\n9 other\n2 winner\n", 10).in_order_of([2, 7, 5, 9, 1]).ballots == [
+    Ballot { number: 2, vote: :winner },
+    Ballot { number: 5, vote: :loser },
+    Ballot { number: 9, vote: :other },
+  ]
+}
+
+test "each ballot that isn't called for is named, in the order of the lines" {
+  expect parse("9 other\n\n2 winner\n5 loser\n", 10).in_order_of([7, 2]) fails Refused {
+    lines: [
+      RefusedLine { line: 1, mistake: :not_called_for(9) },
+      RefusedLine { line: 4, mistake: :not_called_for(5) },
+    ],
+  }
+}
