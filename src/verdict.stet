@@ -18,9 +18,13 @@ pub spec fn stops_at(plan: Table, votes: [Ballot], drawn: Int) -> Bool {
     and stops(plan.rounds, drawn, votes[..drawn].count(ballot => ballot.vote is :winner))
 }
 
-pub fn judge(plan: Table, sample: Sample) -> Verdict {
-  spec votes = counted_among(sample.ballots)
-  spec left = sample.pile_size - sample.ballots.size
+// The sample's last `early` votes are ahead of their turn, so they count as not yet entered.
+pub fn judge(plan: Table, sample: Sample, early: Size = 0) -> Verdict {
+  proved require early <= counted_among(sample.ballots).size
+
+  spec entered = counted_among(sample.ballots)
+  spec votes = entered[..entered.size - early]
+  spec left = sample.pile_size - sample.ballots.size + early
 
   // The first round that reaches its threshold confirms the winner, and nothing else does.
   claim (result is :confirmed(_)) == any round in plan.rounds { stops_at(plan, votes, round.drawn) }
@@ -54,14 +58,14 @@ pub fn judge(plan: Table, sample: Sample) -> Verdict {
   }
 
   counted = sample.counted()
-  not_entered = sample.pile_size - sample.ballots.size
+  not_entered = sample.pile_size - sample.ballots.size + early
   for index, round in plan.rounds {
     invariant every earlier in 0..index {
       plan.rounds[earlier].drawn <= votes.size
         and not stops_at(plan, votes, plan.rounds[earlier].drawn)
     }
 
-    lacking = round.drawn - counted.size
+    lacking = round.drawn - (counted.size - early)
     if lacking > 0 {
       return if lacking <= not_entered { :unfinished(index) } else { :hand_count(index) }
     }

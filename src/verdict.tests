@@ -2,7 +2,7 @@ import ./helpers { plan }
 import ./sample { Vote }
 
 // The table can't stop at 2 ballots, and needs 4 votes out of 4, or 5 out of 7.
-fn judged(letters: Str) -> Verdict {
+fn judged(letters: Str, early: Size = 0) -> Verdict {
   var entered = Sample.new(10)
   for index, letter in letters.bytes {
     vote: Vote = match letter {
@@ -15,7 +15,7 @@ fn judged(letters: Str) -> Verdict {
     entered.enter(Ballot { number: index + 1, vote }, index + 1)
   }
 
-  judge(plan(8, 2, "2,2,3", "10%"), entered)
+  judge(plan(8, 2, "2,2,3", "10%"), entered, early)
 }
 
 expect judged("") == :unfinished(0)
@@ -51,4 +51,11 @@ test "a missing ballot takes a place in its round, and doesn't help the winner" 
 test "ballots that come after the verdict don't change it" {
   expect judged("WWWWLLLLLL") == :confirmed(1)
   expect judged("WWWLWLLWWW") == :hand_count(3)
+}
+
+test "a vote that's entered early finishes no round, but isn't lost to it" {
+  expect judged("WWWW", early: 1) == :unfinished(1)
+  expect judged("WWWWL", early: 1) == :confirmed(1)
+  expect judged("WWWL---WWW", early: 3) == :unfinished(2)
+  expect judged("WWWL----WW", early: 2) == :hand_count(2)
 }
