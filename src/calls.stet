@@ -1,4 +1,5 @@
-// Judges a sample against a seed's draw, and finds the ballots that the team still has to pull.
+// Works out which ballots a seed's rounds call for, judges a sample by those, and finds the ones
+// that the team still has to pull.
 import ./sample { Sample }
 import ./seed { Seed }
 import ./stopping { Table }

@@ -1,24 +1,29 @@
 import cli
 import io
+import ./calls { Standing }
 import ./contest { Contest, Risk, RoundSizes }
 import ./report
 import ./sample { Sample }
+import ./seed { Seed }
 import ./stopping { Table }
 import ./verdict { Verdict }
 
 // Builds a stopping table for hand-checking randomly drawn ballots, and judges a sample against it.
 data Options {
-  sample: cli.FileOrDash?,  // a line such as "4711 winner" for each ballot, in the order drawn
-  winner: Size,             // the reported winner's votes
-  loser: Size,              // the reported loser's votes
-  other: Size = 0,          // blank and spoiled ballots
-  rounds: RoundSizes,       // how many more ballots each round draws, as in 100,200,400
-  risk: Risk,               // the accepted risk of confirming a wrong result, as in 5%
-  exact: Bool,              // also print the risk as an exact fraction
+  // a line such as "4711 winner" for each ballot, in the order drawn unless there's a seed
+  sample: cli.FileOrDash?,
+  winner: Size,     // the reported winner's votes
+  loser: Size,      // the reported loser's votes
+  other: Size = 0,  // blank and spoiled ballots
+  // how many more votes each round draws, not counting blanks, as in 100,200,400
+  rounds: RoundSizes,
+  risk: Risk,   // the accepted risk of confirming a wrong result, as in 5%
+  seed: Seed?,  // draw the ballots from these 20 or more digits, rolled with dice in public
+  exact: Bool,  // also print the risk as an exact fraction
 }
 
 Options is cli.Cli {
-  sample as "SAMPLE", rounds as "--rounds SIZES", risk as "--risk PERCENT"
+  sample as "SAMPLE", rounds as "--rounds SIZES", risk as "--risk PERCENT", seed as "--seed DIGITS"
 }
 
 const sample_refused: u8 = 1
@@ -71,23 +76,29 @@ fn run(options: Options) -> u8 {
     any io.Reader.read_all returned contents { text == contents.utf8_lossy() }
   }
 
-  claim before verdict.judge(judged_by, judged) {
+  claim before judge(judged_by, seed, judged) {
     (any Table.new(_, _, _) returned built { built == judged_by })
+      and seed == options.seed
       and judged.pile_size == judged_by.contest.ballots()
-      and any sample.parse(_, _) returned parsed { parsed.ballots == judged.ballots }
+      and if options.sample is none {
+        judged.ballots.is_empty()
+      } else {
+        any sample.parse(_, _) returned parsed { parsed.ballots == judged.ballots }
+      }
   }
 
   // A refused sample gets no table and no verdict.
-  claim if sample.parse failed { fails and io.write_stdout never called }
+  claim if sample.parse failed or judge failed { fails and io.write_stdout never called }
 
   // The verdict is the one that's reported, and it decides the exit code.
-  claim before report.judgment(_, _, reported) {
-    any verdict.judge(_, _) returned found { found == reported }
+  claim before report.judgment(_, reported) {
+    any judge(_, _, _) returned found { identical(found, reported) }
   }
 
   claim if succeeds and options.sample is not none {
-    any verdict.judge(_, _) returned found {
-      (result == 0) == (found is :confirmed(_)) and (result == 4) == (found is :hand_count(_))
+    any judge(_, _, _) returned found {
+      (result == 0) == (found.outcome is :confirmed(_))
+        and (result == 4) == (found.outcome is :hand_count(_))
     }
   }
 
@@ -95,21 +106,27 @@ fn run(options: Options) -> u8 {
 
   // The sample comes first, so that nobody waits for a large table only to hear of a typing
   // mistake.
-  entered: Sample? = if options.sample is some(file) {
+  entered = if options.sample is some(file) {
     sample.parse(io.reader_or_stdin(file.path()).read_all().utf8_lossy(), contest.ballots())
   } else {
-    none
+    Sample.new(contest.ballots())
   }
 
   warn_if_slow(options.rounds, contest)
   plan = Table.new(contest, options.rounds, options.risk)
-  io.write_stdout(report.stopping_table(plan))
+  standing = judge(plan, options.seed, entered)
+  io.write_stdout(report.stopping_table(plan, options.seed))
   if options.exact { io.write_stdout(report.exact_risk(plan)) }
+  if options.sample is not none { io.write_stdout("\n{report.judgment(plan, standing)}") }
+  io.write_stdout(report.pull_list(standing))
 
-  drawn = entered else return 0
-  outcome = verdict.judge(plan, drawn)
-  io.write_stdout("\n{report.judgment(plan, drawn, outcome)}")
-  exit_code(outcome)
+  if options.sample is none { 0 } else { exit_code(standing.outcome) }
+}
+
+// Without a seed, the lines are taken to be in the order of the draw.
+fn judge(plan: Table, seed: Seed?, take entered: Sample) -> Standing {
+  if seed is some(digits) { return calls.judge(plan, digits, entered) }
+  Standing { outcome: verdict.judge(plan, entered), sample: entered, pull_list: none }
 }
 
 // The time grows with the cube of the number of draws, so one digit too many would look like a

@@ -430,3 +430,116 @@ test "a table that will take long says so first" {
   warn_if_slow(RoundSizes { sizes: [10_000, 10_000] }, contest)
   expect Log.line.calls.size == 1
 }
+
+const rolled = "03141592653589793238"
+
+// The draw begins 18, 3, 14, 15, 8, 17, 16, 19, 10, 5.
+const seeded = "{with_blanks} --seed {rolled}"
+const seeded_table = with_blanks_table.replace("Draw at random from", "Draw by seed {rolled} from")
+
+test "a seed and no sample give the first round's pull list, last of all" with scenarios {
+  with_tool(() => {
+    list = "\nPull list for round 1:\n3 ?\n14 ?\n15 ?\n18 ?\n"
+    expect run_command(seeded) == CommandResult { stdout: "{seeded_table}{list}" }
+    exact = run_command("{with_blanks} --exact").stdout.trim_prefix(with_blanks_table)
+    expect run_command("{seeded} --exact")
+      == CommandResult { stdout: "{seeded_table}{exact}{list}" }
+  })
+}
+
+test "a round waits for its own ballots, however many others are entered" with scenarios {
+  with_tool(() => {
+    input = "3 winner\n14 other\n15 winner\n8 winner\n17 winner\n"
+    expect run_command("{seeded} -", input: input) == judged(
+      3,
+      [
+        "Sample: 5 ballots entered, 1 set aside.",
+        "NOT CONFIRMED: draw another 1 ballot to finish round 1, or else do a full hand count.",
+        "",
+        "Pull list for round 1:",
+        "18 ?",
+      ],
+      seeded_table,
+    )
+  })
+}
+
+test "a seeded sample is judged in the draw's order, and so is what's not used" with scenarios {
+  with_tool(() => {
+    input = "17 loser\n3 winner # Box A, ballot 3\n8 winner\n14 other # North #2, ballot 11\n15 winner\n10 loser\n18 winner\n"
+    expect run_command("{seeded} -", input: input) == judged(
+      0,
+      [
+        "Sample: 7 ballots entered, 1 set aside.",
+        "Round 1: 4 of 4 for the winner, 4 needed.",
+        "Not used: 2 ballots entered after round 1.",
+        "CONFIRMED: round 1 reached its threshold, so the check can stop.",
+      ],
+      seeded_table,
+    )
+  })
+}
+
+test "a ballot that no round calls for has the sample refused" with scenarios {
+  with_tool(() => {
+    input = "3 winner\n14 winner\n10 loser\n15 winner\n18 winner\n"
+    expect run_command("{seeded} -", input: input) == CommandResult {
+      exit_code: 1,
+      stderr: """
+        ballots-enough: line 3: no round calls for ballot 10. Check its number, the seed and the options
+        ballots-enough: the sample wasn't judged. Correct it and run this again
+
+        """,
+    }
+  })
+}
+
+test "a ? that's left in has the sample refused" with scenarios {
+  with_tool(() => {
+    done = run_command("{seeded} -", input: "3 winner\n14 ?\n")
+    expect done.exit_code == 1 and done.stdout == ""
+    expect done.stderr.starts_with("ballots-enough: line 2: expected a ballot's number")
+  })
+}
+
+test "a round that the pile can't fill gets a full hand count, and no pull list" with scenarios {
+  with_tool(() => {
+    options = "--winner 5 --loser 1 --other 0 --rounds 5 --risk 10% --seed {rolled}"
+    expect run_command("{options} -", input: "3 other\n4 other\n5 winner\n") == CommandResult {
+      exit_code: 4,
+      stdout: """
+        Reported: 5 for the winner, 1 for the loser.
+        Draw by seed 03141592653589793238 from 6 ballots, numbered from 1, and put none back.
+        Set aside a blank or spoiled ballot, and draw another in its place.
+
+                      Drawn      Winner's  Stopped by now  Stopped by now
+        Round  Draw  in all  votes needed         if tied  if as reported
+            1     5       5             4          0.000%          100.0%
+
+        Risk of confirming a tie: 0.000% (accepted: 10%)
+        Expected workload if the report is right: 5.0 ballots
+        Chance of a full hand count if the report is right: 0.0%
+
+        Sample: 3 ballots entered, 2 set aside.
+        FULL HAND COUNT: no round reached its threshold, so count every ballot by hand.
+
+        """,
+    }
+  })
+}
+
+test "a bad seed is refused, and nothing is drawn for rounds that allow no table" with scenarios {
+  with_tool(() => {
+    expect run_command("{with_blanks} --seed {rolled[1..]}")
+      == refusal("--seed must be 20 or more digits, and nothing else (see --help)")
+    expect run_command(
+      "--winner 9000000000 --loser 1 --rounds 9000000002 --risk 5% --seed {rolled}"
+    ) == refusal("the rounds add up to more ballots than there are")
+  })
+}
+
+test "the help says that --rounds counts votes" with scenarios {
+  with_tool(() => {
+    expect run_command("--help").stdout.contains("how many more votes each round draws")
+  })
+}

@@ -1,15 +1,16 @@
 // Words the results for people.
 import unicode
+import ./calls { Standing }
 import ./draws { all_sequences, drawn_by, stopped, unstopped }
 import ./figures {
   is_nearest, is_rounded_down, is_rounded_up, is_within, percent, places_in, ratio, risk_shown,
 }
-import ./sample { Sample }
+import ./seed { Seed }
 import ./stopping { Table, chances_are_counts }
 import ./verdict { Verdict, winner_votes }
 import ./workload { shares, total_cost }
 
-pub fn stopping_table(plan: Table) -> Text {
+pub fn stopping_table(plan: Table, seed: Seed?) -> Text {
   // Each figure stands after its own words.
   claim result.ends_with(
     "Risk of confirming a tie: {tie_risk(plan)} (accepted: {plan.risk})\n"
@@ -19,9 +20,10 @@ pub fn stopping_table(plan: Table) -> Text {
 
   contest = plan.contest
   other = if contest.other > 0 { ", {contest.other.with_commas()} blank or spoiled" } else { "" }
+  method = if seed is some(digits) { "by seed {digits}" } else { "at random" }
   rows = """
     Reported: {contest.winner.with_commas()} for the winner, {contest.loser.with_commas()} for the loser{other}.
-    Draw at random from {ballots(contest.ballots())}, numbered from 1, and put none back.
+    Draw {method} from {ballots(contest.ballots())}, numbered from 1, and put none back.
     Set aside a blank or spoiled ballot, and draw another in its place.
 
     {unicode.format_table(cells(plan), [unicode.Align.right; 6])}
@@ -74,9 +76,11 @@ pub fn exact_risk(plan: Table) -> Text {
 }
 
 // A line for each round that was judged, and then what the team has to do.
-pub fn judgment(plan: Table, entered: Sample, outcome: Verdict) -> Text {
-  claim result.ends_with(instruction(plan, entered, outcome))
+pub fn judgment(plan: Table, standing: Standing) -> Text {
+  claim result.ends_with(instruction(plan, standing))
 
+  entered = standing.sample
+  outcome = standing.outcome
   judged = match outcome {
     :confirmed(index) => plan.rounds[..index + 1]
     :unfinished(finished) | :hand_count(finished) => plan.rounds[..finished]
@@ -105,24 +109,37 @@ pub fn judgment(plan: Table, entered: Sample, outcome: Verdict) -> Text {
     }
   }
 
-  text + instruction(plan, entered, outcome)
+  text + instruction(plan, standing)
 }
 
-fn instruction(plan: Table, entered: Sample, outcome: Verdict) -> Text {
-  claim result.starts_with("CONFIRMED") == (outcome is :confirmed(_))
-  claim result.starts_with("FULL HAND COUNT") == (outcome is :hand_count(_))
+fn instruction(plan: Table, standing: Standing) -> Text {
+  claim result.starts_with("CONFIRMED") == (standing.outcome is :confirmed(_))
+  claim result.starts_with("FULL HAND COUNT") == (standing.outcome is :hand_count(_))
 
-  match outcome {
+  match standing.outcome {
     :confirmed(index) =>
       "CONFIRMED: round {index + 1} reached its threshold, so the check can stop.\n"
     :unfinished(index) => {
-      lacking = ballots(plan.rounds[index].drawn - entered.counted().size)
-      "NOT CONFIRMED: draw another {lacking} to finish round {index + 1}, or else do a full hand count.\n"
+      lacking =
+        standing.pull_list?.size else (plan.rounds[index].drawn - standing.sample.counted().size)
+      "NOT CONFIRMED: draw another {ballots(lacking)} to finish round {index + 1}, or else do a full hand count.\n"
     }
     :hand_count(_) =>
       "FULL HAND COUNT: no round reached its threshold, so count every ballot by hand.\n"
   }
 }
+
+// The pull list under its heading, if there is one.
+pub fn pull_list(standing: Standing) -> Text {
+  if standing.pull_list is some(numbers) and standing.outcome is :unfinished(index) {
+    "\nPull list for round {index + 1}:\n{pull_lines(numbers)}"
+  } else {
+    ""
+  }
+}
+
+// These are lines of a sample, once each ? has been replaced.
+fn pull_lines(numbers: [Int]) -> Text { numbers.map(number => "{number} ?\n").join("") }
 
 // Two lines of headings, and then a row for each round.
 fn cells(plan: Table) -> List<List<Text>> {
