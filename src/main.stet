@@ -20,7 +20,8 @@ data Options {
   risk: Risk,   // the accepted risk of confirming a wrong result, as in 5%
   seed: Seed?,  // draw the ballots from these 20 or more digits, rolled with dice in public
   exact: Bool,  // also print the risk as an exact fraction
-}
+  list: Bool,   // print only the pull list's lines, to copy into the sample
+} where seed is not none or not list, "--list needs --seed"
 
 Options is cli.Cli {
   sample as "SAMPLE", rounds as "--rounds SIZES", risk as "--risk PERCENT", seed as "--seed DIGITS"
@@ -115,10 +116,14 @@ fn run(options: Options) -> u8 {
   warn_if_slow(options.rounds, contest)
   plan = Table.new(contest, options.rounds, options.risk)
   standing = judge(plan, options.seed, entered)
-  io.write_stdout(report.stopping_table(plan, options.seed))
-  if options.exact { io.write_stdout(report.exact_risk(plan)) }
-  if options.sample is not none { io.write_stdout("\n{report.judgment(plan, standing)}") }
-  io.write_stdout(report.pull_list(standing))
+  if options.list {
+    io.write_stdout(report.pull_lines(standing))
+  } else {
+    io.write_stdout(report.stopping_table(plan, options.seed))
+    if options.exact { io.write_stdout(report.exact_risk(plan)) }
+    if options.sample is not none { io.write_stdout("\n{report.judgment(plan, standing)}") }
+    io.write_stdout(report.pull_list(standing))
+  }
 
   if options.sample is none { 0 } else { exit_code(standing.outcome) }
 }

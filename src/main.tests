@@ -543,3 +543,34 @@ test "the help says that --rounds counts votes" with scenarios {
     expect run_command("--help").stdout.contains("how many more votes each round draws")
   })
 }
+
+test "--list prints only the pull list's lines, and changes no exit code" with scenarios {
+  with_tool(() => {
+    listing = "{seeded} --list{each("", " --exact")}"
+    expect run_command(listing) == CommandResult { stdout: "3 ?\n14 ?\n15 ?\n18 ?\n" }
+    expect run_command("{listing} -", input: "3 winner\n14 other\n")
+      == CommandResult { exit_code: 3, stdout: "8 ?\n15 ?\n18 ?\n" }
+    expect run_command("{listing} -", input: "3 winner\n14 winner\n15 winner\n18 winner\n")
+      == CommandResult {}
+
+    losing = [18, 3, 14, 15, 8, 17, 16, 19].map(number => "{number} loser\n").join("")
+    expect run_command("{listing} -", input: losing) == CommandResult { exit_code: 4 }
+    expect run_command("{listing} -", input: "10 loser\n")
+      == run_command("{seeded} -", input: "10 loser\n")
+  })
+}
+
+test "a small draw from a huge pile is listed without commas" with scenarios {
+  with_tool(() => {
+    options = "--winner 700000000000 --loser 300000000000 --other 39 --rounds 6,10 --risk 5%"
+    expect run_command("{options} --seed {rolled} --list") == CommandResult {
+      stdout: "169707652457 ?\n200970992925 ?\n657871384004 ?\n974271181179 ?\n980199886689 ?\n980811947954 ?\n",
+    }
+  })
+}
+
+test "--list needs a seed" with scenarios {
+  with_tool(() => {
+    expect run_command("{with_blanks} --list") == refusal("--list needs --seed (see --help)")
+  })
+}

@@ -131,15 +131,18 @@ fn instruction(plan: Table, standing: Standing) -> Text {
 
 // The pull list under its heading, if there is one.
 pub fn pull_list(standing: Standing) -> Text {
-  if standing.pull_list is some(numbers) and standing.outcome is :unfinished(index) {
-    "\nPull list for round {index + 1}:\n{pull_lines(numbers)}"
+  if standing.pull_list is not none and standing.outcome is :unfinished(index) {
+    "\nPull list for round {index + 1}:\n{pull_lines(standing)}"
   } else {
     ""
   }
 }
 
 // These are lines of a sample, once each ? has been replaced.
-fn pull_lines(numbers: [Int]) -> Text { numbers.map(number => "{number} ?\n").join("") }
+pub fn pull_lines(standing: Standing) -> Text {
+  numbers = standing.pull_list else return ""
+  numbers.map(number => "{number} ?\n").join("")
+}
 
 // Two lines of headings, and then a row for each round.
 fn cells(plan: Table) -> List<List<Text>> {
