@@ -180,7 +180,7 @@ fn Sample.enter_line(edit self, written: Str, line: Int) {
 
 // An editor or a terminal may show a new line after one of these characters, though `lines` doesn't
 // begin one. A ballot that was entered there would be lost in the comment.
-fn runs_on(comment: Str) -> Bool {
+pub fn runs_on(comment: Str) -> Bool {
   for char in comment.trim_end().chars {
     is_control = char is '\u{0}'..='\u{1f}' | '\u{7f}'..='\u{9f}'
     if (is_control and char != '\t') or char is '\u{2028}' | '\u{2029}' { return true }

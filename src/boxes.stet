@@ -1,0 +1,91 @@
+// The boxes that the ballots are kept in, and where each ballot is among them.
+import ./sample { runs_on }
+
+// `before` is the number of ballots in the boxes that come before this one.
+pub data BallotBox { name: Text, count: Int, before: Int }
+
+pub type Boxes { pub readonly pile_size: Int, pub readonly boxes: List<BallotBox> }
+
+// A `box` is a position in the list of boxes, from 0. A `ballot` is counted from 1 within it.
+pub data Place { box: Int, ballot: Int }
+
+pub type Mistake =
+  | bad_count(pile_size: Int)
+  | no_name
+  | name_runs_on
+  | name_repeated(first_line: Int)
+
+pub type Problem = on_line(line: Int, mistake: Mistake) | wrong_total(total: i128, pile_size: Int)
+
+pub data Refused { problems: List<Problem> }
+
+pub Problem is Shown {
+  fn text(self) -> LogLine {
+    match self {
+      :on_line(line, :bad_count(pile_size)) => "line {line}: expected a box's number of ballots, from 1 to {pile_size} in digits alone, and then its name"
+      :on_line(line, :no_name) => "line {line}: the box needs a name after its number of ballots"
+      :on_line(line, :name_runs_on) => "line {line}: the box's name holds a line break or a control character. End each line with LF or CR LF"
+      :on_line(line, :name_repeated(first_line)) =>
+        "line {line}: the box on line {first_line} already has this name"
+      :wrong_total(total, pile_size) =>
+        "the boxes' counts add up to {total}, but the number of all ballots is {pile_size}"
+    }
+  }
+}
+
+data Label { count: Int, name: Text }
+
+// Reads a line such as "11 North #2" for each box.
+pub fn parse(text: Str, pile_size: Int) -> Boxes {
+  var labels = List<Label>(), line_by_name = Map<Text, Int>(), problems = List<Problem>()
+  for index, written in text.trim_prefix("\u{feff}").lines() {
+    if written.is_blank() { continue }
+    line = index + 1
+    label = parse_label(written, pile_size) catch mistake {
+      problems.push(:on_line(line, mistake))
+      continue
+    }
+
+    if line_by_name.get(label.name) is some(first_line) {
+      problems.push(:on_line(line, :name_repeated(first_line)))
+    } else {
+      line_by_name[label.name] = line
+      labels.push(label)
+    }
+  }
+
+  if not problems.is_empty() { fail Refused { problems } }
+  total = labels.sum(label => i128(label.count))
+  if total != pile_size { fail Refused { problems: [:wrong_total(total, pile_size)] } }
+
+  var boxes = List<BallotBox>(), before = 0
+  for label in labels {
+    boxes.push(BallotBox { name: label.name, count: label.count, before })
+    before += label.count
+  }
+
+  Boxes { pile_size, boxes }
+}
+
+const white_space = ascii_set_where(byte => byte.is_space())
+
+fn parse_label(written: Str, pile_size: Int) -> Label {
+  entry = written.trim()
+  end = entry.find_in(white_space) else entry.size
+  count = entry[..end].parse_digits(10) else fail Mistake.bad_count(pile_size)
+  if count == 0 { fail Mistake.bad_count(pile_size) }
+
+  // The name ends up in a comment of the sample.
+  name = entry[end..].trim()
+  if name.is_blank() { fail Mistake.no_name }
+  if runs_on(name) { fail Mistake.name_runs_on }
+  Label { count, name }
+}
+
+// Ballots are numbered through the boxes in their order.
+pub fn Boxes.place_of(self, number: Int) -> Place {
+  require 1 <= number <= @pile_size
+
+  box = @boxes.partition_point(earlier => earlier.before < number) - 1
+  Place { box, ballot: number - @boxes[box].before }
+}
