@@ -1,5 +1,6 @@
 import cli
 import io
+import ./boxes { Boxes }
 import ./calls { Standing }
 import ./contest { Contest, Risk, RoundSizes }
 import ./report
@@ -17,14 +18,21 @@ data Options {
   other: Size = 0,  // blank and spoiled ballots
   // how many more votes each round draws, not counting blanks, as in 100,200,400
   rounds: RoundSizes,
-  risk: Risk,   // the accepted risk of confirming a wrong result, as in 5%
-  seed: Seed?,  // draw the ballots from these 20 or more digits, rolled with dice in public
-  exact: Bool,  // also print the risk as an exact fraction
-  list: Bool,   // print only the pull list's lines, to copy into the sample
-} where seed is not none or not list, "--list needs --seed"
+  risk: Risk,        // the accepted risk of confirming a wrong result, as in 5%
+  seed: Seed?,       // draw the ballots from these 20 or more digits, rolled with dice in public
+  boxes: cli.File?,  // a line such as "250 North" for each box, to say where each ballot to pull is
+  exact: Bool,       // also print the risk as an exact fraction
+  list: Bool,        // print only the pull list's lines, to copy into the sample
+}
+  where seed is not none or not list, "--list needs --seed",
+    seed is not none or boxes is none, "--boxes needs --seed"
 
 Options is cli.Cli {
-  sample as "SAMPLE", rounds as "--rounds SIZES", risk as "--risk PERCENT", seed as "--seed DIGITS"
+  sample as "SAMPLE",
+  rounds as "--rounds SIZES",
+  risk as "--risk PERCENT",
+  seed as "--seed DIGITS",
+  boxes as "--boxes FILE"
 }
 
 const sample_refused: u8 = 1
@@ -55,6 +63,10 @@ fn main() -> u8 {
           sample_refused,
           "ballots-enough: the sample wasn't judged. Correct it and run this again",
         )
+      }
+      boxes.Refused(refused) => {
+        for problem in refused.problems { Log.line("ballots-enough: --boxes: {problem}") }
+        trouble
       }
       stopping.Unplannable(reason) => io.report(trouble, "ballots-enough: {reason.message}")
       io.Error(reason) => io.report(trouble, "ballots-enough: {reason}")
@@ -105,8 +117,13 @@ fn run(options: Options) -> u8 {
 
   contest = Contest { winner: options.winner, loser: options.loser, other: options.other }
 
-  // The sample comes first, so that nobody waits for a large table only to hear of a typing
-  // mistake.
+  // The files come first, so that nobody waits for a large table only to hear of a typing mistake.
+  stored: Boxes? = if options.boxes is some(file) {
+    boxes.parse(io.read(file.path()).utf8_lossy(), contest.ballots())
+  } else {
+    none
+  }
+
   entered = if options.sample is some(file) {
     sample.parse(io.reader_or_stdin(file.path()).read_all().utf8_lossy(), contest.ballots())
   } else {
@@ -117,12 +134,12 @@ fn run(options: Options) -> u8 {
   plan = Table.new(contest, options.rounds, options.risk)
   standing = judge(plan, options.seed, entered)
   if options.list {
-    io.write_stdout(report.pull_lines(standing))
+    io.write_stdout(report.pull_lines(standing, stored))
   } else {
     io.write_stdout(report.stopping_table(plan, options.seed))
     if options.exact { io.write_stdout(report.exact_risk(plan)) }
     if options.sample is not none { io.write_stdout("\n{report.judgment(plan, standing)}") }
-    io.write_stdout(report.pull_list(standing))
+    io.write_stdout(report.pull_list(standing, stored))
   }
 
   if options.sample is none { 0 } else { exit_code(standing.outcome) }

@@ -467,7 +467,8 @@ test "a round waits for its own ballots, however many others are entered" with s
 test "a seeded sample is judged in the draw's order, and so is what's not used" with scenarios {
   with_tool(() => {
     input = "17 loser\n3 winner # Box A, ballot 3\n8 winner\n14 other # North #2, ballot 11\n15 winner\n10 loser\n18 winner\n"
-    expect run_command("{seeded} -", input: input) == judged(
+    write_file("boxes.txt", three_boxes)
+    expect run_command("{seeded}{each("", " --boxes boxes.txt")} -", input: input) == judged(
       0,
       [
         "Sample: 7 ballots entered, 1 set aside.",
@@ -572,5 +573,72 @@ test "a small draw from a huge pile is listed without commas" with scenarios {
 test "--list needs a seed" with scenarios {
   with_tool(() => {
     expect run_command("{with_blanks} --list") == refusal("--list needs --seed (see --help)")
+  })
+}
+
+const three_boxes = "3 Box A\n11 North #2\r\n\n  6\tLate post \n"
+
+test "with boxes, each pull line gives the box and the place in it" with scenarios {
+  with_tool(() => {
+    write_file("boxes.txt", three_boxes)
+    list = """
+      Pull list for round 1:
+      3 ? # Box A, ballot 3
+      14 ? # North #2, ballot 11
+      15 ? # Late post, ballot 1
+      18 ? # Late post, ballot 4
+
+      """
+    expect run_command("{seeded} --boxes boxes.txt")
+      == CommandResult { stdout: "{seeded_table}\n{list}" }
+
+    input = "3 winner\n14 missing\n15 winner\n18 winner\n16 other\n17 winner\n"
+    expect run_command("{seeded} --boxes boxes.txt --list -", input: input) == CommandResult {
+      exit_code: 3,
+      stdout: "8 ? # North #2, ballot 5\n10 ? # North #2, ballot 7\n19 ? # Late post, ballot 5\n",
+    }
+  })
+}
+
+test "the pull lines are a sample once each ? is replaced, whatever a box is called"
+    with scenarios {
+  with_tool(() => {
+    write_file("boxes.txt", concat(["3 #7 loser\n11 Caf", [0xe9], "\n6 5 loser\t?\n"]))
+    pulled = run_command("{seeded} --boxes boxes.txt --list").stdout
+    expect run_command("{seeded} --boxes boxes.txt -", input: pulled.replace(" ? ", " winner "))
+      == run_command("{seeded} -", input: "3 winner\n14 winner\n15 winner\n18 winner\n")
+  })
+}
+
+test "a place in a box has no thousands commas" with scenarios {
+  with_tool(() => {
+    write_file("boxes.txt", "1000 First\n999999999039 Second\n")
+    options = "--winner 700000000000 --loser 300000000000 --other 39 --rounds 1 --risk 5%"
+    expect run_command("{options} --seed {rolled} --boxes boxes.txt --list").stdout
+      == "980199886689 ? # Second, ballot 980199885689\n"
+  })
+}
+
+test "boxes that can't be used are refused, even if there's nothing to pull" with scenarios {
+  with_tool(() => {
+    input = "3 winner\n14 winner\n15 winner\n18 winner\n"
+    command = "{seeded} --boxes boxes.txt{each("", " -")}"
+    expect run_command(command, input: input) == refusal("\"boxes.txt\": no such file or folder")
+
+    write_file("boxes.txt", "3 Box A\n11 North #2\n5 Late post\n")
+    expect run_command(command, input: input)
+      == refusal("--boxes: the boxes' counts add up to 19, but the number of all ballots is 20")
+
+    write_file("boxes.txt", "3 Box A\n17 Box A\n")
+    expect run_command(command, input: input)
+      == refusal("--boxes: line 2: the box on line 1 already has this name")
+  })
+}
+
+test "--boxes needs a seed" with scenarios {
+  with_tool(() => {
+    write_file("boxes.txt", three_boxes)
+    expect run_command("{with_blanks} --boxes boxes.txt")
+      == refusal("--boxes needs --seed (see --help)")
   })
 }

@@ -1,5 +1,6 @@
 // Words the results for people.
 import unicode
+import ./boxes { Boxes }
 import ./calls { Standing }
 import ./draws { all_sequences, drawn_by, stopped, unstopped }
 import ./figures {
@@ -130,18 +131,24 @@ fn instruction(plan: Table, standing: Standing) -> Text {
 }
 
 // The pull list under its heading, if there is one.
-pub fn pull_list(standing: Standing) -> Text {
+pub fn pull_list(standing: Standing, stored: Boxes?) -> Text {
   if standing.pull_list is not none and standing.outcome is :unfinished(index) {
-    "\nPull list for round {index + 1}:\n{pull_lines(standing)}"
+    "\nPull list for round {index + 1}:\n{pull_lines(standing, stored)}"
   } else {
     ""
   }
 }
 
 // These are lines of a sample, once each ? has been replaced.
-pub fn pull_lines(standing: Standing) -> Text {
+pub fn pull_lines(standing: Standing, stored: Boxes?) -> Text {
   numbers = standing.pull_list else return ""
-  numbers.map(number => "{number} ?\n").join("")
+  numbers.map(number => pull_line(number, stored)).join("")
+}
+
+fn pull_line(number: Int, stored: Boxes?) -> Text {
+  in_boxes = stored else return "{number} ?\n"
+  place = in_boxes.place_of(number)
+  "{number} ? # {in_boxes.boxes[place.box].name}, ballot {place.ballot}\n"
 }
 
 // Two lines of headings, and then a row for each round.
