@@ -5,6 +5,11 @@ import ./sample { runs_on }
 pub data BallotBox { name: Text, count: Int, before: Int }
 
 pub type Boxes { pub readonly pile_size: Int, pub readonly boxes: List<BallotBox> }
+  claim @pile_size == ballots_in(@boxes)
+  claim every at, box in @boxes { box.count > 0 and box.before == ballots_in(@boxes[..at]) }
+  claim @boxes.all_distinct(box => box.name)
+
+pub spec fn ballots_in(boxes: [BallotBox]) -> Int { boxes.sum(box => box.count) }
 
 // A `box` is a position in the list of boxes, from 0. A `ballot` is counted from 1 within it.
 pub data Place { box: Int, ballot: Int }
@@ -37,8 +42,13 @@ data Label { count: Int, name: Text }
 
 // Reads a line such as "11 North #2" for each box.
 pub fn parse(text: Str, pile_size: Int) -> Boxes {
+  claim if succeeds { result.pile_size == pile_size }
+
   var labels = List<Label>(), line_by_name = Map<Text, Int>(), problems = List<Problem>()
   for index, written in text.trim_prefix("\u{feff}").lines() {
+    invariant every label in labels { label.count > 0 and line_by_name.has(label.name) }
+    invariant labels.all_distinct(label => label.name)
+
     if written.is_blank() { continue }
     line = index + 1
     label = parse_label(written, pile_size) catch mistake {
@@ -59,7 +69,13 @@ pub fn parse(text: Str, pile_size: Int) -> Boxes {
   if total != pile_size { fail Refused { problems: [:wrong_total(total, pile_size)] } }
 
   var boxes = List<BallotBox>(), before = 0
-  for label in labels {
+  for at, label in labels {
+    invariant boxes.size == at and before == ballots_in(boxes)
+    invariant before == labels[..at].sum(done => done.count)
+    invariant every done, box in boxes {
+      box.name == labels[done].name and box.count > 0 and box.before == ballots_in(boxes[..done])
+    }
+
     boxes.push(BallotBox { name: label.name, count: label.count, before })
     before += label.count
   }
@@ -83,9 +99,30 @@ fn parse_label(written: Str, pile_size: Int) -> Label {
 }
 
 // Ballots are numbered through the boxes in their order.
+pub spec fn is_place_of(place: Place, stored: Boxes, number: Int) -> Bool {
+  0 <= place.box < stored.boxes.size
+    and 1 <= place.ballot <= stored.boxes[place.box].count
+    and number == ballots_in(stored.boxes[..place.box]) + place.ballot
+}
+
 pub fn Boxes.place_of(self, number: Int) -> Place {
   require 1 <= number <= @pile_size
+  claim is_place_of(result, self, number)
 
   box = @boxes.partition_point(earlier => earlier.before < number) - 1
   Place { box, ballot: number - @boxes[box].before }
+}
+
+// A ballot has no other place, and no other ballot is sent to the same name and position.
+pub proof fn places_are_one_to_one(
+  stored: Boxes,
+  number: Int,
+  place: Place,
+  other_number: Int,
+  other_place: Place,
+) {
+  require is_place_of(place, stored, number), is_place_of(other_place, stored, other_number)
+  claim (number == other_number)
+    == (stored.boxes[place.box].name == stored.boxes[other_place.box].name
+      and place.ballot == other_place.ballot)
 }
