@@ -1,7 +1,13 @@
 // Works out which ballots a seed's rounds call for, judges a sample by those, and finds the ones
 // that the team still has to pull.
-import ./sample { Sample }
-import ./seed { Seed }
+import ./call_rules {
+  arranged_counts, blanks_are_entered, call, in_turn_decides, is_all_called_for, is_pull_list,
+  is_verdict, places, reaches,
+}
+import ./draws { Round, drawn_by }
+import ./entries { arranged, counted_among, vote_among }
+import ./sample { Ballot, Sample }
+import ./seed { Seed, begins_draw }
 import ./stopping { Table }
 import ./verdict { Verdict }
 
@@ -12,33 +18,103 @@ pub data Standing {
   pull_list: List<Int>?,  // There's one if a seed's round is under way.
 }
 
+// Whether the verdict and the pull list are the ones that these ballots give, for this draw.
+pub spec fn follows_draw(
+  standing: Standing,
+  rounds: [Round],
+  draw: [Int],
+  entered: [Ballot],
+) -> Bool {
+  is_verdict(standing.outcome, rounds, draw, entered)
+    and standing.sample.ballots == arranged(entered, call(draw, entered, drawn_by(rounds)))
+    and if standing.outcome is :unfinished(index) {
+      standing.pull_list is some(numbers) and is_pull_list(numbers, rounds[index], draw, entered)
+    } else {
+      standing.pull_list is none
+    }
+}
+
 pub fn judge(plan: Table, seed: Seed, entered: Sample) -> Standing {
-  // The last round calls for its votes, and at most every blank that's been entered.
+  spec draw = draw_for(plan, seed, entered)
+  claim succeeds == is_all_called_for(plan.rounds, draw, entered.ballots)
+  claim if succeeds { follows_draw(result, plan.rounds, draw, entered.ballots) }
+
+  judge_by(plan, draw_for(plan, seed, entered), entered)
+}
+
+// Draws far enough for the last round, which calls for its votes and at most every entered blank.
+pub fn draw_for(plan: Table, seed: Seed, entered: Sample) -> List<Int> {
+  claim begins_draw(result, seed, entered.pile_size)
+  claim result.all_distinct(number => number)
+  claim every number in result { 1 <= number <= entered.pile_size }
+  claim reaches(result, entered.ballots, drawn_by(plan.rounds), entered.pile_size)
+  claim result.size <= entered.pile_size
+
+  blanks = entered.ballots.count(ballot => ballot.vote == :other)
   most_votes = plan.rounds[plan.rounds.size - 1].drawn
-  votes_entered = entered.counted().size
-  blanks = entered.ballots.size - votes_entered
   draw = seed.draw(entered.pile_size, min(most_votes + blanks, entered.pile_size))
-  sample = entered.in_order_of(called_for(draw, entered, most_votes))
+  proof blanks_are_entered(draw, entered.ballots)
+  draw
+}
+
+fn judge_by(plan: Table, draw: [Int], entered: Sample) -> Standing {
+  proved require draw.all_distinct(number => number), draw.size <= entered.pile_size
+  proved require reaches(draw, entered.ballots, drawn_by(plan.rounds), entered.pile_size)
+  claim succeeds == is_all_called_for(plan.rounds, draw, entered.ballots)
+  claim if succeeds { follows_draw(result, plan.rounds, draw, entered.ballots) }
+
+  called = called_for(draw, entered, plan.rounds[plan.rounds.size - 1].drawn)
+  sample = entered.in_order_of(called)
 
   // A vote was entered early if it comes after a ballot that hasn't been entered.
-  gap = draw.find_where(number => entered.vote_on(number) is none) else draw.size
-  in_turn = draw[..gap].count(number => takes_a_place(entered, number))
-  outcome = verdict.judge(plan, sample, early: votes_entered - in_turn)
+  gap = called.find_where(number => entered.vote_on(number) is none) else called.size
+  in_turn = called[..gap].count(number => takes_a_place(entered, number))
+  prove in_turn == places(draw[..gap], entered.ballots)
+  proof arranged_counts(called, gap, entered.ballots)
+  spec votes = counted_among(sample.ballots)
+  prove in_turn <= votes.size
+  outcome = verdict.judge(plan, sample, early: sample.counted().size - in_turn)
+  prove votes[..in_turn] == counted_among(arranged(entered.ballots, draw[..gap]))
+  prove every round in plan.rounds {
+    call_rules.is_finished(round, draw, entered.ballots) == (round.drawn <= in_turn)
+      and call_rules.confirms(round, draw, entered.ballots)
+        == verdict.stops_at(plan, votes[..in_turn], round.drawn)
+  } by {
+    in_turn_decides(round, draw, gap, entered.ballots)
+  }
+
+  prove every round in plan.rounds {
+    (round.drawn <= places(draw, entered.ballots))
+      == (round.drawn <= entered.pile_size - sample.ballots.size + votes.size)
+  }
+
+  prove is_verdict(outcome, plan.rounds, draw, entered.ballots)
 
   :unfinished(index) = outcome else return Standing { sample, outcome, pull_list: none }
-  called = called_for(draw, entered, plan.rounds[index].drawn)
-  pull_list = called.filter(number => entered.vote_on(number) is none).sorted()
-  Standing { sample, outcome, pull_list }
+  Standing { sample, outcome, pull_list: to_pull(draw, entered, plan.rounds[index]) }
+}
+
+fn to_pull(draw: [Int], entered: Sample, round: Round) -> List<Int> {
+  proved require draw.all_distinct(number => number), round.drawn >= 0
+  claim is_pull_list(result, round, draw, entered.ballots)
+
+  called_for(draw, entered, round.drawn).filter(number => entered.vote_on(number) is none).sorted()
 }
 
 // Until a ballot has been entered, it's taken to be a vote.
 fn takes_a_place(entered: Sample, number: Int) -> Bool { entered.vote_on(number) != some(:other) }
 
 // The draw's ballots from the first, until they fill this many places or run out.
-fn called_for(draw: [Int], entered: Sample, places: Int) -> [Int] {
+fn called_for(draw: [Int], entered: Sample, drawn: Int) -> [Int] {
+  require drawn >= 0
+  claim result == call(draw, entered.ballots, drawn)
+
   var filled = 0
   for at, number in draw {
-    if filled == places { return draw[..at] }
+    invariant filled == places(draw[..at], entered.ballots)
+      and at <= call(draw, entered.ballots, drawn).size
+
+    if filled == drawn { return draw[..at] }
     if takes_a_place(entered, number) { filled += 1 }
   }
 

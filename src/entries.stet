@@ -28,6 +28,23 @@ pub spec fn counted_among(ballots: [Ballot]) -> [Ballot] {
   ballots.filter(ballot => ballot.vote is :winner | :loser | :missing)
 }
 
+// What these ballots have for this number, if it's among them.
+pub spec fn vote_among(ballots: [Ballot], number: Int) -> Vote? {
+  opaque
+
+  claim (result is none) == every ballot in ballots { ballot.number != number }
+  claim if result is some(vote) {
+    any ballot in ballots { ballot.number == number and ballot.vote == vote }
+  }
+
+  ballots.first_where(ballot => ballot.number == number)?.vote
+}
+
+// The ballots that have these numbers, in the numbers' order.
+pub spec fn arranged(ballots: [Ballot], numbers: [Int]) -> [Ballot] {
+  numbers.filter_map(number => ballots.first_where(ballot => ballot.number == number))
+}
+
 // Whether this character stays on its line, however it's shown: a tab, or anything but a control
 // character and Unicode's two separators.
 spec fn stays_on_line(char: Int) -> Bool {

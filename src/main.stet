@@ -1,7 +1,8 @@
 import cli
 import io
 import ./boxes { Boxes }
-import ./calls { Standing }
+import ./call_rules { is_all_called_for }
+import ./calls { Standing, follows_draw }
 import ./contest { Contest, Risk, RoundSizes }
 import ./report
 import ./sample { Sample }
@@ -100,8 +101,10 @@ fn run(options: Options) -> u8 {
       }
   }
 
-  // A refused sample gets no table and no verdict.
-  claim if sample.parse failed or judge failed { fails and io.write_stdout never called }
+  // A refused sample or list of boxes gets no table and no verdict.
+  claim if sample.parse failed or judge failed or boxes.parse failed {
+    fails and io.write_stdout never called
+  }
 
   // The verdict is the one that's reported, and it decides the exit code.
   claim before report.judgment(_, reported) {
@@ -147,6 +150,17 @@ fn run(options: Options) -> u8 {
 
 // Without a seed, the lines are taken to be in the order of the draw.
 fn judge(plan: Table, seed: Seed?, take entered: Sample) -> Standing {
+  claim if seed is some(digits) {
+    draw = calls.draw_for(plan, digits, entered)
+    succeeds == is_all_called_for(plan.rounds, draw, entered.ballots)
+      and if succeeds { follows_draw(result, plan.rounds, draw, entered.ballots) }
+  } else {
+    succeeds
+      and result.outcome == verdict.judge(plan, entered)
+      and result.sample.ballots == entered.ballots
+      and result.pull_list is none
+  }
+
   if seed is some(digits) { return calls.judge(plan, digits, entered) }
   Standing { outcome: verdict.judge(plan, entered), sample: entered, pull_list: none }
 }

@@ -1,5 +1,7 @@
 // The ballots that the team has drawn, and the text that they're entered in.
-import ./entries { ballot_on, ballots_on, counted_among, is_acceptable, is_well_formed }
+import ./entries {
+  arranged, ballot_on, ballots_on, counted_among, is_acceptable, is_well_formed, vote_among,
+}
 
 // What the team saw on a ballot. `other` is one that's in hand, and is blank or spoiled. `missing`
 // is one that can't be found or agreed on. It may be the loser's, so that's how it counts.
@@ -75,10 +77,26 @@ pub fn Sample.enter(edit self, ballot: Ballot, line: Int) {
 }
 
 // What was entered for this ballot, if anything was.
-pub fn Sample.vote_on(self, number: Int) -> Vote? { @entry_by_number.get(number)?.vote }
+pub fn Sample.vote_on(self, number: Int) -> Vote? {
+  claim result == vote_among(@ballots, number)
+
+  @entry_by_number.get(number)?.vote
+}
 
 // The same ballots, in the order that they're called for. Any other ballot has the sample refused.
 pub fn Sample.in_order_of(self, called: [Int]) -> Sample {
+  proved require called.all_distinct(number => number)
+  claim succeeds == every ballot in @ballots { called.has(ballot.number) }
+  claim if succeeds {
+    result.ballots == arranged(@ballots, called) and result.pile_size == @pile_size
+  }
+
+  // No ballot is dropped, added or changed.
+  claim if succeeds {
+    (every ballot in @ballots { result.ballots.has(ballot) })
+      and every ballot in result.ballots { @ballots.has(ballot) }
+  }
+
   is_called = Set.of(called)
   var refused = List<RefusedLine>()
   for number, entry in @entry_by_number {
