@@ -1,0 +1,220 @@
+// What the team can rely on when it changes a seeded sample and has it judged again.
+import ./call_rules {
+  call, confirms, is_all_called_for, is_finished, is_pull_list, is_verdict, places, reaches, wins,
+}
+import ./calls { Standing, draw_for, follows_draw, judge }
+import ./draws { Round, drawn_by }
+import ./entries { ballots_on, vote_among }
+import ./sample { Ballot, Sample }
+import ./seed { Seed, draws_agree }
+import ./stopping { Table }
+
+spec fn has_all(more: [Ballot], fewer: [Ballot]) -> Bool {
+  every ballot in fewer { more.has(ballot) }
+}
+
+// `judge` claims to refuse just the samples for which this is false.
+spec fn is_accepted(plan: Table, seed: Seed, entered: Sample) -> Bool {
+  is_all_called_for(plan.rounds, draw_for(plan, seed, entered), entered.ballots)
+}
+
+// This carries the next two claims from a sample's ballots to its lines.
+pub proof fn lines_give_their_ballots(more: [Str], fewer: [Str]) {
+  require every line in fewer { more.has(line) }
+  claim has_all(ballots_on(more), ballots_on(fewer))
+}
+
+pub proof fn order_changes_nothing(plan: Table, seed: Seed, one: Sample, other: Sample) {
+  require draw_for(plan, seed, one) returns _, draw_for(plan, seed, other) returns _
+  require one.pile_size == other.pile_size
+  require has_all(one.ballots, other.ballots), has_all(other.ballots, one.ballots)
+  claim is_accepted(plan, seed, one) == is_accepted(plan, seed, other)
+  claim if judge(plan, seed, one) returns first {
+    if judge(plan, seed, other) returns second { first.outcome == second.outcome }
+  }
+
+  spec draw = draw_for(plan, seed, one)
+  spec other_draw = draw_for(plan, seed, other)
+  votes_are_kept(one, other)
+  votes_are_kept(other, one)
+  prove every number: Int {
+    vote_among(one.ballots, number) == vote_among(other.ballots, number)
+  }
+
+  prove every round in plan.rounds { 0 < round.drawn <= drawn_by(plan.rounds) }
+  prove every round in plan.rounds {
+    call(draw, one.ballots, round.drawn) == call(other_draw, other.ballots, round.drawn)
+      and (places(draw, one.ballots) >= round.drawn)
+        == (places(other_draw, other.ballots) >= round.drawn)
+      and is_finished(round, draw, one.ballots) == is_finished(round, other_draw, other.ballots)
+      and confirms(round, draw, one.ballots) == confirms(round, other_draw, other.ballots)
+  } by {
+    same_call(round.drawn, plan, seed, one, other)
+    finished_round_stands(round, plan, seed, one, other)
+    finished_round_stands(round, plan, seed, other, one)
+  }
+}
+
+pub proof fn leaving_out_gains_nothing(plan: Table, seed: Seed, whole: Sample, part: Sample) {
+  require draw_for(plan, seed, whole) returns _, draw_for(plan, seed, part) returns _
+  require whole.pile_size == part.pile_size, has_all(whole.ballots, part.ballots)
+  claim if judge(plan, seed, whole) returns of_whole {
+    if judge(plan, seed, part) returns of_part {
+      if of_part.outcome is :confirmed(_) { of_whole.outcome == of_part.outcome }
+    }
+  }
+
+  spec draw = draw_for(plan, seed, whole)
+  spec part_draw = draw_for(plan, seed, part)
+  prove every round in plan.rounds {
+    if is_finished(round, part_draw, part.ballots) {
+      is_finished(round, draw, whole.ballots)
+        and confirms(round, draw, whole.ballots) == confirms(round, part_draw, part.ballots)
+    }
+  } by {
+    finished_round_stands(round, plan, seed, whole, part)
+  }
+}
+
+pub proof fn a_pull_list_is_sound(plan: Table, seed: Seed, entered: Sample) {
+  claim if judge(plan, seed, entered) returns standing {
+    if standing.pull_list is some(numbers) {
+      numbers.size > 0 and numbers.all_distinct(number => number) and every number in numbers {
+        1 <= number <= entered.pile_size
+          and every ballot in entered.ballots { ballot.number != number }
+      }
+    }
+  }
+}
+
+// Whether `after` is `before` with these ballots entered as votes, and nothing else.
+spec fn adds_votes(after: Sample, before: Sample, numbers: [Int]) -> Bool {
+  after.pile_size == before.pile_size
+    and has_all(after.ballots, before.ballots)
+    and (every number in numbers {
+      any ballot in after.ballots { ballot.number == number }
+    })
+    and every ballot in after.ballots {
+      before.ballots.has(ballot) or (numbers.has(ballot.number) and ballot.vote is not :other)
+    }
+}
+
+// The sample is still accepted, and its verdict is past the round that was under way. Of
+// `standing`, this asks only what `judge` claims of its result.
+pub proof fn pulling_finishes_the_round(
+  plan: Table,
+  seed: Seed,
+  before: Sample,
+  standing: Standing,
+  after: Sample,
+) {
+  spec draw = draw_for(plan, seed, before)
+
+  require draw_for(plan, seed, before) returns _, draw_for(plan, seed, after) returns _
+  require is_accepted(plan, seed, before), follows_draw(standing, plan.rounds, draw, before.ballots)
+  require standing.pull_list is some(numbers) and adds_votes(after, before, numbers)
+
+  claim is_accepted(plan, seed, after)
+  claim standing.outcome is :unfinished(index)
+    and is_finished(plan.rounds[index], draw_for(plan, seed, after), after.ballots)
+    and if judge(plan, seed, after) returns next {
+      match next.outcome {
+        :confirmed(later) => later >= index
+        :unfinished(later) | :hand_count(later) => later > index
+      }
+    }
+
+  spec later_draw = draw_for(plan, seed, after)
+  votes_are_kept(after, before)
+  prove every number: Int {
+    (vote_among(after.ballots, number) is some(:other))
+      == (vote_among(before.ballots, number) is some(:other))
+  }
+
+  prove every round in plan.rounds {
+    if is_finished(round, draw, before.ballots) {
+      is_finished(round, later_draw, after.ballots)
+        and confirms(round, later_draw, after.ballots) == confirms(round, draw, before.ballots)
+    }
+  } by {
+    finished_round_stands(round, plan, seed, after, before)
+  }
+
+  if standing.outcome is :unfinished(index) {
+    spec called = call(draw, before.ballots, plan.rounds[index].drawn)
+    spec all_called = call(draw, before.ballots, drawn_by(plan.rounds))
+    same_call(plan.rounds[index].drawn, plan, seed, after, before)
+    same_call(drawn_by(plan.rounds), plan, seed, after, before)
+    prove called.size <= all_called.size
+    prove every number in called { all_called.has(number) }
+    prove every ballot in after.ballots { before.ballots.has(ballot) or called.has(ballot.number) }
+    prove every ballot in after.ballots { all_called.has(ballot.number) }
+    prove is_finished(plan.rounds[index], later_draw, after.ballots)
+  }
+}
+
+proof fn votes_are_kept(more: Sample, fewer: Sample) {
+  require has_all(more.ballots, fewer.ballots)
+  claim every number: Int {
+    vote_among(fewer.ballots, number) is none
+      or vote_among(more.ballots, number) == vote_among(fewer.ballots, number)
+  }
+}
+
+// A round calls for the same ballots in two samples, if they agree on which of those are blank.
+proof fn same_call(drawn: Int, plan: Table, seed: Seed, one: Sample, other: Sample) {
+  require draw_for(plan, seed, one) returns _, draw_for(plan, seed, other) returns _
+
+  spec draw = draw_for(plan, seed, one)
+  spec other_draw = draw_for(plan, seed, other)
+  spec called = call(other_draw, other.ballots, drawn)
+
+  require one.pile_size == other.pile_size, 0 < drawn <= drawn_by(plan.rounds)
+  require every number in called {
+    (vote_among(one.ballots, number) is some(:other))
+      == (vote_among(other.ballots, number) is some(:other))
+  }
+
+  claim call(draw, one.ballots, drawn) == called
+  claim (places(draw, one.ballots) >= drawn) == (places(other_draw, other.ballots) >= drawn)
+
+  if draw.size <= other_draw.size {
+    draws_agree(draw, other_draw, seed, one.pile_size)
+  } else {
+    draws_agree(other_draw, draw, seed, one.pile_size)
+  }
+
+  spec size = min(called.size, call(draw, one.ballots, drawn).size)
+  prove draw[..size] == other_draw[..size]
+  prove every number in draw[..size] { called.has(number) }
+  prove places(draw[..size], one.ballots) == places(other_draw[..size], other.ballots)
+  prove called.size == call(draw, one.ballots, drawn).size
+}
+
+// Entering more ballots changes nothing about a round that's finished.
+proof fn finished_round_stands(round: Round, plan: Table, seed: Seed, more: Sample, fewer: Sample) {
+  require draw_for(plan, seed, more) returns _, draw_for(plan, seed, fewer) returns _
+
+  spec draw = draw_for(plan, seed, more)
+  spec fewer_draw = draw_for(plan, seed, fewer)
+
+  require plan.rounds.has(round),
+    more.pile_size == fewer.pile_size,
+    has_all(more.ballots, fewer.ballots)
+
+  claim if is_finished(round, fewer_draw, fewer.ballots) {
+    is_finished(round, draw, more.ballots)
+      and confirms(round, draw, more.ballots) == confirms(round, fewer_draw, fewer.ballots)
+  }
+
+  if is_finished(round, fewer_draw, fewer.ballots) {
+    spec called = call(fewer_draw, fewer.ballots, round.drawn)
+    votes_are_kept(more, fewer)
+    prove every number in called {
+      vote_among(more.ballots, number) == vote_among(fewer.ballots, number)
+    }
+
+    same_call(round.drawn, plan, seed, more, fewer)
+    prove wins(called, more.ballots) == wins(called, fewer.ballots)
+  }
+}
