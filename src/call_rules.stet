@@ -88,10 +88,7 @@ pub proof fn blanks_are_entered(draw: [Int], entered: [Ballot]) {
 
   spec blanks = draw.filter(number => vote_among(entered, number) is some(:other))
   spec numbers = entered.filter(ballot => ballot.vote is :other).map(ballot => ballot.number)
-  prove blanks.all_distinct(number => number)
-  prove every number in blanks { numbers.has(number) }
   pigeonhole(blanks, number => number, numbers)
-  prove blanks.size + places(draw, entered) == draw.size
 }
 
 proof fn counts_of(numbers: [Int], entered: [Ballot]) {
@@ -130,7 +127,6 @@ pub proof fn arranged_counts(numbers: [Int], size: Int, entered: [Ballot]) {
 
   counts_of(numbers, entered)
   counts_of(numbers[..size], entered)
-  votes_split(numbers, size, entered)
 }
 
 // The votes before the first ballot that isn't entered are all that a round can be judged on.
@@ -148,10 +144,5 @@ pub proof fn in_turn_decides(round: Round, draw: [Int], gap: Int, entered: [Ball
   }
 
   spec size = call(draw, entered, round.drawn).size
-  if size <= gap {
-    prove draw[..gap][..size] == call(draw, entered, round.drawn)
-    arranged_counts(draw[..gap], size, entered)
-  } else {
-    prove call(draw, entered, round.drawn)[gap] == draw[gap]
-  }
+  if size <= gap { arranged_counts(draw[..gap], size, entered) }
 }

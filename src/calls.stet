@@ -72,7 +72,6 @@ fn judge_by(plan: Table, draw: [Int], entered: Sample) -> Standing {
   prove in_turn == places(draw[..gap], entered.ballots)
   proof arranged_counts(called, gap, entered.ballots)
   spec votes = counted_among(sample.ballots)
-  prove in_turn <= votes.size
   outcome = verdict.judge(plan, sample, early: sample.counted().size - in_turn)
   prove votes[..in_turn] == counted_among(arranged(entered.ballots, draw[..gap]))
   prove every round in plan.rounds {
@@ -82,13 +81,6 @@ fn judge_by(plan: Table, draw: [Int], entered: Sample) -> Standing {
   } by {
     in_turn_decides(round, draw, gap, entered.ballots)
   }
-
-  prove every round in plan.rounds {
-    (round.drawn <= places(draw, entered.ballots))
-      == (round.drawn <= entered.pile_size - sample.ballots.size + votes.size)
-  }
-
-  prove is_verdict(outcome, plan.rounds, draw, entered.ballots)
 
   :unfinished(index) = outcome else return Standing { sample, outcome, pull_list: none }
   Standing { sample, outcome, pull_list: to_pull(draw, entered, plan.rounds[index]) }

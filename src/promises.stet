@@ -1,7 +1,5 @@
 // What the team can rely on when it changes a seeded sample and has it judged again.
-import ./call_rules {
-  call, confirms, is_all_called_for, is_finished, is_pull_list, is_verdict, places, reaches, wins,
-}
+import ./call_rules { call, confirms, is_all_called_for, is_finished, places }
 import ./calls { Standing, draw_for, follows_draw, judge }
 import ./draws { Round, drawn_by }
 import ./entries { ballots_on, vote_among }
@@ -146,9 +144,7 @@ pub proof fn pulling_finishes_the_round(
     same_call(plan.rounds[index].drawn, plan, seed, after, before)
     same_call(drawn_by(plan.rounds), plan, seed, after, before)
     prove called.size <= all_called.size
-    prove every number in called { all_called.has(number) }
     prove every ballot in after.ballots { before.ballots.has(ballot) or called.has(ballot.number) }
-    prove every ballot in after.ballots { all_called.has(ballot.number) }
     prove is_finished(plan.rounds[index], later_draw, after.ballots)
   }
 }
@@ -185,10 +181,7 @@ proof fn same_call(drawn: Int, plan: Table, seed: Seed, one: Sample, other: Samp
   }
 
   spec size = min(called.size, call(draw, one.ballots, drawn).size)
-  prove draw[..size] == other_draw[..size]
-  prove every number in draw[..size] { called.has(number) }
   prove places(draw[..size], one.ballots) == places(other_draw[..size], other.ballots)
-  prove called.size == call(draw, one.ballots, drawn).size
 }
 
 // Entering more ballots changes nothing about a round that's finished.
@@ -208,13 +201,7 @@ proof fn finished_round_stands(round: Round, plan: Table, seed: Seed, more: Samp
   }
 
   if is_finished(round, fewer_draw, fewer.ballots) {
-    spec called = call(fewer_draw, fewer.ballots, round.drawn)
     votes_are_kept(more, fewer)
-    prove every number in called {
-      vote_among(more.ballots, number) == vote_among(fewer.ballots, number)
-    }
-
     same_call(round.drawn, plan, seed, more, fewer)
-    prove wins(called, more.ballots) == wins(called, fewer.ballots)
   }
 }

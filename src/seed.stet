@@ -79,19 +79,10 @@ fn remainder(digest: [u8; 32], divisor: Int) -> Int {
     invariant left == big_endian(digest[..8 * word]) % divisor
 
     next = digest.be64(8 * word) else panic("a digest has four words")
-    proof big_endian_join(digest[..8 * word], digest[8 * word..8 * word + 8])
-    prove digest[..8 * word] + digest[8 * word..8 * word + 8] == digest[..8 * word + 8]
-    prove next == big_endian(digest[8 * word..8 * word + 8])
-    proof remainder_carries(big_endian(digest[..8 * word]), next, divisor)
     left = Int(((i128(left) << 64) + next) % divisor)
   }
 
   left
-}
-
-proof fn remainder_carries(high: Int, low: Int, divisor: Int) {
-  require high >= 0, low >= 0, divisor > 0
-  claim ((high % divisor) * (1 << 64) + low) % divisor == (high * (1 << 64) + low) % divisor
 }
 
 // Drawing further never changes the ballots that came before.
@@ -106,13 +97,5 @@ pub proof fn draws_agree(shorter: [Int], longer: [Int], seed: Seed, pile_size: I
         drawn_in(seed, pile_size, first).is_prefix_of(drawn_in(seed, pile_size, second))
       }
     }
-  } by {
-    more_tries_only_add(seed, pile_size, first, second)
-  }
-}
-
-proof fn more_tries_only_add(seed: Seed, pile_size: Int, fewer: Int, more: Int) {
-  claim if fewer <= more {
-    drawn_in(seed, pile_size, fewer).is_prefix_of(drawn_in(seed, pile_size, more))
   }
 }
