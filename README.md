@@ -3,11 +3,109 @@
 A command for a team that checks the reported winner of a two-way contest by hand, on randomly drawn
 postal ballots. It prints how many votes the winner needs after each round, and judges the sample
 against that table. The risk of confirming a tie comes from counting every draw sequence, without
-replacement and in whole numbers, so nothing is approximated or simulated.
+replacement and in whole numbers, so nothing is approximated or simulated. Given a seed that was rolled
+in public, it also draws the sample, so that anyone can check which ballots belong in it.
 
 To build it:
 
     stet release -o out/ballots-enough
+
+## A whole check
+
+This contest has only 20 ballots, to keep the lists short. The later sections explain the table and
+the sample's words.
+
+**1. Fix the options and the ballots' order, and publish them, before you roll the seed.** The options
+are the totals, the rounds and the risk. The order is that of the boxes, and of the ballots in each
+box. Anyone who can change one of those once the seed is known can steer the result, and the risk no
+longer holds. The program can't tell if that happened.
+
+List the boxes, each with its number of ballots and then its name, as example/boxes.txt does:
+
+    3 Box A
+    11 North #2
+    6 Late post
+
+Ballots are numbered through the boxes in that order, so North #2 has 4 to 14. The counts have to add
+up to all the ballots, blanks included, and each box needs a name of its own. The file has no comments.
+If the ballots already have numbers, you can leave `--boxes` out.
+
+**2. Roll the seed in public.** It's 20 or more digits, from ten-sided dice. Keep any leading zeros,
+and never roll again because of what it draws.
+
+**3. Get the first pull list.** Every run uses the same options:
+
+    check() {
+      out/ballots-enough --winner 15 --loser 2 --other 3 --rounds 4,4 --risk 10% \
+        --seed 03141592653589793238 --boxes example/boxes.txt "$@"
+    }
+    check
+
+That prints the table, which needs 4 votes out of 4 or 7 out of 8, and then:
+
+    Pull list for round 1:
+    3 ? # Box A, ballot 3
+    14 ? # North #2, ballot 11
+    15 ? # Late post, ballot 1
+    18 ? # Late post, ballot 4
+
+**4. Pull those ballots, and enter them.** `--list` prints only the ballots' lines, so
+`check --list > sample.txt` starts the sample. Replace each `?` with `winner`, `loser`, `other` or
+`missing`, since a `?` that's left in is refused. Put each ballot back in its place, or leave a marker
+there, so that the later ones keep their numbers.
+
+    3 winner # Box A, ballot 3
+    14 other # North #2, ballot 11
+    15 winner # Late post, ballot 1
+    18 loser # Late post, ballot 4
+
+**5. Judge the sample** with `check sample.txt`. Ballot 14 was blank, so round 1 calls for another:
+
+    Sample: 4 ballots entered, 1 set aside.
+    NOT CONFIRMED: draw another 1 ballot to finish round 1, or else do a full hand count.
+
+    Pull list for round 1:
+    8 ? # North #2, ballot 5
+
+**6. Repeat until there's a verdict.** `check --list sample.txt >> sample.txt` adds the next lines.
+Ballot 8 is the winner's, which makes 3 of 4, so round 2 calls for 10, 16, 17 and 19. Those are all
+the winner's too:
+
+    Sample: 9 ballots entered, 1 set aside.
+    Round 1: 3 of 4 for the winner, 4 needed.
+    Round 2: 7 of 8 for the winner, 7 needed.
+    CONFIRMED: round 2 reached its threshold, so the check can stop.
+
+With a seed, the lines may come in any order, and are judged in the order of the draw. A round calls
+for the draw's ballots from the first, until those not entered as `other` number its "Drawn in all".
+It isn't judged until they're all entered, so no ballot can be left out. One that's entered early waits
+for its round, and one that no round calls for has the sample refused.
+
+## Recompute a draw
+
+An observer needs only the seed and the number of all ballots. For i = 1, 2, 3 and so on, take the
+SHA-256 of the seed, a comma and i, with no line break:
+
+    printf '%s' 03141592653589793238,1 | sha256sum
+    e577dd5fde182898aa5096c0c7c7675aea6560459d530f0cb16f26cba0647e2d  -
+
+Read that as a hexadecimal number, divide it by the number of all ballots, and add 1 to the remainder.
+Here the remainder by 20 is 17, so the first ballot is 18. Skip a ballot that's already been drawn.
+In Python:
+
+    import hashlib
+    seed, ballots, wanted = "03141592653589793238", 20, 9
+    drawn, i = [], 0
+    while len(drawn) < min(wanted, ballots):
+        i += 1
+        digest = hashlib.sha256(f"{seed},{i}".encode()).hexdigest()
+        number = int(digest, 16) % ballots + 1
+        if number not in drawn:
+            drawn.append(number)
+    print(drawn)
+
+That prints `[18, 3, 14, 15, 8, 17, 16, 19, 10]`. The first four are the first pull list, which shows
+them lowest first. Ballot 8 took the blank's place, and the last four are round 2.
 
 ## Make the table
 
@@ -38,7 +136,8 @@ shown gives each side half of all the ballots, rounded down. A threshold always 
 clear enough for a tie with more blanks to stop no more often than that one.
 
 Rounds that add up to 5,000 ballots take under a second, 10,000 about 5 seconds and 20,000 about 40.
-Thousands of tiny rounds take longer: 10,000 rounds of one ballot need half a minute and 500 MB.
+Thousands of tiny rounds take longer: 10,000 rounds of one ballot need half a minute and 500 MB. A
+seed's draw adds little, however large the pile is.
 
 ## Judge a sample
 
@@ -73,14 +172,16 @@ It prints the table again, and then:
 | Exit code | Meaning |
 |-|-|
 | 0 | The winner is confirmed, or no sample was given |
-| 1 | The sample was refused, as for a ballot entered twice. Each such line is named |
-| 2 | The options allow no table, or the sample couldn't be read or the output written |
+| 1 | The sample was refused, as for a ballot that's entered twice or that no round calls for. Each such line is named |
+| 2 | The options or the boxes were refused, or a file couldn't be read or the output written |
 | 3 | Not confirmed yet. Draw more ballots, or else count them all |
 | 4 | No round reached its threshold, and no other can be finished, so do a full hand count |
 
-The risk only holds if you do three things that the program can't check. Fix the options before you
-draw, and don't change them. Draw at random from the whole pile. Enter every ballot, in the order
-that it was drawn, and with the right word.
+Without a seed, the risk only holds if you do three things that the program can't check. Fix the
+options before you draw, and don't change them. Draw at random from the whole pile. Enter every ballot,
+in the order that it was drawn, and with the right word. With a seed, what's left to you is to fix the
+options and the ballots' order first, roll fairly, pull the ballots that are named and enter the right
+words.
 
 ## What's proved
 
@@ -105,19 +206,41 @@ crash or running out of memory.
   the number of votes in the tie that's shown.
 - A table is refused exactly when the winner has no more votes than the loser, or the rounds add up to
   more than their votes together.
-- A sample is refused as a whole exactly when a ballot's number is repeated or outside the pile, or a
-  line can't be read. Otherwise it's the ballots on its lines, with none dropped, added, changed or
-  moved. Nothing after a `#` is a ballot, so `# 417 loser` is skipped. src/entries.stet defines what
-  a line means.
-- Only `other` ballots are set aside. Entering one anywhere in a sample changes no round's votes, nor
-  whether a round confirms the winner.
-- The verdict is "confirmed" exactly when a finished round has the votes that it needs. It's "full
-  hand count" exactly when none has, and no other round can be finished with the ballots not yet
-  entered. Otherwise the round under way lacks no more votes than there are ballots left. The
-  judgment's last line begins with CONFIRMED or FULL HAND COUNT in just those first two cases.
+- Without a seed, a sample is refused as a whole exactly when a ballot's number is repeated or outside
+  the pile, or a line can't be read. Otherwise it's the ballots on its lines, with none dropped, added,
+  changed or moved. Nothing after a `#` is a ballot, so `# 417 loser` is skipped. src/entries.stet
+  defines what a line means.
+- Only `other` ballots are set aside. Without a seed, entering one anywhere in a sample changes no
+  round's votes, nor whether a round confirms the winner.
+- Without a seed, the verdict is "confirmed" exactly when a finished round has the votes that it needs.
+  It's "full hand count" exactly when none has, and no other round can be finished with the ballots not
+  yet entered. Otherwise the round under way lacks no more votes than there are ballots left.
+- The judgment's last line, before any pull list, begins with CONFIRMED or FULL HAND COUNT for just
+  those verdicts.
 - Once the options are read, the table is built from them, and what's judged is the sample as it was
   read. A refused sample gets no table and no verdict. Given a sample, the program then exits with 0
   only for "confirmed", and with 4 only for "full hand count".
+
+With a seed, where src/call_rules.stet defines what a round calls for:
+
+- A seed is accepted exactly when it's 20 or more digits, and is kept as typed. The draw is the one that
+  "Recompute a draw" describes. It repeats no ballot, and stays inside the pile.
+- The lines are read as they are without a seed. Beyond that, a sample is refused exactly when it has a
+  ballot that the last round doesn't call for. Putting it in the draw's order drops and changes none.
+- Rounds are judged in turn, each only once all the ballots that it calls for are entered, and on just
+  those. The verdict is "confirmed" at the first that has the votes that it needs. It's "full hand
+  count" if the rounds run out first, or the pile can't fill the next one.
+- Putting the same ballots in another order changes neither the verdict nor whether one of them is
+  refused as not called for. If part of an accepted sample is confirmed, then so is the whole, in the
+  same round.
+- There's a pull list exactly when a round is under way. It has just the ballots that the round calls
+  for and that aren't entered, lowest first, so none is repeated or outside the pile. Entering them all
+  as votes finishes that round, and leaves no ballot that isn't called for.
+- Boxes that are accepted have different names, and counts above 0 that add up to all the ballots. Each
+  ballot has exactly one place, counting through them in order. It's within its box's count, and no
+  other ballot has the same name and place.
+
+The risk is proved for drawing at random. That fair dice and SHA-256 give such a draw is assumed.
 
 ## What's only tested
 
@@ -125,10 +248,13 @@ crash or running out of memory.
   That includes that where the blanks fall has no bearing on the order of the votes. Tables,
   workloads and verdicts are checked against every shuffle of generated piles of up to 10 ballots,
   blanks included.
-- Reading the command line, including the risk's digits and which file is opened. Of `--rounds`, it's
+- Reading the lines of the boxes' file, which of them are refused, and that the boxes keep its order.
+- Writing the pull list's lines, with their boxes' names, and what `--list` leaves out. Whole checks are
+  compared with a separate calculation, for piles of up to 3 × 2^56 ballots and up to 100,000 boxes.
+- Reading the command line, including the risk's digits and which files are opened. Of `--rounds`, it's
   proved that the sizes that are accepted are the numbers between its commas.
 - That one stray key on a ballot's line can't make it vanish. It can still change its number.
-- Repeating the reported totals and the accepted risk in the output.
+- Repeating the reported totals, the seed and the accepted risk in the output.
 - Laying the rows out under their headings, the commas and % signs in rounded figures, the rest of
   the wording, and writing it all to standard output. For 69 contests, with up to 2,020 draws and
   piles of up to 2^57 ballots, the whole printed table is compared with a separate calculation.

@@ -642,3 +642,41 @@ test "--boxes needs a seed" with scenarios {
       == refusal("--boxes needs --seed (see --help)")
   })
 }
+
+const example_boxes: [u8] = embed "../example/boxes.txt"
+
+test "the whole check goes as README.md shows" with scenarios {
+  with_tool(() => {
+    write_file("boxes.txt", example_boxes)
+    check = "{seeded} --boxes boxes.txt"
+    var input = "3 winner\n14 other\n15 winner\n18 loser\n"
+    expect run_command("{check} -", input: input) == judged(
+      3,
+      [
+        "Sample: 4 ballots entered, 1 set aside.",
+        "NOT CONFIRMED: draw another 1 ballot to finish round 1, or else do a full hand count.",
+        "",
+        "Pull list for round 1:",
+        "8 ? # North #2, ballot 5",
+      ],
+      seeded_table,
+    )
+
+    input += "8 winner\n"
+    expect run_command("{seeded} -", input: input).stdout.ends_with(
+      "draw another 4 ballots to finish round 2, or else do a full hand count.\n\nPull list for round 2:\n10 ?\n16 ?\n17 ?\n19 ?\n"
+    )
+
+    input += run_command("{check} --list -", input: input).stdout.replace("?", "winner")
+    expect run_command("{check} -", input: input) == judged(
+      0,
+      [
+        "Sample: 9 ballots entered, 1 set aside.",
+        "Round 1: 3 of 4 for the winner, 4 needed.",
+        "Round 2: 7 of 8 for the winner, 7 needed.",
+        "CONFIRMED: round 2 reached its threshold, so the check can stop.",
+      ],
+      seeded_table,
+    )
+  })
+}

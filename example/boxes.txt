@@ -1,0 +1,3 @@
+3 Box A
+11 North #2
+6 Late post
