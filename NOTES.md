@@ -82,4 +82,4 @@ None.
   tabs, carriage returns and form feeds. One that's all white space, of any kind, is absent.
 - Two boxes' names are the same only if they'd be printed the same, so capitals tell them apart.
 - The boxes are read before the sample. Every wrong line is named, and the counts are only added up
-  once there's none.
+  once there's none. A count of 2^63 or more is refused by its line, and not by the total.
