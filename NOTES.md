@@ -25,6 +25,8 @@ None.
 10. A pull list never names a ballot twice, outside the pile or already entered. Entering all its
     ballots as votes finishes the round.
 11. Every ballot has exactly one place, within its box's count, and no two share one.
+12. However an accepted sample's lines are shared among files, and in whatever order those are given,
+    the verdict and the pull list are the same.
 
 ## Other rules
 - `other` is a ballot that's in hand and is blank or spoiled. It's set aside, and takes no place in a
@@ -83,3 +85,18 @@ None.
 - Two boxes' names are the same only if they'd be printed the same, so capitals tell them apart.
 - The boxes are read before the sample. Every wrong line is named, and the counts are only added up
   once there's none. A count of 2^63 or more is refused by its line, and not by the total.
+
+### With several sample files
+- Each file has its own byte-order mark, its own last line and its own line numbers, and may be empty.
+  The ballots of all the files are one sample.
+- A ballot that's in two files is entered twice, even with the same vote, or if one file is given
+  twice. The later line is refused, in the order that the files were given.
+- A refusal has the file's name before every line that it names, including the one where a ballot was
+  first entered, even in the same file. It goes through the files in the order given.
+- A name is shown as typed, without quotes, and `-` as `standard input`. The exceptions are control
+  characters other than a tab, direction marks and bytes that aren't UTF-8. Those are escaped, as in
+  `\x0a`, so that a name can't add a line that looks like a verdict.
+- A file's tally counts its ballots of every kind, including those that are set aside, early or not
+  used. `--list` leaves the tallies out. A single file gets no tally, and no name in a refusal.
+- Every file is read before any line is looked at, so one that can't be read exits with 2, whatever the
+  others hold. So do `-` given twice and several files without a seed, before anything is read.
