@@ -1,11 +1,11 @@
 import ./helpers { plan }
-import ./sample { Ballot, Refused, Vote }
+import ./sample { Ballot, Line, Refused, Vote }
 
 const rolled = Seed { digits: "03141592653589793238" }
 
 // The draw begins 18, 3, 14, 15, 8, 17, 16, 19, 10, 5. The table needs 4 votes of 4, or 7 of 8.
 fn standing(lines: Str) -> (Verdict, List<Int>?) {
-  found = judge(plan(15, 2, "4,4", "10%", 3), rolled, sample.parse(lines.replace(",", "\n"), 20))
+  found = judge(plan(15, 2, "4,4", "10%", 3), rolled, sample.parse([lines.replace(",", "\n")], 20))
   (found.outcome, found.pull_list)
 }
 
@@ -68,7 +68,9 @@ fn judge_marks(
   var entered = Sample.new(draw.size)
   for line in 0..marks.size {
     at = if is_reversed { marks.size - 1 - line } else { line }
-    if marks[at] is some(vote) { entered.enter(Ballot { number: draw[at], vote }, line + 1) }
+    if marks[at] is some(vote) {
+      entered.enter(Ballot { number: draw[at], vote }, Line { file: 0, number: line + 1 })
+    }
   }
 
   found = judge(built, rolled, entered) catch Refused(_) { return none }

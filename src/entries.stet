@@ -1,6 +1,11 @@
 // What the lines of an entered sample mean. The claims of `sample.parse` are stated in these terms.
 import ./sample { Ballot, Vote }
 
+// Each file has its own byte-order mark, and its last line ends with it.
+pub spec fn lines_of(text: Str) -> [Str] { text.trim_prefix("\u{feff}").lines() }
+
+pub spec fn lines_in(texts: [Text]) -> [Str] { texts.flat_map(text => lines_of(text)) }
+
 spec fn is_blank(line: [u8]) -> Bool {
   every char in utf8_chars(line.cut('#').0) { is_blank_char(char) }
 }

@@ -86,8 +86,10 @@ fn run(options: Options) -> u8 {
   }
 
   // What's judged is the sample as it was read, from the pile that the table is for.
-  claim before sample.parse(text, _) {
-    any io.Reader.read_all returned contents { text == contents.utf8_lossy() }
+  claim before sample.parse(texts, _) {
+    any io.Reader.read_all returned contents {
+      texts.size == 1 and texts[0] == contents.utf8_lossy()
+    }
   }
 
   claim before judge(judged_by, seed, judged) {
@@ -128,7 +130,7 @@ fn run(options: Options) -> u8 {
   }
 
   entered = if options.sample is some(file) {
-    sample.parse(io.reader_or_stdin(file.path()).read_all().utf8_lossy(), contest.ballots())
+    sample.parse([io.reader_or_stdin(file.path()).read_all().utf8_lossy()], contest.ballots())
   } else {
     Sample.new(contest.ballots())
   }

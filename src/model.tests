@@ -105,7 +105,9 @@ test "the thresholds, the chances and the workload match every shuffle" (setup: 
 
 fn judge_order(built: Table, order: [Vote]) -> verdict.Verdict {
   var entered = Sample.new(order.size)
-  for index, vote in order { entered.enter(Ballot { number: index + 1, vote }, 1) }
+  for index, vote in order {
+    entered.enter(Ballot { number: index + 1, vote }, sample.Line { file: 0, number: 1 })
+  }
 
   verdict.judge(built, entered)
 }

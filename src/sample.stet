@@ -1,6 +1,7 @@
 // The ballots that the team has drawn, and the text that they're entered in.
 import ./entries {
-  arranged, ballot_on, ballots_on, counted_among, is_acceptable, is_well_formed, vote_among,
+  arranged, ballot_on, ballots_on, counted_among, is_acceptable, is_well_formed, lines_in,
+  vote_among,
 }
 
 // What the team saw on a ballot. `other` is one that's in hand, and is blank or spoiled. `missing`
@@ -9,7 +10,11 @@ pub type Vote = winner | loser | other | missing
 
 pub data Ballot { number: Int, vote: Vote }
 
-data Entry { line: Int, vote: Vote }
+// A `file` is a position among the sample's files, from 0. A line's `number` is counted from 1
+// within it.
+pub data Line { file: Int, number: Int }
+
+data Entry { line: Line, vote: Vote }
 
 pub type Sample {
   pub readonly pile_size: Int,
@@ -33,24 +38,22 @@ pub type Mistake =
   | comment_runs_on
   | comment_or_ballot
   | not_in_pile(number: Int, pile_size: Int)
-  | entered_twice(number: Int, first_line: Int)
+  | entered_twice(number: Int, first_line: Line)
   | not_called_for(number: Int)
 
-pub data RefusedLine { line: Int, mistake: Mistake }
+pub data RefusedLine { line: Line, mistake: Mistake }
 pub data Refused { lines: List<RefusedLine> }
 
 pub RefusedLine is Shown {
   fn text(self) -> LogLine {
     match @mistake {
-      :unreadable => "line {@line}: expected a ballot's number, and then winner, loser or other, or missing if it can't be found or agreed on"
-      :comment_runs_on => "line {@line}: its comment holds a line break or a control character. End each line with LF or CR LF"
-      :comment_or_ballot =>
-        "line {@line}: write a ballot's number without a #, or put a space after a comment's #"
-      :not_in_pile(number, pile_size) =>
-        "line {@line}: there's no ballot {number}, since they're numbered from 1 to {pile_size}"
+      :unreadable => "line {@line.number}: expected a ballot's number, and then winner, loser or other, or missing if it can't be found or agreed on"
+      :comment_runs_on => "line {@line.number}: its comment holds a line break or a control character. End each line with LF or CR LF"
+      :comment_or_ballot => "line {@line.number}: write a ballot's number without a #, or put a space after a comment's #"
+      :not_in_pile(number, pile_size) => "line {@line.number}: there's no ballot {number}, since they're numbered from 1 to {pile_size}"
       :entered_twice(number, first_line) =>
-        "line {@line}: ballot {number} was already entered on line {first_line}"
-      :not_called_for(number) => "line {@line}: no round calls for ballot {number}. Check its number, the seed and the options"
+        "line {@line.number}: ballot {number} was already entered on line {first_line.number}"
+      :not_called_for(number) => "line {@line.number}: no round calls for ballot {number}. Check its number, the seed and the options"
     }
   }
 }
@@ -61,7 +64,7 @@ pub fn Sample.new(pile_size: Int) -> Sample {
   Sample { pile_size, ballots: [], entry_by_number: Map() }
 }
 
-pub fn Sample.enter(edit self, ballot: Ballot, line: Int) {
+pub fn Sample.enter(edit self, ballot: Ballot, line: Line) {
   claim fails
     == (not (1 <= ballot.number <= @pile_size)
       or (old @ballots).any(earlier => earlier.number == ballot.number))
@@ -137,10 +140,10 @@ pub fn Sample.entered_after(self, votes: Int) -> Int {
   @ballots.size - end
 }
 
-// Reads a line such as "4711 winner" for each ballot. If any line is refused, the whole sample is,
-// since skipping it could drop a ballot that was really drawn.
-pub fn parse(text: Str, pile_size: Int) -> Sample {
-  spec lines = text.trim_prefix("\u{feff}").lines()
+// Reads a line such as "4711 winner" for each ballot, from each file's text in turn. If any line is
+// refused, the whole sample is, since skipping it could drop a ballot that was really drawn.
+pub fn parse(texts: [Text], pile_size: Int) -> Sample {
+  spec lines = lines_in(texts)
   claim succeeds == is_acceptable(lines, pile_size)
 
   // No ballot is dropped, added, changed or moved.
@@ -158,19 +161,18 @@ pub fn parse(text: Str, pile_size: Int) -> Sample {
   }
 
   var sample = Sample.new(pile_size), refused = List<RefusedLine>()
-  for index, written in text.trim_prefix("\u{feff}").lines() {
-    invariant refused.is_empty() == is_acceptable(lines[..index], pile_size)
-    invariant if refused.is_empty() { sample.ballots == ballots_on(lines[..index]) }
-
-    line = index + 1
-    sample.enter_line(written, line) catch mistake { refused.push(RefusedLine { line, mistake }) }
+  for file, text in texts {
+    for index, written in text.trim_prefix("\u{feff}").lines() {
+      line = Line { file, number: index + 1 }
+      sample.enter_line(written, line) catch mistake { refused.push(RefusedLine { line, mistake }) }
+    }
   }
 
   if not refused.is_empty() { fail Refused { lines: refused } }
   sample
 }
 
-fn Sample.enter_line(edit self, written: Str, line: Int) {
+fn Sample.enter_line(edit self, written: Str, line: Line) {
   claim succeeds
     == (is_well_formed(written)
       and if ballot_on(written) is some(ballot) {

@@ -1,13 +1,13 @@
 import unicode
 
 fn refusals(text: Str) -> List<Text> {
-  _ = parse(text, 100) catch e { return e.lines.map(line => "{line}") }
+  _ = parse([text], 100) catch e { return e.lines.map(line => "{line}") }
   []
 }
 
 test "ballots keep the order that they were drawn in" {
   text = "\u{feff}# Round 1\r\n100 winner\r\n\r\n  1\tLoser  # torn\n042 other\n9 MISSING"
-  expect parse(text, 100).ballots == [
+  expect parse([text], 100).ballots == [
     Ballot { number: 100, vote: :winner },
     Ballot { number: 1, vote: :loser },
     Ballot { number: 42, vote: :other },
@@ -15,7 +15,7 @@ test "ballots keep the order that they were drawn in" {
   ]
 }
 
-expect parse("", 100).ballots.is_empty()
+expect parse([""], 100).ballots.is_empty()
 
 test "a ballot entered twice is refused, however it's written and whatever its vote" {
   again = each("7 winner", "7 loser", "007 other", "7 missing")
@@ -64,7 +64,7 @@ test "a comment can hold any character but one that may begin a line" {
 }
 
 test "a carriage return at the end of a comment hides nothing" {
-  expect parse("1 winner # torn\r\r\n2 loser # folded\r", 100).ballots.size == 2
+  expect parse(["1 winner # torn\r\r\n2 loser # folded\r"], 100).ballots.size == 2
 }
 
 test "a line that begins with # and a digit is refused, but other comments aren't" {
@@ -80,7 +80,7 @@ test "a stray key anywhere on a ballot's line never makes it vanish" (number: In
   for at in line.skip(0, " ")..=line.size {
     for key in 0..128 {
       typed = "{line[..at]}{Char(u8(key))}{line[at..]}"
-      entered = parse(typed, 1000) catch _ { continue }
+      entered = parse([typed], 1000) catch _ { continue }
       expect (typed, entered.ballots.map(ballot => ballot.vote)) == (typed, [vote])
     }
   }
@@ -99,17 +99,17 @@ type Number = Int where 1 <= it <= 20
 test "a sample is read in full, unless a number is repeated" (entries: List<(Number, Vote)>) {
   text = entries.map(((number, vote)) => "{number} {vote.name}").join("\n")
   if Set.of(entries.map(entry => entry.0)).size == entries.size {
-    expect parse(text, 20).ballots == entries.map(((number, vote)) => Ballot { number, vote })
+    expect parse([text], 20).ballots == entries.map(((number, vote)) => Ballot { number, vote })
   } else {
-    expect parse(text, 20) fails Refused { .. }
+    expect parse([text], 20) fails Refused { .. }
   }
 }
 
 // The pile has 8 ballots, so 0 and 9 aren't in it.
 type Typed = Int where 0 <= it <= 9
-type Line = plain(Typed, Vote) | untidy(Typed, Vote) | misspelled(Typed) | comment(Typed) | empty
+type Typing = plain(Typed, Vote) | untidy(Typed, Vote) | misspelled(Typed) | comment(Typed) | empty
 
-fn Line.written(self) -> Text {
+fn Typing.written(self) -> Text {
   match self {
     :plain(number, vote) => "{number} {vote.name}\n"
     :untidy(number, vote) => " 00{number}\t{vote.name.upper_ascii()}# 8 winner\r\n"
@@ -119,7 +119,7 @@ fn Line.written(self) -> Text {
   }
 }
 
-test "a refusal names just the lines that are wrong" (lines: List<Line>) {
+test "a refusal names just the lines that are wrong" (lines: List<Typing>) {
   var ballots = List<Ballot>(), wrong = List<Int>()
   for index, line in lines {
     match line {
@@ -134,8 +134,8 @@ test "a refusal names just the lines that are wrong" (lines: List<Line>) {
     }
   }
 
-  entered = parse(lines.map(line => line.written()).join(""), 8) catch e {
-    expect wrong.size > 0 and e.lines.map(refused => refused.line) == wrong
+  entered = parse([lines.map(line => line.written()).join("")], 8) catch e {
+    expect wrong.size > 0 and e.lines.map(refused => refused.line.number) == wrong
     return
   }
 
@@ -145,7 +145,7 @@ test "a refusal names just the lines that are wrong" (lines: List<Line>) {
 test "any text is either read or refused" (text: Text) { _ = refusals(text) }
 
 test "a sample is put in the order that it's called for, whatever is still to be entered" {
-  expect parse("5 loser\n9 other\n2 winner\n", 10).in_order_of([2, 7, 5, 9, 1]).ballots == [
+  expect parse(["5 loser\n9 other\n2 winner\n"], 10).in_order_of([2, 7, 5, 9, 1]).ballots == [
     Ballot { number: 2, vote: :winner },
     Ballot { number: 5, vote: :loser },
     Ballot { number: 9, vote: :other },
@@ -153,10 +153,61 @@ test "a sample is put in the order that it's called for, whatever is still to be
 }
 
 test "each ballot that isn't called for is named, in the order of the lines" {
-  expect parse("9 other\n\n2 winner\n5 loser\n", 10).in_order_of([7, 2]) fails Refused {
+  expect parse(["9 other\n\n2 winner\n5 loser\n"], 10).in_order_of([7, 2]) fails Refused {
     lines: [
-      RefusedLine { line: 1, mistake: :not_called_for(9) },
-      RefusedLine { line: 4, mistake: :not_called_for(5) },
+      RefusedLine { line: Line { file: 0, number: 1 }, mistake: :not_called_for(9) },
+      RefusedLine { line: Line { file: 0, number: 4 }, mistake: :not_called_for(5) },
     ],
   }
+}
+
+test "each file has its own byte-order mark and its own last line, and may be empty" {
+  texts: List<Text> = ["\u{feff}1 winner # torn", "", "\u{feff}2 loser\r\n3 other", "4 missing"]
+  expect parse(texts, 100).ballots == [
+    Ballot { number: 1, vote: :winner },
+    Ballot { number: 2, vote: :loser },
+    Ballot { number: 3, vote: :other },
+    Ballot { number: 4, vote: :missing },
+  ]
+}
+
+expect parse([], 100).ballots.is_empty()
+expect parse(["7", " winner"], 100) fails Refused { .. }
+
+test "a ballot that's in two files is refused, even if the first has another mistake" {
+  expect parse(["8 ?\n7 winner\n", "", "007 winner\n"], 10) fails Refused {
+    lines: [
+      RefusedLine { line: Line { file: 0, number: 1 }, mistake: :unreadable },
+      RefusedLine {
+        line: Line { file: 2, number: 1 },
+        mistake: :entered_twice(7, Line { file: 0, number: 2 }),
+      },
+    ],
+  }
+}
+
+test "a refusal names the wrong lines of all the files, in order" (files: List<List<Typing>>) {
+  var ballots = List<Ballot>(), wrong = List<Line>()
+  for file, lines in files {
+    for index, line in lines {
+      match line {
+        :plain(number, vote) | :untidy(number, vote) => if 1 <= number <= 8
+            and ballots.all(ballot => ballot.number != number) {
+          ballots.push(Ballot { number, vote })
+        } else {
+          wrong.push(Line { file, number: index + 1 })
+        }
+        :misspelled(_) => wrong.push(Line { file, number: index + 1 })
+        :comment(_) | :empty => {}
+      }
+    }
+  }
+
+  texts = files.map(lines => "\u{feff}{lines.map(line => line.written()).join("").trim_end()}")
+  entered = parse(texts, 8) catch e {
+    expect wrong.size > 0 and e.lines.map(refused => refused.line) == wrong
+    return
+  }
+
+  expect wrong.is_empty() and entered.ballots == ballots
 }

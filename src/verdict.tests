@@ -1,5 +1,5 @@
 import ./helpers { plan }
-import ./sample { Vote }
+import ./sample { Line, Vote }
 
 // The table can't stop at 2 ballots, and needs 4 votes out of 4, or 5 out of 7.
 fn judged(letters: Str, early: Size = 0) -> Verdict {
@@ -12,7 +12,7 @@ fn judged(letters: Str, early: Size = 0) -> Verdict {
       else => :other
     }
 
-    entered.enter(Ballot { number: index + 1, vote }, index + 1)
+    entered.enter(Ballot { number: index + 1, vote }, Line { file: 0, number: index + 1 })
   }
 
   judge(plan(8, 2, "2,2,3", "10%"), entered, early)
