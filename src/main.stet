@@ -1,5 +1,6 @@
 import cli
 import io
+import system
 import ./boxes { Boxes }
 import ./call_rules { is_all_called_for }
 import ./calls { Standing, follows_draw }
@@ -12,8 +13,9 @@ import ./verdict { Verdict }
 
 // Builds a stopping table for hand-checking randomly drawn ballots, and judges a sample against it.
 data Options {
-  // a line such as "4711 winner" for each ballot, in the order drawn unless there's a seed
-  sample: cli.FileOrDash?,
+  // a line such as "4711 winner" for each ballot, in the order drawn. With --seed, in any order,
+  // and in one file or several, as in north.txt south.txt. One may be -, for standard input
+  samples: List<cli.FileOrDash>,
   winner: Size,     // the reported winner's votes
   loser: Size,      // the reported loser's votes
   other: Size = 0,  // blank and spoiled ballots
@@ -26,14 +28,21 @@ data Options {
   list: Bool,        // print only the pull list's lines, to copy into the sample
 }
   where seed is not none or not list, "--list needs --seed",
-    seed is not none or boxes is none, "--boxes needs --seed"
+    seed is not none or boxes is none, "--boxes needs --seed",
+    seed is not none or samples.size <= 1,
+    "several sample files need --seed, since the order of the draw would be unknown",
+    samples.count(file => file.file() is none) <= 1, "- was given twice"
 
 Options is cli.Cli {
-  sample as "SAMPLE",
+  samples as "SAMPLE",
   rounds as "--rounds SIZES",
   risk as "--risk PERCENT",
   seed as "--seed DIGITS",
   boxes as "--boxes FILE"
+}
+
+fn Options.sample_names(self) -> List<Text> {
+  @samples.map(sample => sample.file()?.text() else "standard input")
 }
 
 const sample_refused: u8 = 1
@@ -59,7 +68,11 @@ fn main() -> u8 {
   run(options) catch e {
     match e {
       sample.Refused(refused) => {
-        for line in refused.lines { Log.line("ballots-enough: {line}") }
+        names = options.sample_names()
+        for line in refused.lines {
+          Log.line(system.unquoted_line("ballots-enough: {line.message(names)}"))
+        }
+
         io.report(
           sample_refused,
           "ballots-enough: the sample wasn't judged. Correct it and run this again",
@@ -87,8 +100,10 @@ fn run(options: Options) -> u8 {
 
   // What's judged is the sample as it was read, from the pile that the table is for.
   claim before sample.parse(texts, _) {
-    any io.Reader.read_all returned contents {
-      texts.size == 1 and texts[0] == contents.utf8_lossy()
+    texts.size == options.samples.size and every index, text in texts {
+      any read_sample(file) returned contents {
+        identical(file, options.samples[index]) and contents == text
+      }
     }
   }
 
@@ -96,11 +111,7 @@ fn run(options: Options) -> u8 {
     (any Table.new(_, _, _) returned built { built == judged_by })
       and seed == options.seed
       and judged.pile_size == judged_by.contest.ballots()
-      and if options.sample is none {
-        judged.ballots.is_empty()
-      } else {
-        any sample.parse(_, _) returned parsed { parsed.ballots == judged.ballots }
-      }
+      and any sample.parse(_, _) returned parsed { parsed.ballots == judged.ballots }
   }
 
   // A refused sample or list of boxes gets no table and no verdict.
@@ -113,7 +124,7 @@ fn run(options: Options) -> u8 {
     any judge(_, _, _) returned found { identical(found, reported) }
   }
 
-  claim if succeeds and options.sample is not none {
+  claim if succeeds and not options.samples.is_empty() {
     any judge(_, _, _) returned found {
       (result == 0) == (found.outcome is :confirmed(_))
         and (result == 4) == (found.outcome is :hand_count(_))
@@ -129,11 +140,9 @@ fn run(options: Options) -> u8 {
     none
   }
 
-  entered = if options.sample is some(file) {
-    sample.parse([io.reader_or_stdin(file.path()).read_all().utf8_lossy()], contest.ballots())
-  } else {
-    Sample.new(contest.ballots())
-  }
+  // A file that can't be read is reported whatever the others hold, so they're all read first.
+  texts = options.samples.map(file => read_sample(file))
+  entered = sample.parse(texts, contest.ballots())
 
   warn_if_slow(options.rounds, contest)
   plan = Table.new(contest, options.rounds, options.risk)
@@ -143,11 +152,19 @@ fn run(options: Options) -> u8 {
   } else {
     io.write_stdout(report.stopping_table(plan, options.seed))
     if options.exact { io.write_stdout(report.exact_risk(plan)) }
-    if options.sample is not none { io.write_stdout("\n{report.judgment(plan, standing)}") }
+    if not options.samples.is_empty() { io.write_stdout("\n{report.judgment(plan, standing)}") }
     io.write_stdout(report.pull_list(standing, stored))
   }
 
-  if options.sample is none { 0 } else { exit_code(standing.outcome) }
+  if options.samples.is_empty() { 0 } else { exit_code(standing.outcome) }
+}
+
+fn read_sample(file: cli.FileOrDash) -> Text {
+  claim if succeeds {
+    any io.Reader.read_all returned contents { result == contents.utf8_lossy() }
+  }
+
+  io.reader_or_stdin(file.path()).read_all().utf8_lossy()
 }
 
 // Without a seed, the lines are taken to be in the order of the draw.

@@ -680,3 +680,92 @@ test "the whole check goes as README.md shows" with scenarios {
     )
   })
 }
+
+test "a blank at one desk calls for a ballot at another" with scenarios {
+  with_tool(() => {
+    write_file("boxes.txt", three_boxes)
+    write_file("north.txt", "3 winner\n14 missing\n")
+    write_file("south.txt", "15 winner\n18 winner\n16 other\n17 winner\n")
+    files = each("north.txt south.txt", "south.txt north.txt")
+    expect run_command("{seeded} --boxes boxes.txt --list {files}") == CommandResult {
+      exit_code: 3,
+      stdout: "8 ? # North #2, ballot 5\n10 ? # North #2, ballot 7\n19 ? # Late post, ballot 5\n",
+    }
+  })
+}
+
+fn not_judged(lines: [Str]) -> CommandResult {
+  named = lines.map(line => "ballots-enough: {line}\n").join("")
+  CommandResult {
+    exit_code: 1,
+    stderr: "{named}ballots-enough: the sample wasn't judged. Correct it and run this again\n",
+  }
+}
+
+const unreadable = "expected a ballot's number, and then winner, loser or other, or missing if it can't be found or agreed on"
+const not_called_for = "Check its number, the seed and the options"
+
+test "a refusal names the lines of all the files, in the order given" with scenarios {
+  with_tool(() => {
+    write_file("north.txt", "3 winner\n14 ?\n8 winner\n")
+    write_file("south.txt", "15 winner\n18 wnner\n")
+    north = "north.txt: line 2: {unreadable}"
+    south = "south.txt: line 2: {unreadable}"
+    expect run_command("{seeded} north.txt south.txt") == not_judged([north, south])
+    expect run_command("{seeded} south.txt north.txt") == not_judged([south, north])
+    expect run_command("{seeded} north.txt") == not_judged(["line 2: {unreadable}"])
+  })
+}
+
+test "a ballot entered twice is refused, with the file of each of its lines" with scenarios {
+  with_tool(() => {
+    write_file("north desk.txt", "14 other\n3 winner\n")
+    input = "003 winner\n8 loser\n8 loser\n"
+    expect run_command("{seeded} 'north desk.txt' -", input: input) == not_judged([
+      "standard input: line 1: ballot 3 was already entered on north desk.txt: line 2",
+      "standard input: line 3: ballot 8 was already entered on standard input: line 2",
+    ])
+
+    write_file("south.txt", "15 winner\n")
+    expect run_command("{seeded} south.txt ./south.txt")
+      == not_judged(["./south.txt: line 1: ballot 15 was already entered on south.txt: line 1"])
+  })
+}
+
+test "a ballot that no round calls for is named with its file" with scenarios {
+  with_tool(() => {
+    write_file("north.txt", "3 winner\n14 winner\n")
+    write_file("late.txt", "5 winner\n")
+    input = "15 winner\n18 winner\n10 loser\n"
+    ten = "standard input: line 3: no round calls for ballot 10. {not_called_for}"
+    five = "late.txt: line 1: no round calls for ballot 5. {not_called_for}"
+    expect run_command("{seeded} north.txt -", input: input) == not_judged([ten])
+    expect run_command("{seeded} north.txt - late.txt", input: input) == not_judged([ten, five])
+  })
+}
+
+test "several files need a seed, and - can only be one of them" with scenarios {
+  with_tool(() => {
+    write_file("north.txt", each("3 winner\n14 winner\n", "3 ?\n"))
+    write_file("south.txt", "15 winner\n18 winner\n")
+    expect run_command("{with_blanks} north.txt south.txt") == refusal(
+      "several sample files need --seed, since the order of the draw would be unknown (see --help)"
+    )
+    expect run_command("{seeded} - north.txt -") == refusal("- was given twice (see --help)")
+  })
+}
+
+test "a file that can't be read is reported, whatever the others hold" with scenarios {
+  with_tool(() => {
+    write_file("north.txt", each("3 winner\n14 ?\n", "3 winner\n14 winner\n15 winner\n18 winner\n"))
+    expect run_command("{seeded} {each("north.txt absent.txt", "absent.txt north.txt")}")
+      == refusal("\"absent.txt\": no such file or folder")
+  })
+}
+
+test "the help shows several sample files" with scenarios {
+  with_tool(() => {
+    help = run_command("--help").stdout
+    expect help.contains("[SAMPLE...]") and help.contains("north.txt south.txt")
+  })
+}

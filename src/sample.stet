@@ -44,18 +44,26 @@ pub type Mistake =
 pub data RefusedLine { line: Line, mistake: Mistake }
 pub data Refused { lines: List<RefusedLine> }
 
-pub RefusedLine is Shown {
-  fn text(self) -> LogLine {
-    match @mistake {
-      :unreadable => "line {@line.number}: expected a ballot's number, and then winner, loser or other, or missing if it can't be found or agreed on"
-      :comment_runs_on => "line {@line.number}: its comment holds a line break or a control character. End each line with LF or CR LF"
-      :comment_or_ballot => "line {@line.number}: write a ballot's number without a #, or put a space after a comment's #"
-      :not_in_pile(number, pile_size) => "line {@line.number}: there's no ballot {number}, since they're numbered from 1 to {pile_size}"
-      :entered_twice(number, first_line) =>
-        "line {@line.number}: ballot {number} was already entered on line {first_line.number}"
-      :not_called_for(number) => "line {@line.number}: no round calls for ballot {number}. Check its number, the seed and the options"
-    }
+// `names` has one for each of the sample's files. A single file needs none to tell it apart.
+fn Line.label(self, names: [Text]) -> Text {
+  if names.size > 1 { "{names[@file]}: line {@number}" } else { "line {@number}" }
+}
+
+pub fn RefusedLine.message(self, names: [Text]) -> Text {
+  reason = match @mistake {
+    :unreadable => "expected a ballot's number, and then winner, loser or other, or missing if it can't be found or agreed on"
+    :comment_runs_on =>
+      "its comment holds a line break or a control character. End each line with LF or CR LF"
+    :comment_or_ballot => "write a ballot's number without a #, or put a space after a comment's #"
+    :not_in_pile(number, pile_size) =>
+      "there's no ballot {number}, since they're numbered from 1 to {pile_size}"
+    :entered_twice(number, first_line) =>
+      "ballot {number} was already entered on {first_line.label(names)}"
+    :not_called_for(number) =>
+      "no round calls for ballot {number}. Check its number, the seed and the options"
   }
+
+  "{@line.label(names)}: {reason}"
 }
 
 pub fn Sample.new(pile_size: Int) -> Sample {

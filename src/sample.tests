@@ -1,7 +1,7 @@
 import unicode
 
 fn refusals(text: Str) -> List<Text> {
-  _ = parse([text], 100) catch e { return e.lines.map(line => "{line}") }
+  _ = parse([text], 100) catch e { return e.lines.map(line => line.message(["sample.txt"])) }
   []
 }
 
