@@ -120,7 +120,7 @@ fn run(options: Options) -> u8 {
   }
 
   // The verdict is the one that's reported, and it decides the exit code.
-  claim before report.judgment(_, reported) {
+  claim before report.judgment(_, reported, _) {
     any judge(_, _, _) returned found { identical(found, reported) }
   }
 
@@ -152,7 +152,10 @@ fn run(options: Options) -> u8 {
   } else {
     io.write_stdout(report.stopping_table(plan, options.seed))
     if options.exact { io.write_stdout(report.exact_risk(plan)) }
-    if not options.samples.is_empty() { io.write_stdout("\n{report.judgment(plan, standing)}") }
+    if not options.samples.is_empty() {
+      io.write_stdout("\n{report.judgment(plan, standing, options.sample_names())}")
+    }
+
     io.write_stdout(report.pull_list(standing, stored))
   }
 

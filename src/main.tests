@@ -769,3 +769,86 @@ test "the help shows several sample files" with scenarios {
     expect help.contains("[SAMPLE...]") and help.contains("north.txt south.txt")
   })
 }
+
+test "each desk's file is read by itself, and gets a tally" with scenarios {
+  with_tool(() => {
+    write_file("north.txt", "3 winner\n14 other\n8 winner\n10 winner # North #2, ballot 7")
+    write_file(
+      "south.txt",
+      "\u{feff}15 winner\r\n18 loser\r\n16 winner\r\n17 winner\r\n19 winner\r\n",
+    )
+    expect run_command("{seeded} north.txt south.txt") == judged(
+      0,
+      [
+        "Sample: 9 ballots entered, 1 set aside.",
+        "  north.txt: 4 ballots",
+        "  south.txt: 5 ballots",
+        "Round 1: 3 of 4 for the winner, 4 needed.",
+        "Round 2: 7 of 8 for the winner, 7 needed.",
+        "CONFIRMED: round 2 reached its threshold, so the check can stop.",
+      ],
+      seeded_table,
+    )
+  })
+}
+
+test "standard input and an empty file get their tallies too" with scenarios {
+  with_tool(() => {
+    write_file("boxes.txt", three_boxes)
+    write_file("south.txt", "# Desk two\n18 winner\n\n15 winner\n10 loser\n")
+    write_file("desks/late.txt", "")
+    command = "{seeded} --boxes boxes.txt south.txt - desks/late.txt"
+    expect run_command(command, input: "14 other\n") == judged(
+      3,
+      [
+        "Sample: 4 ballots entered, 1 set aside.",
+        "  south.txt: 3 ballots",
+        "  standard input: 1 ballot",
+        "  desks/late.txt: 0 ballots",
+        "NOT CONFIRMED: draw another 2 ballots to finish round 1, or else do a full hand count.",
+        "",
+        "Pull list for round 1:",
+        "3 ? # Box A, ballot 3",
+        "8 ? # North #2, ballot 5",
+      ],
+      seeded_table,
+    )
+  })
+}
+
+test "the tallies are in the order that the files were given" with scenarios {
+  with_tool(() => {
+    write_file("c.txt", "19 winner\n17 loser\n")
+    write_file("a.txt", "3 winner\n8 winner\n14 missing\n")
+    write_file("b.txt", "15 winner\n16 winner\n18 winner")
+    expect run_command("{seeded} c.txt a.txt b.txt") == judged(
+      4,
+      [
+        "Sample: 8 ballots entered.",
+        "  c.txt: 2 ballots",
+        "  a.txt: 3 ballots",
+        "  b.txt: 3 ballots",
+        "Round 1: 3 of 4 for the winner, 4 needed.",
+        "Round 2: 6 of 8 for the winner, 7 needed.",
+        "FULL HAND COUNT: no round reached its threshold, so count every ballot by hand.",
+      ],
+      seeded_table,
+    )
+  })
+}
+
+test "a file's name is shown as typed, but can't add a line of its own" with scenarios {
+  with_tool(() => {
+    write_file("Süd \"2\".txt", "3 winner\n")
+    write_file("a\nCONFIRMED", "")
+    command = "{seeded} './Süd \"2\".txt' 'a\nCONFIRMED'"
+    expect run_command(command).stdout.contains(
+      "entered.\n  ./Süd \"2\".txt: 1 ballot\n  a\\x0aCONFIRMED: 0 ballots\nNOT CONFIRMED"
+    )
+
+    write_file("a\nCONFIRMED", "3 loser\n")
+    expect run_command(command) == not_judged([
+      "a\\x0aCONFIRMED: line 1: ballot 3 was already entered on ./Süd \"2\".txt: line 1",
+    ])
+  })
+}

@@ -1,4 +1,5 @@
 // Words the results for people.
+import system
 import unicode
 import ./boxes { Boxes }
 import ./calls { Standing }
@@ -76,8 +77,9 @@ pub fn exact_risk(plan: Table) -> Text {
   "Exact risk, as draw sequences of a tie that stop over all of them: {chance.stopped}/{chance.out_of}\n"
 }
 
-// A line for each round that was judged, and then what the team has to do.
-pub fn judgment(plan: Table, standing: Standing) -> Text {
+// A line for each round that was judged, and then what the team has to do. `names` has one for each
+// of the sample's files.
+pub fn judgment(plan: Table, standing: Standing, names: [Text]) -> Text {
   claim result.ends_with(instruction(plan, standing))
 
   entered = standing.sample
@@ -91,6 +93,10 @@ pub fn judgment(plan: Table, standing: Standing) -> Text {
   blanks = entered.ballots.size - counted.size
   set_aside = if blanks > 0 { ", {blanks.with_commas()} set aside" } else { "" }
   var text = "Sample: {ballots(entered.ballots.size)} entered{set_aside}.\n"
+  if names.size > 1 {
+    for file, name in names { text += tally_line(name, entered.tallies[file]) }
+  }
+
   for index, round in judged {
     votes = winner_votes(counted[..round.drawn])
     needed = if round.needed > round.drawn {
@@ -111,6 +117,11 @@ pub fn judgment(plan: Table, standing: Standing) -> Text {
   }
 
   text + instruction(plan, standing)
+}
+
+// A line break in a name is escaped, or what follows it could pass for a verdict.
+fn tally_line(name: Str, tally: Int) -> Text {
+  "{system.unquoted_line("  {name}: {ballots(tally)}")}\n"
 }
 
 fn instruction(plan: Table, standing: Standing) -> Text {

@@ -19,6 +19,7 @@ data Entry { line: Line, vote: Vote }
 pub type Sample {
   pub readonly pile_size: Int,
   pub readonly ballots: List<Ballot>,  // These are in the order that they were drawn.
+  pub readonly tallies: List<Int>,     // How many ballots `parse` found in each file.
   entry_by_number: Map<Int, Entry>,
 }
   // No ballot counts twice.
@@ -69,7 +70,7 @@ pub fn RefusedLine.message(self, names: [Text]) -> Text {
 pub fn Sample.new(pile_size: Int) -> Sample {
   claim result.pile_size == pile_size and result.ballots.is_empty()
 
-  Sample { pile_size, ballots: [], entry_by_number: Map() }
+  Sample { pile_size, ballots: [], tallies: [], entry_by_number: Map() }
 }
 
 pub fn Sample.enter(edit self, ballot: Ballot, line: Line) {
@@ -170,10 +171,13 @@ pub fn parse(texts: [Text], pile_size: Int) -> Sample {
 
   var sample = Sample.new(pile_size), refused = List<RefusedLine>()
   for file, text in texts {
+    before = sample.ballots.size
     for index, written in text.trim_prefix("\u{feff}").lines() {
       line = Line { file, number: index + 1 }
       sample.enter_line(written, line) catch mistake { refused.push(RefusedLine { line, mistake }) }
     }
+
+    sample.tallies.push(sample.ballots.size - before)
   }
 
   if not refused.is_empty() { fail Refused { lines: refused } }

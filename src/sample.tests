@@ -169,6 +169,7 @@ test "each file has its own byte-order mark and its own last line, and may be em
     Ballot { number: 3, vote: :other },
     Ballot { number: 4, vote: :missing },
   ]
+  expect parse(texts, 100).tallies == [1, 0, 2, 1]
 }
 
 expect parse([], 100).ballots.is_empty()
