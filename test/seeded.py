@@ -3,14 +3,15 @@
 import hashlib
 import os
 import random
+import re
 import subprocess
 import tempfile
 from bisect import bisect_left
 from itertools import accumulate, count
 
 
-def run(options, lines):
-    command = [os.environ["PROGRAM"], *options.split(), "-"]
+def run(options, lines, files=("-",)):
+    command = [os.environ["PROGRAM"], *options.split(), *files]
     return subprocess.run(command, input="".join(lines), capture_output=True, text=True, timeout=300)
 
 
@@ -35,6 +36,29 @@ def called_for(seed, ballots, entered, votes):
             return called
 
 
+def check_desks(options, lines, desk_count, folder):
+    """Shares the lines among desks at random. That may only add the tallies to the output."""
+    dealer = random.Random(len(lines))
+    desks = {name: [] for name in ["-", *(f"{folder}/desk {desk}.txt" for desk in range(1, desk_count))]}
+    names = dealer.sample(list(desks), desk_count)
+    for line in lines:
+        desks[dealer.choice(names)].append(line)
+
+    texts, tallies = {}, ""
+    for name in names:
+        text = "".join(desks[name]).removesuffix(dealer.choice(["", "\n"]))
+        texts[name] = dealer.choice(["", "\ufeff"]) + text.replace("\n", dealer.choice(["\n", "\r\n"]))
+        tally = len(desks[name])
+        tallies += f"  {'standard input' if name == '-' else name}: {tally:,} ballot{'' if tally == 1 else 's'}\n"
+        if name != "-":
+            with open(name, "wb") as file:
+                file.write(texts[name].encode())
+
+    joined, shared = run(options, lines), run(options, [texts["-"]], names)
+    expected = re.sub(r"(?m)^Sample: .*\n", lambda found: found[0] + tallies, joined.stdout)
+    assert (shared.returncode, shared.stdout, shared.stderr) == (joined.returncode, expected, ""), (options, shared)
+
+
 def check(generator, winner, loser, other, sizes, weights, box_count, folder):
     """Works through the pull lists, with votes in these proportions, until there's a verdict."""
     ballots, ends = winner + loser + other, list(accumulate(sizes))
@@ -56,6 +80,7 @@ def check(generator, winner, loser, other, sizes, weights, box_count, folder):
             [entered[number]] = generator.choices(["winner", "loser", "missing", "other"], weights)
             lines.append(line.replace("?", entered[number]))
         generator.shuffle(lines)
+        check_desks(seeded, lines, 2 + len(lines) % 3, folder)
 
     # The judgment is the one that the same ballots get without a seed, in the order of the draw.
     assert (done.stdout, done.stderr) == ("", ""), (seeded, done)
@@ -65,7 +90,7 @@ def check(generator, winner, loser, other, sizes, weights, box_count, folder):
     assert judged.stdout == without.stdout.replace("at random", f"by seed {seed}"), (seeded, judged, without)
 
 
-def check_whole_pile(ballots):
+def check_whole_pile(ballots, folder):
     """Enters so many blanks that the draw has to find every ballot."""
     seed = "7" * 20
     options = f"--winner {ballots} --loser 0 --rounds 10 --risk 5% --seed {seed} --list"
@@ -75,6 +100,9 @@ def check_whole_pile(ballots):
     assert (done.returncode, done.stdout) == (3, expected), done.stderr[:500]
     done = run(options, [f"{number} other\n" for number in sorted(order[9:])])
     assert (done.returncode, done.stdout) == (4, ""), done.stderr[:500]
+    lines = [f"{number} other\n" for number in order[:-10]]
+    for desk_count in (2, 2000):
+        check_desks(options.removesuffix(" --list"), lines, desk_count, folder)
 
 
 with tempfile.TemporaryDirectory() as folder:
@@ -88,4 +116,4 @@ with tempfile.TemporaryDirectory() as folder:
         weights = [generator.randint(1, 20), 1, 1, generator.randint(0, 20)]
         check(generator, winner, generator.randint(0, 3), generator.randint(0, 3), sizes, weights, 3, folder)
 
-check_whole_pile(100_000)
+    check_whole_pile(100_000, folder)
