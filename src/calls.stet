@@ -38,6 +38,7 @@ pub fn judge(plan: Table, seed: Seed, entered: Sample) -> Standing {
   spec draw = draw_for(plan, seed, entered)
   claim succeeds == is_all_called_for(plan.rounds, draw, entered.ballots)
   claim if succeeds { follows_draw(result, plan.rounds, draw, entered.ballots) }
+  claim if succeeds { result.sample.tallies == entered.tallies }
 
   judge_by(plan, draw_for(plan, seed, entered), entered)
 }
@@ -62,6 +63,7 @@ fn judge_by(plan: Table, draw: [Int], entered: Sample) -> Standing {
   proved require reaches(draw, entered.ballots, drawn_by(plan.rounds), entered.pile_size)
   claim succeeds == is_all_called_for(plan.rounds, draw, entered.ballots)
   claim if succeeds { follows_draw(result, plan.rounds, draw, entered.ballots) }
+  claim if succeeds { result.sample.tallies == entered.tallies }
 
   called = called_for(draw, entered, plan.rounds[plan.rounds.size - 1].drawn)
   sample = entered.in_order_of(called)

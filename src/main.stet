@@ -107,15 +107,18 @@ fn run(options: Options) -> u8 {
     }
   }
 
+  claim before sample.parse(texts, _) { texts.size <= 1 or options.seed is not none }
+
   claim before judge(judged_by, seed, judged) {
     (any Table.new(_, _, _) returned built { built == judged_by })
       and seed == options.seed
       and judged.pile_size == judged_by.contest.ballots()
-      and any sample.parse(_, _) returned parsed { parsed.ballots == judged.ballots }
+      and any sample.parse(_, _) returned parsed { parsed.ballots == judged.ballots and parsed.tallies == judged.tallies }
   }
 
-  // A refused sample or list of boxes gets no table and no verdict.
-  claim if sample.parse failed or judge failed or boxes.parse failed {
+  // A sample or list of boxes that's refused, or a file that can't be read, gets no table and no
+  // verdict.
+  claim if read_sample failed or sample.parse failed or judge failed or boxes.parse failed {
     fails and io.write_stdout never called
   }
 
@@ -163,6 +166,7 @@ fn run(options: Options) -> u8 {
 }
 
 fn read_sample(file: cli.FileOrDash) -> Text {
+  claim before io.reader_or_stdin(path) { identical(path, file.path()) }
   claim if succeeds {
     any io.Reader.read_all returned contents { result == contents.utf8_lossy() }
   }
@@ -172,6 +176,7 @@ fn read_sample(file: cli.FileOrDash) -> Text {
 
 // Without a seed, the lines are taken to be in the order of the draw.
 fn judge(plan: Table, seed: Seed?, take entered: Sample) -> Standing {
+  claim if succeeds { result.sample.tallies == entered.tallies }
   claim if seed is some(digits) {
     draw = calls.draw_for(plan, digits, entered)
     succeeds == is_all_called_for(plan.rounds, draw, entered.ballots)

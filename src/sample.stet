@@ -1,6 +1,6 @@
 // The ballots that the team has drawn, and the text that they're entered in.
 import ./entries {
-  arranged, ballot_on, ballots_on, counted_among, is_acceptable, is_well_formed, lines_in,
+  arranged, ballot_on, ballots_on, counted_among, is_acceptable, is_well_formed, lines_in, lines_of,
   vote_among,
 }
 
@@ -78,7 +78,7 @@ pub fn Sample.enter(edit self, ballot: Ballot, line: Line) {
     == (not (1 <= ballot.number <= @pile_size)
       or (old @ballots).any(earlier => earlier.number == ballot.number))
   claim @ballots == if succeeds { old @ballots + [ballot] } else { old @ballots }
-  claim @pile_size == old @pile_size
+  claim @pile_size == old @pile_size and @tallies == old @tallies
 
   number = ballot.number
   if number < 1 or number > @pile_size { fail Mistake.not_in_pile(number, @pile_size) }
@@ -100,7 +100,7 @@ pub fn Sample.in_order_of(self, called: [Int]) -> Sample {
   proved require called.all_distinct(number => number)
   claim succeeds == every ballot in @ballots { called.has(ballot.number) }
   claim if succeeds {
-    result.ballots == arranged(@ballots, called) and result.pile_size == @pile_size
+    result.ballots == arranged(@ballots, called) and result.pile_size == @pile_size and result.tallies == @tallies
   }
 
   // No ballot is dropped, added or changed.
@@ -118,10 +118,9 @@ pub fn Sample.in_order_of(self, called: [Int]) -> Sample {
   }
 
   if not refused.is_empty() { fail Refused { lines: refused } }
-  Sample {
-    ..self,
-    ballots: called.filter_map(number => Ballot { number, vote: try @vote_on(number) }),
-  }
+  ballots = called.filter_map(number => Ballot { number, vote: try @vote_on(number) })
+  prove ballots.all_distinct(ballot => ballot.number)
+  Sample { ..self, ballots }
 }
 
 // The ballots that take a place in a round. The blank and spoiled ones are set aside.
@@ -160,6 +159,12 @@ pub fn parse(texts: [Text], pile_size: Int) -> Sample {
     result.ballots == ballots_on(lines) and result.pile_size == pile_size
   }
 
+  // Each file's tally is of its own ballots.
+  claim if succeeds {
+    result.tallies.size == texts.size
+      and every file, text in texts { result.tallies[file] == ballots_on(lines_of(text)).size }
+  }
+
   // Two lines with the same number have the sample refused, whatever else is in it.
   claim every later in 0..lines.size {
     every earlier in 0..later {
@@ -171,8 +176,18 @@ pub fn parse(texts: [Text], pile_size: Int) -> Sample {
 
   var sample = Sample.new(pile_size), refused = List<RefusedLine>()
   for file, text in texts {
+    invariant refused.is_empty() == is_acceptable(lines_in(texts[..file]), pile_size)
+    invariant if refused.is_empty() { sample.ballots == ballots_on(lines_in(texts[..file])) }
+    invariant sample.tallies.size == file and if refused.is_empty() {
+      every done in 0..file { sample.tallies[done] == ballots_on(lines_of(texts[done])).size }
+    }
+
+    spec earlier = lines_in(texts[..file])
     before = sample.ballots.size
     for index, written in text.trim_prefix("\u{feff}").lines() {
+      invariant refused.is_empty() == is_acceptable(earlier + lines_of(text)[..index], pile_size)
+      invariant if refused.is_empty() { sample.ballots == ballots_on(earlier + lines_of(text)[..index]) }
+
       line = Line { file, number: index + 1 }
       sample.enter_line(written, line) catch mistake { refused.push(RefusedLine { line, mistake }) }
     }
@@ -199,7 +214,7 @@ fn Sample.enter_line(edit self, written: Str, line: Line) {
       old @ballots
     }
 
-  claim @pile_size == old @pile_size
+  claim @pile_size == old @pile_size and @tallies == old @tallies
 
   (entry, comment) = written.cut('#')
   if comment is some(text) {
