@@ -113,7 +113,9 @@ fn run(options: Options) -> u8 {
     (any Table.new(_, _, _) returned built { built == judged_by })
       and seed == options.seed
       and judged.pile_size == judged_by.contest.ballots()
-      and any sample.parse(_, _) returned parsed { parsed.ballots == judged.ballots and parsed.tallies == judged.tallies }
+      and any sample.parse(_, _) returned parsed {
+        parsed.ballots == judged.ballots and parsed.tallies == judged.tallies
+      }
   }
 
   // A sample or list of boxes that's refused, or a file that can't be read, gets no table and no

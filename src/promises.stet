@@ -2,7 +2,7 @@
 import ./call_rules { call, confirms, is_all_called_for, is_finished, places }
 import ./calls { Standing, draw_for, follows_draw, judge }
 import ./draws { Round, drawn_by }
-import ./entries { ballots_on, vote_among }
+import ./entries { ballots_on, is_acceptable, lines_in, vote_among }
 import ./sample { Ballot, Sample }
 import ./seed { Seed, draws_agree }
 import ./stopping { Table }
@@ -28,7 +28,9 @@ pub proof fn order_changes_nothing(plan: Table, seed: Seed, one: Sample, other: 
   require has_all(one.ballots, other.ballots), has_all(other.ballots, one.ballots)
   claim is_accepted(plan, seed, one) == is_accepted(plan, seed, other)
   claim if judge(plan, seed, one) returns first {
-    if judge(plan, seed, other) returns second { first.outcome == second.outcome }
+    if judge(plan, seed, other) returns second {
+      first.outcome == second.outcome and first.pull_list == second.pull_list
+    }
   }
 
   spec draw = draw_for(plan, seed, one)
@@ -51,6 +53,57 @@ pub proof fn order_changes_nothing(plan: Table, seed: Seed, one: Sample, other: 
     finished_round_stands(round, plan, seed, one, other)
     finished_round_stands(round, plan, seed, other, one)
   }
+
+  if judge(plan, seed, one) returns first {
+    if judge(plan, seed, other) returns second {
+      prove first.outcome == second.outcome
+      if first.pull_list is some(numbers) and second.pull_list is some(other_numbers) {
+        same_members_sorted(numbers, other_numbers, (a, b) => a < b)
+      }
+    }
+  }
+}
+
+// However the same lines are shared among files, and in whatever order those are given, the sample
+// is accepted or refused alike, and has the same verdict and pull list.
+pub proof fn sharing_changes_nothing(
+  plan: Table,
+  seed: Seed,
+  pile_size: Int,
+  texts: [Text],
+  other_texts: [Text],
+) {
+  require is_permutation(lines_in(texts), lines_in(other_texts))
+
+  // `parse` claims to refuse just the lines for which this is false.
+  claim is_acceptable(lines_in(texts), pile_size) == is_acceptable(lines_in(other_texts), pile_size)
+  claim if sample.parse(texts, pile_size) returns one
+      and sample.parse(other_texts, pile_size) returns other {
+    if draw_for(plan, seed, one) returns _ and draw_for(plan, seed, other) returns _ {
+      is_accepted(plan, seed, one) == is_accepted(plan, seed, other)
+        and if judge(plan, seed, one) returns first and judge(plan, seed, other) returns second {
+          first.outcome == second.outcome and first.pull_list == second.pull_list
+        }
+    }
+  }
+
+  spec lines = lines_in(texts)
+  spec other_lines = lines_in(other_texts)
+  stays_acceptable(lines, other_lines, pile_size)
+  stays_acceptable(other_lines, lines, pile_size)
+  lines_give_their_ballots(lines, other_lines)
+  lines_give_their_ballots(other_lines, lines)
+  if sample.parse(texts, pile_size) returns one
+      and sample.parse(other_texts, pile_size) returns other {
+    if draw_for(plan, seed, one) returns _ and draw_for(plan, seed, other) returns _ {
+      order_changes_nothing(plan, seed, one, other)
+    }
+  }
+}
+
+proof fn stays_acceptable(lines: [Str], reordered: [Str], pile_size: Int) {
+  require is_permutation(lines, reordered)
+  claim if is_acceptable(lines, pile_size) { is_acceptable(reordered, pile_size) }
 }
 
 pub proof fn leaving_out_gains_nothing(plan: Table, seed: Seed, whole: Sample, part: Sample) {

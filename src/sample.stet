@@ -100,7 +100,9 @@ pub fn Sample.in_order_of(self, called: [Int]) -> Sample {
   proved require called.all_distinct(number => number)
   claim succeeds == every ballot in @ballots { called.has(ballot.number) }
   claim if succeeds {
-    result.ballots == arranged(@ballots, called) and result.pile_size == @pile_size and result.tallies == @tallies
+    result.ballots == arranged(@ballots, called)
+      and result.pile_size == @pile_size
+      and result.tallies == @tallies
   }
 
   // No ballot is dropped, added or changed.
@@ -178,15 +180,20 @@ pub fn parse(texts: [Text], pile_size: Int) -> Sample {
   for file, text in texts {
     invariant refused.is_empty() == is_acceptable(lines_in(texts[..file]), pile_size)
     invariant if refused.is_empty() { sample.ballots == ballots_on(lines_in(texts[..file])) }
-    invariant sample.tallies.size == file and if refused.is_empty() {
-      every done in 0..file { sample.tallies[done] == ballots_on(lines_of(texts[done])).size }
-    }
+    invariant sample.tallies.size == file
+      and if refused.is_empty() {
+        every done in 0..file {
+          sample.tallies[done] == ballots_on(lines_of(texts[done])).size
+        }
+      }
 
     spec earlier = lines_in(texts[..file])
     before = sample.ballots.size
     for index, written in text.trim_prefix("\u{feff}").lines() {
       invariant refused.is_empty() == is_acceptable(earlier + lines_of(text)[..index], pile_size)
-      invariant if refused.is_empty() { sample.ballots == ballots_on(earlier + lines_of(text)[..index]) }
+      invariant if refused.is_empty() {
+        sample.ballots == ballots_on(earlier + lines_of(text)[..index])
+      }
 
       line = Line { file, number: index + 1 }
       sample.enter_line(written, line) catch mistake { refused.push(RefusedLine { line, mistake }) }
