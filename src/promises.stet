@@ -35,8 +35,6 @@ pub proof fn order_changes_nothing(plan: Table, seed: Seed, one: Sample, other: 
 
   spec draw = draw_for(plan, seed, one)
   spec other_draw = draw_for(plan, seed, other)
-  votes_are_kept(one, other)
-  votes_are_kept(other, one)
   prove every number: Int {
     vote_among(one.ballots, number) == vote_among(other.ballots, number)
   }
@@ -50,8 +48,6 @@ pub proof fn order_changes_nothing(plan: Table, seed: Seed, one: Sample, other: 
       and confirms(round, draw, one.ballots) == confirms(round, other_draw, other.ballots)
   } by {
     same_call(round.drawn, plan, seed, one, other)
-    finished_round_stands(round, plan, seed, one, other)
-    finished_round_stands(round, plan, seed, other, one)
   }
 
   if judge(plan, seed, one) returns first {
@@ -193,10 +189,8 @@ pub proof fn pulling_finishes_the_round(
 
   if standing.outcome is :unfinished(index) {
     spec called = call(draw, before.ballots, plan.rounds[index].drawn)
-    spec all_called = call(draw, before.ballots, drawn_by(plan.rounds))
     same_call(plan.rounds[index].drawn, plan, seed, after, before)
     same_call(drawn_by(plan.rounds), plan, seed, after, before)
-    prove called.size <= all_called.size
     prove every ballot in after.ballots { before.ballots.has(ballot) or called.has(ballot.number) }
     prove is_finished(plan.rounds[index], later_draw, after.ballots)
   }
