@@ -81,6 +81,27 @@ for the draw's ballots from the first, until those not entered as `other` number
 It isn't judged until they're all entered, so no ballot can be left out. One that's entered early waits
 for its round, and one that no round calls for has the sample refused.
 
+## Share the list among desks
+
+With a seed, each desk can type its own file. Give them all, in any order, and don't join them:
+
+    check north.txt south.txt
+
+The ballots of all the files are judged together, so a blank at one desk may call for a ballot at
+another. The verdict, the pull list and `--list` go by all of them. Each desk can check its own tally,
+which counts ballots of every kind:
+
+    Sample: 9 ballots entered, 1 set aside.
+      north.txt: 4 ballots
+      south.txt: 5 ballots
+
+A file may be empty, and its last line needs no line break. One of them may be `-`, which is shown as
+`standard input`. A refusal says which desk to go back to, and counts each file's lines from 1:
+
+    ballots-enough: south.txt: line 2: ballot 14 was already entered on north.txt: line 2
+
+Several files are refused without a seed, since the order of the draw would be unknown.
+
 ## Recompute a draw
 
 An observer needs only the seed and the number of all ballots. For i = 1, 2, 3 and so on, take the
@@ -156,7 +177,8 @@ those to `missing` in an older sample.
 
 A `#` starts a comment, which is never counted. A line that begins like `#417` could be either, so
 it's refused. **Joining files can hide a ballot in a comment:** if one ends in a comment with no line
-break, the next one's first ballot becomes part of it. So check the number of ballots entered.
+break, the next one's first ballot becomes part of it. So check the number of ballots entered. With a
+seed, give the files separately instead.
 
 Then give the same options and the file, or `-` for standard input:
 
@@ -218,8 +240,9 @@ crash or running out of memory.
 - The judgment's last line, before any pull list, begins with CONFIRMED or FULL HAND COUNT for just
   those verdicts.
 - Once the options are read, the table is built from them, and what's judged is the sample as it was
-  read. A refused sample gets no table and no verdict. Given a sample, the program then exits with 0
-  only for "confirmed", and with 4 only for "full hand count".
+  read, from every file that's given. A sample that's refused or can't be read gets no table and no
+  verdict. Given a sample, the program then exits with 0 only for "confirmed", and with 4 only for
+  "full hand count".
 
 With a seed, where src/call_rules.stet defines what a round calls for:
 
@@ -230,9 +253,14 @@ With a seed, where src/call_rules.stet defines what a round calls for:
 - Rounds are judged in turn, each only once all the ballots that it calls for are entered, and on just
   those. The verdict is "confirmed" at the first that has the votes that it needs. It's "full hand
   count" if the rounds run out first, or the pile can't fill the next one.
-- Putting the same ballots in another order changes neither the verdict nor whether one of them is
-  refused as not called for. If part of an accepted sample is confirmed, then so is the whole, in the
-  same round.
+- Putting the same ballots in another order doesn't change the verdict, the pull list or whether one
+  of them is refused as not called for. If part of an accepted sample is confirmed, then so is the
+  whole, in the same round.
+- Several files are only judged with a seed. Each is split into lines by itself, and the rules for lines
+  then cover them all, so a ballot that's in two files is refused. The tally that's worked out for a
+  file is the number of ballots on its lines.
+- However an accepted sample's lines are shared among files, and in whatever order those are given, it's
+  still accepted, and has the same verdict and pull list.
 - There's a pull list exactly when a round is under way. It has just the ballots that the round calls
   for and that aren't entered, lowest first, so none is repeated or outside the pile. Entering them all
   as votes finishes that round, and leaves no ballot that isn't called for.
@@ -251,6 +279,8 @@ The risk is proved for drawing at random. That fair dice and SHA-256 give such a
 - Reading the lines of the boxes' file, which of them are refused, and that the boxes keep its order.
 - Writing the pull list's lines, with their boxes' names, and what `--list` leaves out. Whole checks are
   compared with a separate calculation, for piles of up to 3 × 2^56 ballots and up to 100,000 boxes.
+- Writing each file's tally beside its name, and the files' names in a refusal. Samples are shared at
+  random among up to 2,000 files, and the output is compared with that for one.
 - Reading the command line, including the risk's digits and which files are opened. Of `--rounds`, it's
   proved that the sizes that are accepted are the numbers between its commas.
 - That one stray key on a ballot's line can't make it vanish. It can still change its number.
