@@ -210,24 +210,29 @@ words.
 The proofs cover every contest and sample, of any size, on runs that finish. They don't rule out a
 crash or running out of memory.
 
-- If the reported winner really tied or lost, by any margin and with any number of blank or missing
-  ballots, the share of all sequences of votes that the table stops, over all rounds together, is at
-  most the risk that's shown, and so at most the accepted one. That takes the total number of ballots
-  to be right. src/draws.stet defines those sequences.
-- The table's chances of stopping are exact, both for the two sides' reported votes and for the tie
-  that's shown. So is the chance of a full hand count.
-- The expected workload is the exact average of the votes drawn, at (ballots + 1) / (votes + 1)
-  ballots for each, with a full hand count as the whole pile. That's also proved to be what a vote
-  costs on average. The workload always lies between the first round and the whole pile.
-- Each figure that's worked out for the table's rows and the three lines below it is the exact value,
-  rounded by less than one in the last place. Risks and the chance of a full hand count go up, the
-  chance of stopping as reported goes down, and the workload goes to the nearest tenth. The overall
-  risk is never rounded past the accepted one, and the line for `--exact` has its true counts.
+The table:
+
+- If the reported winner really tied or lost, the chance that the table stops, over all rounds
+  together, is at most the risk that's shown, and so at most the accepted one. That holds for any
+  margin and any number of blank or missing ballots, as long as the number of all ballots is right. A
+  chance is a share of all the sequences of votes that could be drawn, which src/draws.stet defines.
+- The chances of stopping are exact, both if the report is right and for the tie that's shown. So is
+  the chance of a full hand count.
+- The expected workload is an exact average, in which a full hand count costs the whole pile. A check
+  that stops costs (ballots + 1) / (votes + 1) ballots for each vote, which is what a vote takes on
+  average, blanks included. The workload lies between the first round's size and the whole pile.
+- The figures in the table's rows and the three lines below it are off by less than one in their last
+  place. Risks and the chance of a full hand count are rounded up, the chance of stopping as reported
+  down, and the workload to the nearest tenth. The overall risk is never rounded past the accepted
+  one, and the counts for `--exact` are the true ones.
 - The table has the rounds that were asked for. Each needs the fewest votes, k out of n, that keep to
   its share of the risk, are more than half, and have (2k − n)² × (T − 1) ≥ n × (T − n), where T is
   the number of votes in the tie that's shown.
 - A table is refused exactly when the winner has no more votes than the loser, or the rounds add up to
   more than their votes together.
+
+Judging a sample:
+
 - Without a seed, a sample is refused as a whole exactly when a ballot's number is repeated or outside
   the pile, or a line can't be read. Otherwise it's the ballots on its lines, with none dropped, added,
   changed or moved. Nothing after a `#` is a ballot, so `# 417 loser` is skipped. src/entries.stet
@@ -236,13 +241,12 @@ crash or running out of memory.
   round's votes, nor whether a round confirms the winner.
 - Without a seed, the verdict is "confirmed" exactly when a finished round has the votes that it needs.
   It's "full hand count" exactly when none has, and no other round can be finished with the ballots not
-  yet entered. Otherwise the round under way lacks no more votes than there are ballots left.
-- The judgment's last line, before any pull list, begins with CONFIRMED or FULL HAND COUNT for just
-  those verdicts.
-- Once the options are read, the table is built from them, and what's judged is the sample as it was
+  yet entered. Otherwise there are enough ballots left for the votes that the round under way lacks.
+- The verdict's line begins with CONFIRMED only for "confirmed", and with FULL HAND COUNT only for
+  "full hand count". When a sample is judged, the exit codes 0 and 4 are just for those two verdicts.
+- The table is built from the options as they were read, and what's judged is the sample as it was
   read, from every file that's given. A sample that's refused or can't be read gets no table and no
-  verdict. Given a sample, the program then exits with 0 only for "confirmed", and with 4 only for
-  "full hand count".
+  verdict.
 
 With a seed, where src/call_rules.stet defines what a round calls for:
 
@@ -254,8 +258,9 @@ With a seed, where src/call_rules.stet defines what a round calls for:
   those. The verdict is "confirmed" at the first that has the votes that it needs. It's "full hand
   count" if the rounds run out first, or the pile can't fill the next one.
 - Putting the same ballots in another order doesn't change the verdict, the pull list or whether one
-  of them is refused as not called for. If part of an accepted sample is confirmed, then so is the
-  whole, in the same round.
+  of them is refused as not called for.
+- Leaving ballots out of an accepted sample never gains a confirmation. If part of it is confirmed,
+  then so is the whole, in the same round.
 - Several files are only judged with a seed. Each is split into lines by itself, and the rules for lines
   then cover them all, so a ballot that's in two files is refused. The tally that's worked out for a
   file is the number of ballots on its lines.
@@ -263,10 +268,12 @@ With a seed, where src/call_rules.stet defines what a round calls for:
   still accepted, and has the same verdict and pull list.
 - There's a pull list exactly when a round is under way. It has just the ballots that the round calls
   for and that aren't entered, lowest first, so none is repeated or outside the pile. Entering them all
-  as votes finishes that round, and leaves no ballot that isn't called for.
-- Boxes that are accepted have different names, and counts above 0 that add up to all the ballots. Each
-  ballot has exactly one place, counting through them in order. It's within its box's count, and no
-  other ballot has the same name and place.
+  as votes finishes that round, and the sample is still accepted.
+- Boxes that are accepted have different names, though two may look alike. Their counts are above 0,
+  and add up to the total that they're checked against. That this total is all the ballots, blanks
+  included, is only tested.
+- Each ballot has exactly one place, counting through the boxes in order. It's within its box's count,
+  and no other ballot has the same box name and place.
 
 The risk is proved for drawing at random. That fair dice and SHA-256 give such a draw is assumed.
 
@@ -283,7 +290,8 @@ The risk is proved for drawing at random. That fair dice and SHA-256 give such a
   random among up to 2,000 files, and the output is compared with that for one.
 - Reading the command line, including the risk's digits and which files are opened. Of `--rounds`, it's
   proved that the sizes that are accepted are the numbers between its commas.
-- That one stray key on a ballot's line can't make it vanish. It can still change its number.
+- That one stray key on a ballot's line can't make it vanish, unless the line is indented. A `#` in
+  the indent can make it a comment. A stray key can also change the ballot's number.
 - Repeating the reported totals, the seed and the accepted risk in the output.
 - Laying the rows out under their headings, the commas and % signs in rounded figures, the rest of
   the wording, and writing it all to standard output. For 69 contests, with up to 2,020 draws and
