@@ -852,3 +852,42 @@ test "a file's name is shown as typed, but can't add a line of its own" with sce
     ])
   })
 }
+
+fn warning(message: Str) -> Text { "ballots-enough: warning: {message}\n" }
+
+const only_rise = warning(
+  "the numbers only rise, so they may not be in the order drawn. If a seed drew them, give --seed"
+)
+
+test "a sorted sample gets a warning if its seed is left off" with scenarios {
+  with_tool(() => {
+    write_file(
+      "sample.txt",
+      "3 winner\n8 winner\n10 winner\n14 other\n15 winner\n16 loser\n17 loser\n18 loser\n19 loser\n",
+    )
+    with_seed = run_command("{seeded} sample.txt")
+    expect with_seed.exit_code == 4 and with_seed.stderr == ""
+
+    lines = [
+      "Sample: 9 ballots entered, 1 set aside.",
+      "Round 1: 4 of 4 for the winner, 4 needed.",
+      "Not used: 4 ballots entered after round 1.",
+      "CONFIRMED: round 1 reached its threshold, so the check can stop.",
+    ]
+    expect run_command("{with_blanks} sample.txt")
+      == CommandResult { ..judged(0, lines, with_blanks_table), stderr: only_rise }
+  })
+}
+
+test "blanks count toward the 8 rising numbers, and a missing ballot is a vote" with scenarios {
+  with_tool(() => {
+    input = "2 winner\n003 other\n5 loser\n9 winner\n10 winner\n11 other\n14 missing\n20 other\n"
+    lines = [
+      "Sample: 8 ballots entered, 3 set aside.",
+      "Round 1: 3 of 4 for the winner, 4 needed.",
+      "NOT CONFIRMED: draw another 3 ballots to finish round 2, or else do a full hand count.",
+    ]
+    expect run_command("{with_blanks} -", input: input)
+      == CommandResult { ..judged(3, lines, with_blanks_table), stderr: only_rise }
+  })
+}
