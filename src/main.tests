@@ -1,5 +1,6 @@
 // These tests run the real main on a simulated machine.
 import server/scenarios { CommandResult, run_command, start_command, write_file }
+import ./sample { Vote }
 
 fn with_tool(scene: fn()) { scenarios.run(main, autostart: false, scene) }
 
@@ -889,5 +890,34 @@ test "blanks count toward the 8 rising numbers, and a missing ballot is a vote" 
     ]
     expect run_command("{with_blanks} -", input: input)
       == CommandResult { ..judged(3, lines, with_blanks_table), stderr: only_rise }
+  })
+}
+
+type Votes = List<Vote> where 6 <= it.size <= 11
+type FirstRound = Int where 1 <= it <= 10
+
+fn sample_of(numbers: [Int], votes: [Vote]) -> Text {
+  List.filled_by(votes.size, at => "{numbers[at]} {votes[at].name}\n").join("")
+}
+
+test "just the samples that look sorted get that warning, and it changes nothing else" (
+  votes: Votes,
+  first_round: FirstRound,
+  dip: u8,
+) with scenarios {
+  with_tool(() => {
+    command = "--winner 15 --loser 2 --other 3 --rounds {first_round},4 --risk 10% -"
+    var numbers = List.filled_by(votes.size, at => 5 + at)
+    falling = run_command(command, input: sample_of(numbers.reversed(), votes))
+    expect falling.stderr == ""
+
+    is_long = votes.size >= 8 and votes.count(vote => vote != :other) > first_round
+    expect run_command(command, input: sample_of(numbers, votes))
+      == CommandResult { ..falling, stderr: if is_long { only_rise } else { "" } }
+
+    // One number that's out of line is enough, wherever it is and whatever its ballot.
+    at = Int(dip) % (votes.size - 1)
+    numbers.swap(at, at + 1)
+    expect run_command(command, input: sample_of(numbers, votes)) == falling
   })
 }
