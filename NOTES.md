@@ -27,6 +27,7 @@ None.
 11. Every ballot has exactly one place, within its box's count, and no two share one.
 12. However an accepted sample's lines are shared among files, and in whatever order those are given,
     the verdict and the pull list are the same.
+13. A warning never changes standard output, the verdict or the exit code.
 
 ## Other rules
 - `other` is a ballot that's in hand and is blank or spoiled. It's set aside, and takes no place in a
@@ -64,6 +65,8 @@ None.
   count is rounded up too, the chance of stopping as reported down, and the workload to the nearest
   tenth.
 - If the rounds add up to 15,000 votes or more, standard error first says that it will take a while.
+- The warning about rising numbers goes by every ballot's number, including those that are set aside or
+  not used, and comes with any verdict. A `missing` ballot is one of its votes.
 
 ### With a seed
 - A seed is 20 or more of the digits 0 to 9, and nothing else. It's hashed as typed, so leading zeros

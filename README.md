@@ -205,6 +205,20 @@ in the order that it was drawn, and with the right word. With a seed, what's lef
 options and the ballots' order first, roll fairly, pull the ballots that are named and enter the right
 words.
 
+## Warnings
+
+A warning goes to standard error, after the output. It never changes the output, the verdict or the
+exit code, and a sample that's refused gets none.
+
+**If you leave `--seed` off,** a seeded sample is judged in the order of its lines, which can confirm a
+check that failed. So without a seed, you're warned if a sample has 8 or more ballots of any kind, more
+votes than round 1 draws, and numbers that only rise:
+
+    ballots-enough: warning: the numbers only rise, so they may not be in the order drawn. If a seed drew them, give --seed
+
+A true draw can rise too. A sample that's out of order in another way gets no warning, and that includes
+one pull list after another.
+
 ## What's proved
 
 The proofs cover every contest and sample, of any size, on runs that finish. They don't rule out a

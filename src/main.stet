@@ -136,6 +136,14 @@ fn run(options: Options) -> u8 {
     }
   }
 
+  // The warnings are about that verdict. They come after all the output, and a refusal gets none.
+  claim succeeds == (warn_of_slips called)
+  claim before io.write_stdout(_) { not warn_of_slips called }
+  claim before warn_of_slips(judged_by, given, warned_of) {
+    identical(given, options)
+      and any judge(by, _, _) returned found { by == judged_by and identical(found, warned_of) }
+  }
+
   contest = Contest { winner: options.winner, loser: options.loser, other: options.other }
 
   // The files come first, so that nobody waits for a large table only to hear of a typing mistake.
@@ -164,6 +172,7 @@ fn run(options: Options) -> u8 {
     io.write_stdout(report.pull_list(standing, stored))
   }
 
+  warn_of_slips(plan, options, standing)
   if options.samples.is_empty() { 0 } else { exit_code(standing.outcome) }
 }
 
@@ -192,6 +201,22 @@ fn judge(plan: Table, seed: Seed?, take entered: Sample) -> Standing {
 
   if seed is some(digits) { return calls.judge(plan, digits, entered) }
   Standing { outcome: verdict.judge(plan, entered), sample: entered, pull_list: none }
+}
+
+// This can reach nothing but standard error, so a warning changes no output and no verdict.
+fn warn_of_slips(plan: Table, options: Options, standing: Standing) uses Log {
+  claim (warn called)
+    == (options.seed is none and standing.sample.looks_sorted(plan.rounds[0].drawn))
+
+  if options.seed is none and standing.sample.looks_sorted(plan.rounds[0].drawn) {
+    warn(
+      "the numbers only rise, so they may not be in the order drawn. If a seed drew them, give --seed"
+    )
+  }
+}
+
+fn warn(message: Str) {
+  Log.line(system.unquoted_line("ballots-enough: warning: {message}"))
 }
 
 // The time grows with the cube of the number of draws, so one digit too many would look like a

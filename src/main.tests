@@ -179,14 +179,14 @@ test "a sample that ends early confirms nothing" with scenarios {
 test "a sample that never reaches a threshold leads to a full hand count" with scenarios {
   with_tool(() => {
     expect judge_votes("winner loser winner winner missing loser winner winner winner")
-      == judged(4, [
+      == warned(only_rise, judged(4, [
         "Sample: 9 ballots entered.",
         "Round 1: 1 of 2 for the winner, too few drawn to stop.",
         "Round 2: 3 of 4 for the winner, 4 needed.",
         "Round 3: 4 of 7 for the winner, 5 needed.",
         "Not used: 2 ballots entered after round 3.",
         "FULL HAND COUNT: no round reached its threshold, so count every ballot by hand.",
-      ])
+      ]))
   })
 }
 
@@ -200,14 +200,14 @@ test "a round ends at its last vote, and all that's entered later isn't used" wi
       "CONFIRMED: round 2 reached its threshold, so the check can stop.",
     ])
     expect judge_votes("loser loser loser other winner winner winner winner other winner")
-      == judged(4, [
+      == warned(only_rise, judged(4, [
         "Sample: 10 ballots entered, 2 set aside.",
         "Round 1: 0 of 2 for the winner, too few drawn to stop.",
         "Round 2: 1 of 4 for the winner, 4 needed.",
         "Round 3: 4 of 7 for the winner, 5 needed.",
         "Not used: 2 ballots entered after round 3.",
         "FULL HAND COUNT: no round reached its threshold, so count every ballot by hand.",
-      ])
+      ]))
   })
 }
 
@@ -856,6 +856,10 @@ test "a file's name is shown as typed, but can't add a line of its own" with sce
 
 fn warning(message: Str) -> Text { "ballots-enough: warning: {message}\n" }
 
+fn warned(warnings: Str, otherwise: CommandResult) -> CommandResult {
+  CommandResult { ..otherwise, stderr: warnings }
+}
+
 const only_rise = warning(
   "the numbers only rise, so they may not be in the order drawn. If a seed drew them, give --seed"
 )
@@ -876,7 +880,7 @@ test "a sorted sample gets a warning if its seed is left off" with scenarios {
       "CONFIRMED: round 1 reached its threshold, so the check can stop.",
     ]
     expect run_command("{with_blanks} sample.txt")
-      == CommandResult { ..judged(0, lines, with_blanks_table), stderr: only_rise }
+      == warned(only_rise, judged(0, lines, with_blanks_table))
   })
 }
 
@@ -889,7 +893,7 @@ test "blanks count toward the 8 rising numbers, and a missing ballot is a vote" 
       "NOT CONFIRMED: draw another 3 ballots to finish round 2, or else do a full hand count.",
     ]
     expect run_command("{with_blanks} -", input: input)
-      == CommandResult { ..judged(3, lines, with_blanks_table), stderr: only_rise }
+      == warned(only_rise, judged(3, lines, with_blanks_table))
   })
 }
 

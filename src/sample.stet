@@ -150,6 +150,22 @@ pub fn Sample.entered_after(self, votes: Int) -> Int {
   @ballots.size - end
 }
 
+// A true draw can rise too, but seldom for this many ballots.
+const telling_rise = 8
+
+// Whether the ballots may have been sorted by number, which matters once there are more votes than
+// the first round draws.
+pub fn Sample.looks_sorted(self, first_round: Int) -> Bool {
+  claim result
+    == (@ballots.size >= 8
+      and counted_among(@ballots).size > first_round
+      and every at in 1..@ballots.size { @ballots[at - 1].number < @ballots[at].number })
+
+  @ballots.size >= telling_rise
+    and @ballots.map(ballot => ballot.number).is_sorted()
+    and @counted().size > first_round
+}
+
 // Reads a line such as "4711 winner" for each ballot, from each file's text in turn. If any line is
 // refused, the whole sample is, since skipping it could drop a ballot that was really drawn.
 pub fn parse(texts: [Text], pile_size: Int) -> Sample {
