@@ -925,3 +925,35 @@ test "just the samples that look sorted get that warning, and it changes nothing
     expect run_command(command, input: sample_of(numbers, votes)) == falling
   })
 }
+
+fn too_early(line: Str, number: Int) -> Text {
+  warning("{line}: ballot {number} isn't called for yet. Check its number")
+}
+
+test "a number that's mistyped as a later round's ballot gets a warning" with scenarios {
+  with_tool(() => {
+    write_file("boxes.txt", three_boxes)
+    input = "3 winner\n14 other\n15 winner\n18 loser\n10 winner # North #2, ballot 5\n"
+    lines = [
+      "Sample: 5 ballots entered, 1 set aside.",
+      "NOT CONFIRMED: draw another 1 ballot to finish round 1, or else do a full hand count.",
+      "",
+      "Pull list for round 1:",
+      "8 ? # North #2, ballot 5",
+    ]
+    expect run_command("{seeded} --boxes boxes.txt -", input: input)
+      == warned(too_early("line 5", 10), judged(3, lines, seeded_table))
+  })
+}
+
+test "an early blank gets that warning too, with its file's name and with --list" with scenarios {
+  with_tool(() => {
+    write_file("north.txt", "3 winner\n14 winner\n")
+    write_file("south.txt", "# Desk two\n15 loser\n017 other\n")
+    expect run_command("{seeded} --list north.txt south.txt") == CommandResult {
+      exit_code: 3,
+      stdout: "18 ?\n",
+      stderr: too_early("south.txt: line 3", 17),
+    }
+  })
+}
