@@ -957,3 +957,57 @@ test "an early blank gets that warning too, with its file's name and with --list
     }
   })
 }
+
+const first_drawn = [18, 3, 14, 15, 8, 17, 16, 19, 10]
+
+type Turn = Int where 0 <= it < 9
+
+// What's entered for the ballot that has this turn in the draw.
+data Typed { turn: Turn, vote: Vote, is_north: Bool }
+
+// Whether a round of this many votes in all calls for the ballot that has this turn.
+fn is_called_for(turn: Int, votes: Int, entered: [Typed]) -> Bool {
+  turn - entered.count(typed => typed.turn < turn and typed.vote == :other) < votes
+}
+
+test "each ballot that the round under way doesn't call for is named, and no other" (
+  attempts: List<Typed>,
+) with scenarios {
+  with_tool(() => {
+    var entered = List<Typed>()
+    for typed in attempts {
+      if entered.all(earlier => earlier.turn != typed.turn) { entered.push(typed) }
+    }
+
+    desks = [
+      ("south.txt", entered.filter(typed => not typed.is_north)),
+      ("north.txt", entered.filter(typed => typed.is_north)),
+    ]
+    for (name, lines) in desks {
+      numbers = lines.map(typed => first_drawn[typed.turn])
+      write_file("./{name}", sample_of(numbers, lines.map(typed => typed.vote)))
+    }
+
+    done = run_command("{seeded} south.txt north.txt")
+    expect run_command("{seeded} --list south.txt north.txt").stderr == done.stderr
+    if done.exit_code == 1 {
+      expect not done.stderr.contains("warning")
+      return
+    }
+
+    var expected = ""
+    if done.stdout.contains("\nNOT CONFIRMED") {
+      expect done.exit_code == 3
+      votes = if done.stdout.contains("to finish round 1") { 4 } else { 8 }
+      for (name, lines) in desks {
+        for index, typed in lines {
+          if not is_called_for(typed.turn, votes, entered) {
+            expected += too_early("{name}: line {index + 1}", first_drawn[typed.turn])
+          }
+        }
+      }
+    }
+
+    expect done.stderr == expected
+  })
+}
