@@ -79,6 +79,8 @@ None.
 - Ballots that are entered early wait for their round, but "Sample:" counts them. "Not used" counts
   those that come later in the draw than the last round that was judged. "Draw another" counts the
   pull list.
+- The warning about an early ballot goes by what the round calls for now, so it ends once a blank makes
+  room for that ballot. It names files and orders its lines as a refusal does.
 - A ballot that no round calls for has the sample refused, with exit code 1. Those lines are named in
   the file's order, once every line can be read and the table has been built.
 - With no sample, the pull list is round 1's. There's none after CONFIRMED or FULL HAND COUNT, and

@@ -79,7 +79,7 @@ the winner's too:
 With a seed, the lines may come in any order, and are judged in the order of the draw. A round calls
 for the draw's ballots from the first, until those not entered as `other` number its "Drawn in all".
 It isn't judged until they're all entered, so no ballot can be left out. One that's entered early waits
-for its round, and one that no round calls for has the sample refused.
+for its round, with a warning, and one that no round calls for has the sample refused.
 
 ## Share the list among desks
 
@@ -218,6 +218,16 @@ votes than round 1 draws, and numbers that only rise:
 
 A true draw can rise too. A sample that's out of order in another way gets no warning, and that includes
 one pull list after another.
+
+**If you mistype a number** as that of a later round's ballot, no pull list will have that ballot, and it
+would count without having been pulled. So with a seed, whenever the verdict is NOT CONFIRMED, you're
+warned of each entered ballot that the round under way doesn't call for, also with `--list`:
+
+    ballots-enough: warning: line 5: ballot 10 isn't called for yet. Check its number
+
+With several files, the file's name comes first, as in `warning: south.txt: line 3:`. A slip to a number
+that's already called for gets no warning. Correct a slip before you go on, since the warning ends once
+that ballot's round is under way.
 
 ## What's proved
 

@@ -81,6 +81,12 @@ pub spec fn is_pull_list(numbers: [Int], round: Round, draw: [Int], entered: [Ba
     }
 }
 
+// The entered ballots that this round doesn't call for, in the order that they were entered.
+pub spec fn early_for(round: Round, draw: [Int], entered: [Ballot]) -> [Int] {
+  called = call(draw, entered, round.drawn)
+  entered.map(ballot => ballot.number).filter(number => not called.has(number))
+}
+
 // A draw passes over no more blanks than were entered.
 pub proof fn blanks_are_entered(draw: [Int], entered: [Ballot]) {
   require draw.all_distinct(number => number)

@@ -1,8 +1,8 @@
 // Works out which ballots a seed's rounds call for, judges a sample by those, and finds the ones
 // that the team still has to pull.
 import ./call_rules {
-  arranged_counts, blanks_are_entered, call, in_turn_decides, is_all_called_for, is_pull_list,
-  is_verdict, places, reaches,
+  arranged_counts, blanks_are_entered, call, early_for, in_turn_decides, is_all_called_for,
+  is_pull_list, is_verdict, places, reaches,
 }
 import ./draws { Round, drawn_by }
 import ./entries { arranged, counted_among, vote_among }
@@ -16,9 +16,12 @@ pub data Standing {
   sample: Sample,  // This is in the order of the draw.
   outcome: Verdict,
   pull_list: List<Int>?,  // There's one if a seed's round is under way.
+  // The entered ballots that that round doesn't call for, in their lines' order.
+  early: List<Int> = [],
 }
 
-// Whether the verdict and the pull list are the ones that these ballots give, for this draw.
+// Whether the verdict, the pull list and the early ballots are the ones that these ballots give,
+// for this draw.
 pub spec fn follows_draw(
   standing: Standing,
   rounds: [Round],
@@ -28,9 +31,11 @@ pub spec fn follows_draw(
   is_verdict(standing.outcome, rounds, draw, entered)
     and standing.sample.ballots == arranged(entered, call(draw, entered, drawn_by(rounds)))
     and if standing.outcome is :unfinished(index) {
-      standing.pull_list is some(numbers) and is_pull_list(numbers, rounds[index], draw, entered)
+      standing.pull_list is some(numbers)
+        and is_pull_list(numbers, rounds[index], draw, entered)
+        and standing.early == early_for(rounds[index], draw, entered)
     } else {
-      standing.pull_list is none
+      standing.pull_list is none and standing.early.is_empty()
     }
 }
 
@@ -85,7 +90,12 @@ fn judge_by(plan: Table, draw: [Int], entered: Sample) -> Standing {
   }
 
   :unfinished(index) = outcome else return Standing { sample, outcome, pull_list: none }
-  Standing { sample, outcome, pull_list: to_pull(draw, entered, plan.rounds[index]) }
+  Standing {
+    sample,
+    outcome,
+    pull_list: to_pull(draw, entered, plan.rounds[index]),
+    early: entered_early(draw, entered, plan.rounds[index]),
+  }
 }
 
 fn to_pull(draw: [Int], entered: Sample, round: Round) -> List<Int> {
@@ -93,6 +103,14 @@ fn to_pull(draw: [Int], entered: Sample, round: Round) -> List<Int> {
   claim is_pull_list(result, round, draw, entered.ballots)
 
   called_for(draw, entered, round.drawn).filter(number => entered.vote_on(number) is none).sorted()
+}
+
+fn entered_early(draw: [Int], entered: Sample, round: Round) -> List<Int> {
+  proved require round.drawn >= 0
+  claim result == early_for(round, draw, entered.ballots)
+
+  is_called = Set.of(called_for(draw, entered, round.drawn))
+  entered.ballots.map(ballot => ballot.number).filter(number => not is_called.has(number))
 }
 
 // Until a ballot has been entered, it's taken to be a vote.

@@ -197,6 +197,7 @@ fn judge(plan: Table, seed: Seed?, take entered: Sample) -> Standing {
       and result.outcome == verdict.judge(plan, entered)
       and result.sample.ballots == entered.ballots
       and result.pull_list is none
+      and result.early.is_empty()
   }
 
   if seed is some(digits) { return calls.judge(plan, digits, entered) }
@@ -205,13 +206,19 @@ fn judge(plan: Table, seed: Seed?, take entered: Sample) -> Standing {
 
 // This can reach nothing but standard error, so a warning changes no output and no verdict.
 fn warn_of_slips(plan: Table, options: Options, standing: Standing) uses Log {
-  claim (warn called)
-    == (options.seed is none and standing.sample.looks_sorted(plan.rounds[0].drawn))
+  spec is_sorted = options.seed is none and standing.sample.looks_sorted(plan.rounds[0].drawn)
+  claim warn.calls.size == standing.early.size + if is_sorted { 1 } else { 0 }
 
   if options.seed is none and standing.sample.looks_sorted(plan.rounds[0].drawn) {
     warn(
       "the numbers only rise, so they may not be in the order drawn. If a seed drew them, give --seed"
     )
+  }
+
+  names = options.sample_names()
+  for number in standing.early {
+    line = standing.sample.line_of(number) else panic("an early ballot has been entered")
+    warn("{line.label(names)}: ballot {number} isn't called for yet. Check its number")
   }
 }
 

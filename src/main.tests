@@ -451,7 +451,7 @@ test "a seed and no sample give the first round's pull list, last of all" with s
 test "a round waits for its own ballots, however many others are entered" with scenarios {
   with_tool(() => {
     input = "3 winner\n14 other\n15 winner\n8 winner\n17 winner\n"
-    expect run_command("{seeded} -", input: input) == judged(
+    output = judged(
       3,
       [
         "Sample: 5 ballots entered, 1 set aside.",
@@ -462,6 +462,7 @@ test "a round waits for its own ballots, however many others are entered" with s
       ],
       seeded_table,
     )
+    expect run_command("{seeded} -", input: input) == warned(too_early("line 5", 17), output)
   })
 }
 
@@ -799,7 +800,7 @@ test "standard input and an empty file get their tallies too" with scenarios {
     write_file("south.txt", "# Desk two\n18 winner\n\n15 winner\n10 loser\n")
     write_file("desks/late.txt", "")
     command = "{seeded} --boxes boxes.txt south.txt - desks/late.txt"
-    expect run_command(command, input: "14 other\n") == judged(
+    output = judged(
       3,
       [
         "Sample: 4 ballots entered, 1 set aside.",
@@ -814,6 +815,8 @@ test "standard input and an empty file get their tallies too" with scenarios {
       ],
       seeded_table,
     )
+    expect run_command(command, input: "14 other\n")
+      == warned(too_early("south.txt: line 5", 10), output)
   })
 }
 
@@ -851,6 +854,9 @@ test "a file's name is shown as typed, but can't add a line of its own" with sce
     expect run_command(command) == not_judged([
       "a\\x0aCONFIRMED: line 1: ballot 3 was already entered on ./Süd \"2\".txt: line 1",
     ])
+
+    write_file("a\nCONFIRMED", "8 loser\n")
+    expect run_command(command).stderr == too_early("a\\x0aCONFIRMED: line 1", 8)
   })
 }
 

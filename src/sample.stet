@@ -46,7 +46,7 @@ pub data RefusedLine { line: Line, mistake: Mistake }
 pub data Refused { lines: List<RefusedLine> }
 
 // `names` has one for each of the sample's files. A single file needs none to tell it apart.
-fn Line.label(self, names: [Text]) -> Text {
+pub fn Line.label(self, names: [Text]) -> Text {
   if names.size > 1 { "{names[@file]}: line {@number}" } else { "line {@number}" }
 }
 
@@ -94,6 +94,9 @@ pub fn Sample.vote_on(self, number: Int) -> Vote? {
 
   @entry_by_number.get(number)?.vote
 }
+
+// Where this ballot was entered, if it was.
+pub fn Sample.line_of(self, number: Int) -> Line? { @entry_by_number.get(number)?.line }
 
 // The same ballots, in the order that they're called for. Any other ballot has the sample refused.
 pub fn Sample.in_order_of(self, called: [Int]) -> Sample {
