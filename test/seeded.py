@@ -10,9 +10,9 @@ from bisect import bisect_left
 from itertools import accumulate, count
 
 
-def run(options, lines, files=("-",)):
+def run(options, lines, files=("-",), stderr=subprocess.PIPE):
     command = [os.environ["PROGRAM"], *options.split(), *files]
-    return subprocess.run(command, input="".join(lines), capture_output=True, text=True, timeout=300)
+    return subprocess.run(command, input="".join(lines), stdout=subprocess.PIPE, stderr=stderr, text=True, timeout=300)
 
 
 def draw(seed, ballots):
@@ -105,6 +105,29 @@ def check_whole_pile(ballots, folder):
         check_desks(options.removesuffix(" --list"), lines, desk_count, folder)
 
 
+def check_warnings(ballots):
+    """Enters nearly the whole pile early. The warnings follow the output, and losing them changes nothing."""
+    seed = "7" * 20
+    options = f"--winner {ballots} --loser 0 --rounds 10,10 --risk 5% --seed {seed} --list"
+    order = list(draw(seed, ballots))
+    early = sorted(order[10:-10])
+    lines = [f"{number} other\n" for number in early]
+    output = "".join(f"{number} ?\n" for number in sorted(order[:10]))
+    warnings = "".join(
+        f"ballots-enough: warning: line {line}: ballot {number} isn't called for yet. Check its number\n"
+        for line, number in enumerate(early, 1)
+    )
+    done = run(options, lines, stderr=subprocess.STDOUT)
+    assert (done.returncode, done.stdout) == (3, output + warnings), done.stdout[:500]
+
+    reader, writer = os.pipe()
+    os.close(reader)
+    with open(writer, "w") as closed_pipe, open(os.devnull) as read_only:
+        for broken in (closed_pipe, read_only):
+            done = run(options, lines, stderr=broken)
+            assert (done.returncode, done.stdout) == (3, output), done
+
+
 with tempfile.TemporaryDirectory() as folder:
     generator = random.Random(3)
     check(generator, 5600, 4300, 100, [200, 200, 400], [49, 48, 1, 2], 40, folder)
@@ -117,3 +140,4 @@ with tempfile.TemporaryDirectory() as folder:
         check(generator, winner, generator.randint(0, 3), generator.randint(0, 3), sizes, weights, 3, folder)
 
     check_whole_pile(100_000, folder)
+    check_warnings(100_000)
