@@ -1017,3 +1017,74 @@ test "each ballot that the round under way doesn't call for is named, and no oth
     expect done.stderr == expected
   })
 }
+
+const unreachable = "--winner 850 --loser 338 --rounds 8,2 --risk 1%"
+
+// Round 1 stops at 8 of 8, so a check that goes on has at most 9 of 10, and round 2 would need 10.
+const unreachable_table = """
+  Reported: 850 for the winner, 338 for the loser.
+  Draw at random from 1,188 ballots, numbered from 1, and put none back.
+  Set aside a blank or spoiled ballot, and draw another in its place.
+
+                Drawn      Winner's  Stopped by now  Stopped by now
+  Round  Draw  in all  votes needed         if tied  if as reported
+      1     8       8             8          0.382%            6.8%
+      2     2      10    can't stop          0.382%            6.8%
+
+  Risk of confirming a tie: 0.382% (accepted: 1%)
+  Expected workload if the report is right: 1,107.7 ballots
+  Chance of a full hand count if the report is right: 93.2%
+
+  """
+
+const one_loser_first =
+  "417 loser\n88 winner\n1102 winner\n5 winner\n960 winner\n233 winner\n671 winner\n19 winner\n"
+
+test "a round whose threshold no check can reach is shown as one that can't stop" with scenarios {
+  with_tool(() => {
+    expect run_command(unreachable) == CommandResult { stdout: unreachable_table }
+    lines = [
+      "Sample: 10 ballots entered.",
+      "Round 1: 7 of 8 for the winner, 8 needed.",
+      "Round 2: 9 of 10 for the winner, too few drawn to stop.",
+      "FULL HAND COUNT: no round reached its threshold, so count every ballot by hand.",
+    ]
+    expect run_command("{unreachable} -", input: "{one_loser_first}804 winner\n350 winner\n")
+      == judged(4, lines, unreachable_table)
+  })
+}
+
+test "rounds that can't stop may lie between those that can" with scenarios {
+  with_tool(() => {
+    command = "--winner 850 --loser 338 --rounds 5,1,1,1,1,1,1 --risk 25% -"
+    expect run_command(command, input: one_loser_first) == CommandResult {
+      stdout: """
+        Reported: 850 for the winner, 338 for the loser.
+        Draw at random from 1,188 ballots, numbered from 1, and put none back.
+        Set aside a blank or spoiled ballot, and draw another in its place.
+
+                      Drawn      Winner's  Stopped by now  Stopped by now
+        Round  Draw  in all  votes needed         if tied  if as reported
+            1     5       5             5          3.099%           18.6%
+            2     1       6    can't stop          3.099%           18.6%
+            3     1       7             6          6.976%           37.7%
+            4     1       8    can't stop          6.976%           37.7%
+            5     1       9             7         10.856%           53.3%
+            6     1      10             7         18.161%           70.0%
+            7     1      11    can't stop         18.161%           70.0%
+
+        Risk of confirming a tie: 18.161% (accepted: 25%)
+        Expected workload if the report is right: 361.7 ballots
+        Chance of a full hand count if the report is right: 30.0%
+
+        Sample: 8 ballots entered.
+        Round 1: 4 of 5 for the winner, 5 needed.
+        Round 2: 5 of 6 for the winner, too few drawn to stop.
+        Round 3: 6 of 7 for the winner, 6 needed.
+        Not used: 1 ballot entered after round 3.
+        CONFIRMED: round 3 reached its threshold, so the check can stop.
+
+        """,
+    }
+  })
+}
