@@ -9,7 +9,7 @@ import ./figures {
 }
 import ./seed { Seed }
 import ./stopping { Table, chances_are_counts }
-import ./verdict { Verdict, winner_votes }
+import ./verdict { Verdict, some_check_stops_at, winner_votes }
 import ./workload { shares, total_cost }
 
 pub fn stopping_table(plan: Table, seed: Seed?) -> Text {
@@ -186,7 +186,7 @@ spec fn describes_round(row: [Text], plan: Table, index: Int) -> Bool {
   row[0] == signed_decimal(index + 1)
     and row[1] == decimal_with_commas(round.drawn - drawn_by(plan.rounds[..index]))
     and row[2] == decimal_with_commas(round.drawn)
-    and (if round.needed <= round.drawn {
+    and (if some_check_stops_at(plan, index) {
       row[3] == decimal_with_commas(round.needed)
     } else {
       row[3] == "can't stop"

@@ -18,6 +18,20 @@ pub spec fn stops_at(plan: Table, votes: [Ballot], drawn: Int) -> Bool {
     and stops(plan.rounds, drawn, votes[..drawn].count(ballot => ballot.vote is :winner))
 }
 
+// Whether these votes stop the check at this round, having passed the earlier ones.
+spec fn first_stops_at(plan: Table, votes: [Ballot], index: Int) -> Bool {
+  0 <= index < plan.rounds.size
+    and stops_at(plan, votes, plan.rounds[index].drawn)
+    and every earlier in 0..index { not stops_at(plan, votes, plan.rounds[earlier].drawn) }
+}
+
+// Any sequence of votes, however long.
+spec data Check { votes: List<Ballot> }
+
+pub spec fn some_check_stops_at(plan: Table, index: Int) -> Bool {
+  any check: Check { first_stops_at(plan, check.votes, index) }
+}
+
 // The sample's last `early` votes are ahead of their turn, so they count as not yet entered.
 pub fn judge(plan: Table, sample: Sample, early: Size = 0) -> Verdict {
   proved require early <= counted_among(sample.ballots).size

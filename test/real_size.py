@@ -76,6 +76,16 @@ def stopping_chances(ballots, for_winner, sizes, needed):
     return chances
 
 
+def can_stop(sizes, needed):
+    """Says of each round whether any sequence of votes stops there, having passed the earlier ones."""
+    going, answers = {0}, []
+    for size, votes in zip(sizes, needed):
+        reached = {before + more for before in going for more in range(size + 1)}
+        going = {total for total in reached if total < votes}
+        answers.append(going != reached)
+    return answers
+
+
 def nearest(value):
     return floor(value + Fraction(1, 2))
 
@@ -95,9 +105,9 @@ def expected_table(winner, loser, other, sizes, percent):
         ["", "", "Drawn", "Winner's", "Stopped by now", "Stopped by now"],
         ["Round", "Draw", "in all", "votes needed", "if tied", "if as reported"],
     ]
-    for number, (size, drawn, votes) in enumerate(zip(sizes, ends, needed), 1):
+    for number, (size, drawn, votes, stops) in enumerate(zip(sizes, ends, needed, can_stop(sizes, needed)), 1):
         rows.append([
-            str(number), f"{size:,}", f"{drawn:,}", f"{votes:,}" if votes <= drawn else "can't stop",
+            str(number), f"{size:,}", f"{drawn:,}", f"{votes:,}" if stops else "can't stop",
             figure(100 * sum(tied[:number]), places, ceil) + "%",
             figure(100 * sum(reported[:number]), 1, floor) + "%",
         ])
@@ -167,6 +177,7 @@ check_table(450, 50, 10**9, [10, 10], "5")
 check_table(850, 338, 12, [20, 20, 40], "5")
 check_table(130, 71, 0, [40, 60, 90], "0.25")
 check_table(700_001, 300_000, 0, [20] * 10, "10")
+check_table(850, 338, 0, [1] * 100, "5")
 check_table(2**56, 2**55, 2**54, [50, 50], "1")
 check_table(2**56, 2**56 - 1, 0, [3, 100], "0.0000000000000001")
 check_table(101, 100, 0, [1, 100, 100], "99.9999999999999999")
