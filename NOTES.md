@@ -28,6 +28,7 @@ None.
 12. However an accepted sample's lines are shared among files, and in whatever order those are given,
     the verdict and the pull list are the same.
 13. A warning never changes standard output, the verdict or the exit code.
+14. A round shows a number of votes needed exactly when some check could stop there.
 
 ## Other rules
 - `other` is a ballot that's in hand and is blank or spoiled. It's set aside, and takes no place in a
@@ -54,7 +55,9 @@ None.
 - Today's speed is enough, so the table is built again each time that a sample is judged.
 - A threshold is only judged once its round is complete. Ballots entered after the verdict don't
   change it, though a mistake among them still has the sample refused.
-- A round that's too small to stop within its share of the risk is shown as "can't stop".
+- A round at which no sequence of `winner` and `loser` votes stops, having passed the earlier ones, is
+  shown as "can't stop", and in a judgment as "too few drawn to stop". The reported totals don't limit
+  those sequences, since they may be wrong. Such a round is still drawn, and has its share of the risk.
 - `007` and `7` are the same ballot, and a vote may be written in capitals.
 - Lines end with LF or CR LF. A comment that holds another kind of line break, or any control
   character but a tab, has the sample refused, since it could hide a ballot. Tabs, carriage returns

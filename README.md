@@ -152,6 +152,9 @@ not counting the ballots that are set aside. Write 2500 and not 2,500, which is 
 use passes to the next. The workload is the average number of ballots looked at, including those set
 aside, where a full hand count is the whole pile.
 
+A round says "can't stop" if no check could stop there. It's too small, or any check with enough votes
+would have stopped earlier. Its ballots still count toward the later rounds.
+
 The first count may be wrong about blanks too, so the risk doesn't rely on `--other`. The tie that's
 shown gives each side half of all the ballots, rounded down. A threshold always asks for a lead that's
 clear enough for a tie with more blanks to stop no more often than that one.
@@ -252,6 +255,9 @@ The table:
 - The table has the rounds that were asked for. Each needs the fewest votes, k out of n, that keep to
   its share of the risk, are more than half, and have (2k − n)² × (T − 1) ≥ n × (T − n), where T is
   the number of votes in the tie that's shown.
+- A round's row shows the votes needed exactly when some sequence of votes stops there, having passed
+  the earlier rounds. Otherwise it says "can't stop", and no sample is confirmed in that round. The words
+  "too few drawn to stop" are chosen by the same rule.
 - A table is refused exactly when the winner has no more votes than the loser, or the rounds add up to
   more than their votes together.
 

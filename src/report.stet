@@ -9,7 +9,7 @@ import ./figures {
 }
 import ./seed { Seed }
 import ./stopping { Table, chances_are_counts }
-import ./verdict { Verdict, some_check_stops_at, winner_votes }
+import ./verdict { Verdict, can_stop, some_check_stops_at, winner_votes }
 import ./workload { shares, total_cost }
 
 pub fn stopping_table(plan: Table, seed: Seed?) -> Text {
@@ -99,13 +99,7 @@ pub fn judgment(plan: Table, standing: Standing, names: [Text]) -> Text {
 
   for index, round in judged {
     votes = winner_votes(counted[..round.drawn])
-    needed = if round.needed > round.drawn {
-      "too few drawn to stop"
-    } else {
-      "{round.needed.with_commas()} needed"
-    }
-
-    text += "Round {index + 1}: {votes.with_commas()} of {round.drawn.with_commas()} for the winner, {needed}.\n"
+    text += "Round {index + 1}: {votes.with_commas()} of {round.drawn.with_commas()} for the winner, {needed(plan, index)}.\n"
   }
 
   // Ballots of a round that's under way aren't left over, even if it can't be finished.
@@ -117,6 +111,18 @@ pub fn judgment(plan: Table, standing: Standing, names: [Text]) -> Text {
   }
 
   text + instruction(plan, standing)
+}
+
+fn needed(plan: Table, index: Int) -> Text {
+  require 0 <= index < plan.rounds.size
+  claim if some_check_stops_at(plan, index) {
+    result == decimal_with_commas(plan.rounds[index].needed) + " needed"
+  } else {
+    result == "too few drawn to stop"
+  }
+
+  if not can_stop(plan, index) { return "too few drawn to stop" }
+  "{plan.rounds[index].needed.with_commas()} needed"
 }
 
 // A line break in a name is escaped, or what follows it could pass for a verdict.
@@ -209,7 +215,7 @@ fn row(plan: Table, index: Int) -> List<Text> {
     "{index + 1}",
     (round.drawn - drawn_before).with_commas(),
     round.drawn.with_commas(),
-    if round.needed > round.drawn { "can't stop" } else { round.needed.with_commas() },
+    if can_stop(plan, index) { round.needed.with_commas() } else { "can't stop" },
     risk_shown(chances.if_tied, plan.risk),
     percent(chances.if_as_reported, 1, :down),
   ]

@@ -1,5 +1,5 @@
 // Judges a sample against the stopping table.
-import ./draws { drawn_by, stops }
+import ./draws { Round, drawn_by, stops }
 import ./entries { counted_among }
 import ./sample { Ballot, Sample }
 import ./stopping { Table }
@@ -30,6 +30,49 @@ spec data Check { votes: List<Ballot> }
 
 pub spec fn some_check_stops_at(plan: Table, index: Int) -> Bool {
   any check: Check { first_stops_at(plan, check.votes, index) }
+}
+
+// How many of a round's votes may go against the winner, if it's to stop.
+fn leeway(round: Round) -> Int { round.drawn - round.needed }
+
+// A check only gets past a round with more votes against the winner than that round's leeway, so a
+// later round can only stop if it has more leeway than all those before it.
+pub fn can_stop(plan: Table, index: Int) -> Bool {
+  require 0 <= index < plan.rounds.size
+  claim result == some_check_stops_at(plan, index)
+
+  round = plan.rounds[index]
+  has_most_leeway =
+    leeway(round) >= 0 and plan.rounds[..index].all(earlier => leeway(earlier) < leeway(round))
+
+  // One check that stops there uses up the leeway at once, and then has only the winner's votes.
+  spec example = Check { votes: losers_first(leeway(round), round.drawn) }
+  prove if has_most_leeway { first_stops_at(plan, example.votes, index) }
+  prove every check: Check {
+    if first_stops_at(plan, check.votes, index) { has_most_leeway }
+  } by {
+    prove every at in 0..index { leeway(plan.rounds[at]) < leeway(round) } by {
+      start = plan.rounds[at].drawn
+      count_join(
+        check.votes[..start],
+        check.votes[start..round.drawn],
+        ballot => ballot.vote is :winner,
+      )
+    }
+  }
+
+  has_most_leeway
+}
+
+spec fn losers_first(against: Int, size: Int) -> [Ballot] {
+  claim result.size == max(size, 0)
+  claim every drawn in 0..=size {
+    result[..drawn].count(ballot => ballot.vote is :winner) == max(drawn - max(against, 0), 0)
+  }
+
+  if size <= 0 { return [] }
+  losers_first(against, size - 1)
+    + [Ballot { number: 1, vote: if size <= against { :loser } else { :winner } }]
 }
 
 // The sample's last `early` votes are ahead of their turn, so they count as not yet entered.
@@ -71,7 +114,11 @@ pub fn judge(plan: Table, sample: Sample, early: Size = 0) -> Verdict {
       > plan.rounds[index].drawn
   }
 
+  // Nor is one confirmed in a round that the table shows as unable to stop.
+  claim if result is :confirmed(index) { some_check_stops_at(plan, index) }
+
   counted = sample.counted()
+  spec check = Check { votes }
   not_entered = sample.pile_size - sample.ballots.size + early
   for index, round in plan.rounds {
     invariant every earlier in 0..index {
@@ -84,7 +131,10 @@ pub fn judge(plan: Table, sample: Sample, early: Size = 0) -> Verdict {
       return if lacking <= not_entered { :unfinished(index) } else { :hand_count(index) }
     }
 
-    if winner_votes(counted[..round.drawn]) >= round.needed { return :confirmed(index) }
+    if winner_votes(counted[..round.drawn]) >= round.needed {
+      prove first_stops_at(plan, check.votes, index)
+      return :confirmed(index)
+    }
   }
 
   :hand_count(plan.rounds.size)
