@@ -1088,3 +1088,26 @@ test "rounds that can't stop may lie between those that can" with scenarios {
     }
   })
 }
+
+fn not_utf8(line: Int) -> Text {
+  "ballots-enough: --boxes: line {line}: this isn't valid UTF-8, so save the file as UTF-8\n"
+}
+
+test "boxes in another encoding are refused, and not garbled or taken for one name" with scenarios {
+  with_tool(() => {
+    windows_1251 = concat(["10 ", [0xd1, 0xe5, 0xe2, 0xe5, 0xf0], "\r\n10 ", [0xde, 0xe3], "\r\n"])
+    latin_1 = concat(["10 ", [0xd6], "st\n10 ", [0xc4], "st\n"])
+    write_file("boxes.txt", each(windows_1251, latin_1))
+    expect run_command("{seeded} --boxes boxes.txt{each("", " --list")}")
+      == CommandResult { exit_code: 2, stderr: not_utf8(1) + not_utf8(2) }
+  })
+}
+
+test "boxes in UTF-8 keep their names, in any script" with scenarios {
+  with_tool(() => {
+    write_file("boxes.txt", "\u{feff}3 Öst\r\n11 Äst\r\n6 Север\r\n")
+    expect run_command("{seeded} --boxes boxes.txt --list") == CommandResult {
+      stdout: "3 ? # Öst, ballot 3\n14 ? # Äst, ballot 11\n15 ? # Север, ballot 1\n18 ? # Север, ballot 4\n",
+    }
+  })
+}
