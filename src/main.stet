@@ -109,6 +109,11 @@ fn run(options: Options) -> u8 {
 
   claim before sample.parse(texts, _) { texts.size <= 1 or options.seed is not none }
 
+  // The boxes are taken from their file's very bytes.
+  claim before boxes.parse(given, _) {
+    any io.read(_, _) returned contents { contents == given.bytes }
+  }
+
   claim before judge(judged_by, seed, judged) {
     (any Table.new(_, _, _) returned built { built == judged_by })
       and seed == options.seed

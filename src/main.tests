@@ -1111,3 +1111,30 @@ test "boxes in UTF-8 keep their names, in any script" with scenarios {
     }
   })
 }
+
+// These are letters in other encodings, and parts of characters in UTF-8, including U+FFFD.
+const odd_bytes: [u8] = [0x41, 0x90, 0xa9, 0xbd, 0xbf, 0xc3, 0xd0, 0xe9, 0xed, 0xef, 0xf0, 0xff]
+
+type OddByte = Int where 0 <= it < 12
+type OddName = List<OddByte> where it.size <= 3
+
+test "a box's name is printed as it was saved, or else its line is refused" (
+  first: OddName,
+  second: OddName,
+) with scenarios {
+  with_tool(() => {
+    north = concat(["N", first.map(at => odd_bytes[at])])
+    south = concat(["S", second.map(at => odd_bytes[at])])
+    write_file("boxes.txt", concat(["3 ", north, "\n\n17 ", south]))
+    done = run_command("{seeded} --boxes boxes.txt --list")
+
+    if north.utf8() is some(one) and south.utf8() is some(other) {
+      expect done.exit_code == 0
+      expect done.stdout.starts_with("3 ? # {one}, ballot 3\n14 ? # {other}, ballot 11\n")
+    } else {
+      refused = [(1, north), (3, south)].filter(((_, name)) => name.utf8() is none)
+      stderr = refused.map(((line, _)) => not_utf8(line)).join("")
+      expect done == CommandResult { exit_code: 2, stderr }
+    }
+  })
+}
