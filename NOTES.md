@@ -90,6 +90,8 @@ None.
   `--list` then prints nothing. `--list` changes no exit code, and leaves out `--exact`'s line.
 - A box's count is digits alone, and white space parts it from the name. The name is trimmed of spaces,
   tabs, carriage returns and form feeds. One that's all white space, of any kind, is absent.
+- Each line of the boxes' file that isn't valid UTF-8 is refused by its number, with exit code 2. In a
+  sample, such bytes only matter outside a comment.
 - Two boxes' names are the same only if they'd be printed the same, so capitals tell them apart.
 - The boxes are read before the sample. Every wrong line is named, and the counts are only added up
   once there's none. A count of 2^63 or more is refused by its line, and not by the total.

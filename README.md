@@ -28,7 +28,8 @@ List the boxes, each with its number of ballots and then its name, as example/bo
 
 Ballots are numbered through the boxes in that order, so North #2 has 4 to 14. The counts have to add
 up to all the ballots, blanks included, and each box needs a name of its own. The file has no comments.
-If the ballots already have numbers, you can leave `--boxes` out.
+Save it as UTF-8, since a line in another encoding is refused. If the ballots already have numbers,
+you can leave `--boxes` out.
 
 **2. Roll the seed in public.** It's 20 or more digits, from ten-sided dice. Keep any leading zeros,
 and never roll again because of what it draws.

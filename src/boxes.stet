@@ -15,6 +15,7 @@ pub spec fn ballots_in(boxes: [BallotBox]) -> Int { boxes.sum(box => box.count) 
 pub data Place { box: Int, ballot: Int }
 
 pub type Mistake =
+  | not_utf8
   | bad_count(pile_size: Int)
   | no_name
   | name_runs_on
@@ -27,6 +28,7 @@ pub data Refused { problems: List<Problem> }
 pub Problem is Shown {
   fn text(self) -> LogLine {
     match self {
+      :on_line(line, :not_utf8) => "line {line}: this isn't valid UTF-8, so save the file as UTF-8"
       :on_line(line, :bad_count(pile_size)) => "line {line}: expected a box's number of ballots, from 1 to {pile_size} in digits alone, and then its name"
       :on_line(line, :no_name) => "line {line}: the box needs a name after its number of ballots"
       :on_line(line, :name_runs_on) => "line {line}: the box's name holds a line break or a control character. End each line with LF or CR LF"
@@ -41,16 +43,21 @@ pub Problem is Shown {
 data Label { count: Int, name: Text }
 
 // Reads a line such as "11 North #2" for each box.
-pub fn parse(text: Str, pile_size: Int) -> Boxes {
+pub fn parse(contents: [u8], pile_size: Int) -> Boxes {
   claim if succeeds { result.pile_size == pile_size }
 
   var labels = List<Label>(), line_by_name = Map<Text, Int>(), problems = List<Problem>()
-  for index, written in text.trim_prefix("\u{feff}").lines() {
+  for index, bytes in without_marks(contents).split('\n').list() {
     invariant every label in labels { label.count > 0 and line_by_name.has(label.name) }
     invariant labels.all_distinct(label => label.name)
 
-    if written.is_blank() { continue }
     line = index + 1
+    written = bytes.utf8() else {
+      problems.push(:on_line(line, :not_utf8))
+      continue
+    }
+
+    if written.is_blank() { continue }
     label = parse_label(written, pile_size) catch mistake {
       problems.push(:on_line(line, mistake))
       continue
@@ -81,6 +88,12 @@ pub fn parse(text: Str, pile_size: Int) -> Boxes {
   }
 
   Boxes { pile_size, boxes }
+}
+
+// A file may begin with two byte-order marks, as a sample may.
+fn without_marks(contents: [u8]) -> [u8] {
+  rest = contents.strip_prefix("\u{feff}") else contents
+  rest.strip_prefix("\u{feff}") else rest
 }
 
 const white_space = ascii_set_where(byte => byte.is_space())

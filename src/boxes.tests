@@ -1,4 +1,4 @@
-fn refusals(text: Str) -> List<Text> {
+fn refusals(text: [u8]) -> List<Text> {
   _ = parse(text, 20) catch e { return e.problems.map(problem => "{problem}") }
   []
 }
@@ -35,6 +35,17 @@ test "every wrong line is named, and only the very same name is a repeat" {
   ]
 }
 
+test "a line that isn't UTF-8 is named among the other wrong ones, wherever its byte is" {
+  line = each(concat(["5 Caf", [0xe9]]), concat([[0xa0], "5 B"]), concat([[0xa0]]))
+  expect refusals(concat(["\u{feff}5\r\n\r\n", line, "\r\n5 A\r\n5 A"])) == [
+    "line 1: the box needs a name after its number of ballots",
+    "line 3: this isn't valid UTF-8, so save the file as UTF-8",
+    "line 5: the box on line 4 already has this name",
+  ]
+}
+
+expect parse("\u{feff}\u{feff}20 \u{fffd}", 20).boxes[0].name == "\u{fffd}"
+
 test "counts that don't add up are refused with both numbers" {
   most = Int.max_value()
   (text, total) = each(
@@ -62,3 +73,4 @@ test "ballots are numbered through the boxes in order" (counts: List<Count>) {
 }
 
 test "any text is either read or refused" (text: Text) { _ = refusals(text) }
+test "so are any bytes" (contents: List<u8>) { _ = refusals(contents) }

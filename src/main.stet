@@ -111,7 +111,7 @@ fn run(options: Options) -> u8 {
 
   // The boxes are taken from their file's very bytes.
   claim before boxes.parse(given, _) {
-    any io.read(_, _) returned contents { contents == given.bytes }
+    any io.read(_, _) returned contents { contents == given }
   }
 
   claim before judge(judged_by, seed, judged) {
@@ -153,7 +153,7 @@ fn run(options: Options) -> u8 {
 
   // The files come first, so that nobody waits for a large table only to hear of a typing mistake.
   stored: Boxes? = if options.boxes is some(file) {
-    boxes.parse(io.read(file.path()).utf8_lossy(), contest.ballots())
+    boxes.parse(io.read(file.path()), contest.ballots())
   } else {
     none
   }

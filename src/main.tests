@@ -605,7 +605,7 @@ test "with boxes, each pull line gives the box and the place in it" with scenari
 test "the pull lines are a sample once each ? is replaced, whatever a box is called"
     with scenarios {
   with_tool(() => {
-    write_file("boxes.txt", concat(["3 #7 loser\n11 Caf", [0xe9], "\n6 5 loser\t?\n"]))
+    write_file("boxes.txt", "3 #7 loser\n11 Café\n6 5 loser\t?\n")
     pulled = run_command("{seeded} --boxes boxes.txt --list").stdout
     expect run_command("{seeded} --boxes boxes.txt -", input: pulled.replace(" ? ", " winner "))
       == run_command("{seeded} -", input: "3 winner\n14 winner\n15 winner\n18 winner\n")
