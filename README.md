@@ -238,6 +238,9 @@ that ballot's round is under way.
 The proofs cover every contest and sample, of any size, on runs that finish. They don't rule out a
 crash or running out of memory.
 
+It's proved that the number of all ballots is the sum of `--winner`, `--loser` and `--other`: in the
+risk, in the workload, in the line that says what to draw from, in a seed's draw and in the boxes' total.
+
 The table:
 
 - If the reported winner really tied or lost, the chance that the table stops, over all rounds
@@ -301,8 +304,7 @@ With a seed, where src/call_rules.stet defines what a round calls for:
   for and that aren't entered, lowest first, so none is repeated or outside the pile. Entering them all
   as votes finishes that round, and the sample is still accepted.
 - Boxes that are accepted have different names, though two may look alike. Their counts are above 0,
-  and add up to the total that they're checked against. That this total is all the ballots, blanks
-  included, is only tested.
+  and add up to all the ballots, blanks included.
 - Each ballot has exactly one place, counting through the boxes in order. It's within its box's count,
   and no other ballot has the same box name and place.
 

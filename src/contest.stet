@@ -19,11 +19,12 @@ pub fn Contest.reported(self) -> Pile {
 // The pile that's hardest to tell from a win. It doesn't trust the reported number of blanks,
 // so it has all the ballots, but for one if their number is odd.
 pub fn Contest.tied(self) -> Pile {
-  claim result.winner == result.rest and @ballots() - 1 <= 2 * result.winner <= @ballots()
+  spec all_ballots = @winner + @loser + @other
+  claim result.winner == result.rest and all_ballots - 1 <= 2 * result.winner <= all_ballots
 
   // A reported winner who didn't really win has no more votes than in this pile.
   claim every won: Size, lost: Size {
-    if won <= lost and won + lost <= @ballots() { won <= result.winner }
+    if won <= lost and won + lost <= all_ballots { won <= result.winner }
   }
 
   half = @ballots() / 2

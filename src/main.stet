@@ -98,6 +98,13 @@ fn run(options: Options) -> u8 {
       and risk == options.risk
   }
 
+  // Blanks are part of the pile that's numbered, drawn from and kept in the boxes. These claims add
+  // up the options themselves, so that they can't share a slip with `Contest.ballots`.
+  spec all_ballots = options.winner + options.loser + options.other
+  claim before sample.parse(_, pile_size) { pile_size == all_ballots }
+  claim before Seed.draw(_, pile_size, _) { pile_size == all_ballots }
+  claim before boxes.parse(_, pile_size) { pile_size == all_ballots }
+
   // What's judged is the sample as it was read, from the pile that the table is for.
   claim before sample.parse(texts, _) {
     texts.size == options.samples.size and every index, text in texts {

@@ -13,6 +13,10 @@ import ./verdict { Verdict, can_stop, some_check_stops_at, winner_votes }
 import ./workload { shares, total_cost }
 
 pub fn stopping_table(plan: Table, seed: Seed?) -> Text {
+  // The team is told to draw from all the ballots, blanks included.
+  spec all_ballots = plan.contest.winner + plan.contest.loser + plan.contest.other
+  claim result.contains(" from {ballots(all_ballots)}, numbered from 1")
+
   // Each figure stands after its own words.
   claim result.ends_with(
     "Risk of confirming a tie: {tie_risk(plan)} (accepted: {plan.risk})\n"

@@ -30,9 +30,11 @@ pub type Table {
     <= @risk.percent.units * all_sequences(@rounds, @contest.tied())
 
   // If the reported winner really tied or lost, with any number of blanks, the chance of stopping
-  // is no more than that tie's, and so no more than the risk.
+  // is no more than that tie's, and so no more than the risk. Any ballot may really be a vote, even
+  // one that was reported as blank.
   claim every real: Pile {
-    if real.winner + real.rest <= @contest.ballots() and real.winner <= real.rest {
+    if real.winner + real.rest <= @contest.winner + @contest.loser + @contest.other
+        and real.winner <= real.rest {
       stops_no_more(@rounds, real, @contest.tied())
         and stopped(@rounds, real) * certain <= @risk.percent.units * all_sequences(@rounds, real)
     }

@@ -53,7 +53,7 @@ pub proof fn cost_of_a_vote(votes: Int, blanks: Int, wanted: Int) {
 // stops costs its votes, each at the cost above, and any other costs the whole pile.
 pub spec fn total_cost(plan: Table) -> Int {
   pile = plan.contest.reported()
-  ballots = plan.contest.ballots()
+  ballots = plan.contest.winner + plan.contest.loser + plan.contest.other
   drawn_until_stopped(plan.rounds, pile, drawn_by(plan.rounds)) * (ballots + 1)
     + unstopped(plan.rounds, pile) * ballots * (plan.contest.votes() + 1)
 }
