@@ -261,7 +261,7 @@ The table:
   the number of votes in the tie that's shown.
 - A round's row shows the votes needed exactly when some sequence of votes stops there, having passed
   the earlier rounds. Otherwise it says "can't stop", and no sample is confirmed in that round. The words
-  "too few drawn to stop" are chosen by the same rule.
+  "too few drawn to stop" are chosen by the same rule. Putting them on that round's line is only tested.
 - A table is refused exactly when the winner has no more votes than the loser, or the rounds add up to
   more than their votes together.
 
@@ -308,6 +308,16 @@ With a seed, where src/call_rules.stet defines what a round calls for:
 - Each ballot has exactly one place, counting through the boxes in order. It's within its box's count,
   and no other ballot has the same box name and place.
 
+The warnings:
+
+- Without a seed, there's one exactly when the sample has 8 or more ballots, more votes than round 1
+  draws, and numbers that only rise.
+- With a seed, the ballots that are found to be early are just the entered ones that the round under way
+  doesn't call for, in their lines' order, and there are as many warnings. There are none after CONFIRMED
+  or FULL HAND COUNT.
+- They come after all the output, and a refused sample gets none. The exit codes 0 and 4 go by the
+  verdict alone.
+
 The risk is proved for drawing at random. That fair dice and SHA-256 give such a draw is assumed.
 
 ## What's only tested
@@ -316,7 +326,10 @@ The risk is proved for drawing at random. That fair dice and SHA-256 give such a
   That includes that where the blanks fall has no bearing on the order of the votes. Tables,
   workloads and verdicts are checked against every shuffle of generated piles of up to 10 ballots,
   blanks included.
-- Reading the lines of the boxes' file, which of them are refused, and that the boxes keep its order.
+- Reading the lines of the boxes' file, which of them are refused, as for not being UTF-8, and that the
+  boxes keep its order.
+- The warnings' words, with the ballot, file and line that each names, and writing them to standard error.
+  If that's broken, the output and the exit code stay the same.
 - Writing the pull list's lines, with their boxes' names, and what `--list` leaves out. Whole checks are
   compared with a separate calculation, for piles of up to 3 × 2^56 ballots and up to 100,000 boxes.
 - Writing each file's tally beside its name, and the files' names in a refusal. Samples are shared at
@@ -327,7 +340,7 @@ The risk is proved for drawing at random. That fair dice and SHA-256 give such a
   the indent can make it a comment. A stray key can also change the ballot's number.
 - Repeating the reported totals, the seed and the accepted risk in the output.
 - Laying the rows out under their headings, the commas and % signs in rounded figures, the rest of
-  the wording, and writing it all to standard output. For 69 contests, with up to 2,020 draws and
+  the wording, and writing it all to standard output. For 70 contests, with up to 2,020 draws and
   piles of up to 2^57 ballots, the whole printed table is compared with a separate calculation.
 - The judgment's lines for each round, the numbers that it prints of ballots set aside, not used and
   still to draw, which lines a refusal names, and which of the exit codes 1, 2 and 3 is used.
