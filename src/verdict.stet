@@ -48,18 +48,6 @@ pub fn can_stop(plan: Table, index: Int) -> Bool {
   // One check that stops there uses up the leeway at once, and then has only the winner's votes.
   spec example = Check { votes: losers_first(leeway(round), round.drawn) }
   prove if has_most_leeway { first_stops_at(plan, example.votes, index) }
-  prove every check: Check {
-    if first_stops_at(plan, check.votes, index) { has_most_leeway }
-  } by {
-    prove every at in 0..index { leeway(plan.rounds[at]) < leeway(round) } by {
-      start = plan.rounds[at].drawn
-      count_join(
-        check.votes[..start],
-        check.votes[start..round.drawn],
-        ballot => ballot.vote is :winner,
-      )
-    }
-  }
 
   has_most_leeway
 }

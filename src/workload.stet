@@ -167,7 +167,6 @@ proof fn cost_lies_between(plan: Table) {
   length = drawn_by(plan.rounds)
   every_sequence_counts_once(plan.rounds, pile)
   drawn_lies_between(plan.rounds, pile, length, plan.rounds[0].drawn)
-  prove stopped_within(plan.rounds, pile, length) == stopped(plan.rounds, pile)
   prove all_sequences(plan.rounds, pile)
     == stopped(plan.rounds, pile) + unstopped(plan.rounds, pile)
   blanks_keep_the_bounds(

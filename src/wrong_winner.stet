@@ -157,9 +157,10 @@ proof fn blanks_make_it_rarer(small: Int, large: Int, won: Int, lost: Int) {
     fewer = odds(large - 1, large - 1, won, lost)
     more = odds(large, large, won, lost)
 
-    // The difference between these is a multiple of what a clear lead has to spare.
     up = large * large * (size - drawn) * (size - 1 - drawn)
     down = (large - won) * (large - lost) * size * (size - 1)
+
+    // The difference between these is a multiple of what a clear lead has to spare.
     prove 2 * (up - down)
       == large * ((won - lost) * (won - lost) * (size - 1) - drawn * (size - drawn))
     scaled_up(fewer, more, up, down)
