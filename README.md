@@ -329,7 +329,7 @@ The risk is proved for drawing at random. That fair dice and SHA-256 give such a
 - Reading the lines of the boxes' file, which of them are refused, as for not being UTF-8, and that the
   boxes keep its order.
 - The warnings' words, with the ballot, file and line that each names, and writing them to standard error.
-  If that's broken, the output and the exit code stay the same.
+  The output and the exit code are the same if they can't be written.
 - Writing the pull list's lines, with their boxes' names, and what `--list` leaves out. Whole checks are
   compared with a separate calculation, for piles of up to 3 × 2^56 ballots and up to 100,000 boxes.
 - Writing each file's tally beside its name, and the files' names in a refusal. Samples are shared at

@@ -16,7 +16,7 @@ pub data Standing {
   sample: Sample,  // This is in the order of the draw.
   outcome: Verdict,
   pull_list: List<Int>?,  // There's one if a seed's round is under way.
-  // The entered ballots that that round doesn't call for, in their lines' order.
+  // The entered ballots that the round under way doesn't call for, in their lines' order.
   early: List<Int> = [],
 }
 

@@ -52,6 +52,7 @@ pub fn can_stop(plan: Table, index: Int) -> Bool {
   has_most_leeway
 }
 
+// `size` votes, of which just the first `against` are the loser's.
 spec fn losers_first(against: Int, size: Int) -> [Ballot] {
   claim result.size == max(size, 0)
   claim every drawn in 0..=size {
@@ -106,7 +107,6 @@ pub fn judge(plan: Table, sample: Sample, early: Size = 0) -> Verdict {
   claim if result is :confirmed(index) { some_check_stops_at(plan, index) }
 
   counted = sample.counted()
-  spec check = Check { votes }
   not_entered = sample.pile_size - sample.ballots.size + early
   for index, round in plan.rounds {
     invariant every earlier in 0..index {
@@ -120,7 +120,8 @@ pub fn judge(plan: Table, sample: Sample, early: Size = 0) -> Verdict {
     }
 
     if winner_votes(counted[..round.drawn]) >= round.needed {
-      prove first_stops_at(plan, check.votes, index)
+      spec example = Check { votes }
+      prove first_stops_at(plan, example.votes, index)
       return :confirmed(index)
     }
   }
