@@ -1,7 +1,5 @@
-import ./helpers { plan }
+import ./helpers { plan, rolled }
 import ./sample { Ballot, Line, Refused, Vote }
-
-const rolled = Seed { digits: "03141592653589793238" }
 
 // The draw begins 18, 3, 14, 15, 8, 17, 16, 19, 10, 5. The table needs 4 votes of 4, or 7 of 8.
 fn standing(lines: Str) -> (Verdict, List<Int>?) {

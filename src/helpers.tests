@@ -1,5 +1,8 @@
 import ./contest { Contest, Risk, RoundSizes }
+import ./seed { Seed }
 import ./stopping { Table }
+
+pub const rolled = Seed { digits: "03141592653589793238" }
 
 pub fn plan(winner: Size, loser: Size, sizes: Str, risk: Str, other: Size = 0) -> Table {
   Table.new(

@@ -1,32 +1,12 @@
 // These tests run the real main on a simulated machine.
 import server/scenarios { CommandResult, run_command, start_command, write_file }
-import ./sample { Vote }
-
-fn with_tool(scene: fn()) { scenarios.run(main, autostart: false, scene) }
-
-fn refusal(message: Str) -> CommandResult {
-  CommandResult { exit_code: 2, stderr: "ballots-enough: {message}\n" }
+import ./end_to_end/common {
+  judged, not_called_for, not_judged, only_rise, refusal, refusals, seeded, seeded_table, small,
+  small_table, three_boxes, too_early, unreadable, warned, with_blanks, with_blanks_table,
+  with_tool,
 }
-
-const small = "--winner 8 --loser 2 --rounds 2,2,3 --risk 10%"
-
-// From a tie, 4 of 4 has the chance 5/210, and 5 of 7 has 1/12, of which 1/84 has stopped already.
-const small_table = """
-  Reported: 8 for the winner, 2 for the loser.
-  Draw at random from 10 ballots, numbered from 1, and put none back.
-  Set aside a blank or spoiled ballot, and draw another in its place.
-
-                Drawn      Winner's  Stopped by now  Stopped by now
-  Round  Draw  in all  votes needed         if tied  if as reported
-      1     2       2    can't stop          0.000%            0.0%
-      2     2       4             4          2.381%           33.3%
-      3     3       7             5          9.524%          100.0%
-
-  Risk of confirming a tie: 9.524% (accepted: 10%)
-  Expected workload if the report is right: 6.0 ballots
-  Chance of a full hand count if the report is right: 0.0%
-
-  """
+import ./helpers { rolled }
+import ./sample { Vote }
 
 test "it prints the table, and the exact risk if it's asked for" with scenarios {
   with_tool(() => {
@@ -146,10 +126,6 @@ fn judge_votes(votes: Str) -> CommandResult {
   run_command("{small} -", input: input)
 }
 
-fn judged(exit_code: u8, lines: [Str], heading: Str = small_table) -> CommandResult {
-  CommandResult { exit_code, stdout: "{heading}\n{lines.join("\n")}\n" }
-}
-
 test "a sample that reaches a threshold confirms the winner" with scenarios {
   with_tool(() => {
     expect judge_votes("winner winner winner winner loser") == judged(0, [
@@ -257,24 +233,6 @@ test "a missing ballot counts exactly as one for the loser" with scenarios {
   })
 }
 
-const with_blanks = "--winner 15 --loser 2 --other 3 --rounds 4,4 --risk 10%"
-
-const with_blanks_table = """
-  Reported: 15 for the winner, 2 for the loser, 3 blank or spoiled.
-  Draw at random from 20 ballots, numbered from 1, and put none back.
-  Set aside a blank or spoiled ballot, and draw another in its place.
-
-                Drawn      Winner's  Stopped by now  Stopped by now
-  Round  Draw  in all  votes needed         if tied  if as reported
-      1     4       4             4          4.335%           57.3%
-      2     4       8             7          4.811%           83.8%
-
-  Risk of confirming a tie: 4.811% (accepted: 10%)
-  Expected workload if the report is right: 8.4 ballots
-  Chance of a full hand count if the report is right: 16.2%
-
-  """
-
 test "a blank ballot is set aside, but a missing one counts against the winner" with scenarios {
   with_tool(() => {
     write_file(
@@ -316,14 +274,8 @@ test "a blank ballot can't be entered again as missing" with scenarios {
 test "a ballot entered twice leaves the sample unjudged, even after a threshold" with scenarios {
   with_tool(() => {
     write_file("drawn.txt", "3 winner\n9 winner\n1 winner\n4 winner\n9 winner\n")
-    expect run_command("{small} drawn.txt") == CommandResult {
-      exit_code: 1,
-      stderr: """
-        ballots-enough: line 5: ballot 9 was already entered on line 2
-        ballots-enough: the sample wasn't judged. Correct it and run this again
-
-        """,
-    }
+    expect run_command("{small} drawn.txt")
+      == not_judged(["line 5: ballot 9 was already entered on line 2"])
   })
 }
 
@@ -394,14 +346,8 @@ test "a missing sample isn't taken for an empty one" with scenarios {
 test "a ballot's number is checked against the whole pile, blanks included" with scenarios {
   with_tool(() => {
     expect run_command("{small} --other 1 -", input: "11 other\n").exit_code == 3
-    expect run_command("{small} --other 1 -", input: "12 other\n") == CommandResult {
-      exit_code: 1,
-      stderr: """
-        ballots-enough: line 1: there's no ballot 12, since they're numbered from 1 to 11
-        ballots-enough: the sample wasn't judged. Correct it and run this again
-
-        """,
-    }
+    expect run_command("{small} --other 1 -", input: "12 other\n")
+      == not_judged(["line 1: there's no ballot 12, since they're numbered from 1 to 11"])
   })
 }
 
@@ -431,12 +377,6 @@ test "a table that will take long says so first" {
   warn_if_slow(RoundSizes { sizes: [10_000, 10_000] }, contest)
   expect Log.line.calls.size == 1
 }
-
-const rolled = "03141592653589793238"
-
-// The draw begins 18, 3, 14, 15, 8, 17, 16, 19, 10, 5.
-const seeded = "{with_blanks} --seed {rolled}"
-const seeded_table = with_blanks_table.replace("Draw at random from", "Draw by seed {rolled} from")
 
 test "a seed and no sample give the first round's pull list, last of all" with scenarios {
   with_tool(() => {
@@ -486,14 +426,7 @@ test "a seeded sample is judged in the draw's order, and so is what's not used" 
 test "a ballot that no round calls for has the sample refused" with scenarios {
   with_tool(() => {
     input = "3 winner\n14 winner\n10 loser\n15 winner\n18 winner\n"
-    expect run_command("{seeded} -", input: input) == CommandResult {
-      exit_code: 1,
-      stderr: """
-        ballots-enough: line 3: no round calls for ballot 10. Check its number, the seed and the options
-        ballots-enough: the sample wasn't judged. Correct it and run this again
-
-        """,
-    }
+    expect run_command("{seeded} -", input: input) == not_judged([not_called_for("line 3", 10)])
   })
 }
 
@@ -512,7 +445,7 @@ test "a round that the pile can't fill gets a full hand count, and no pull list"
       exit_code: 4,
       stdout: """
         Reported: 5 for the winner, 1 for the loser.
-        Draw by seed 03141592653589793238 from 6 ballots, numbered from 1, and put none back.
+        Draw by seed {rolled} from 6 ballots, numbered from 1, and put none back.
         Set aside a blank or spoiled ballot, and draw another in its place.
 
                       Drawn      Winner's  Stopped by now  Stopped by now
@@ -533,7 +466,7 @@ test "a round that the pile can't fill gets a full hand count, and no pull list"
 
 test "a bad seed is refused, and nothing is drawn for rounds that allow no table" with scenarios {
   with_tool(() => {
-    expect run_command("{with_blanks} --seed {rolled[1..]}")
+    expect run_command("{with_blanks} --seed {rolled.digits[1..]}")
       == refusal("--seed must be 20 or more digits, and nothing else (see --help)")
     expect run_command(
       "--winner 9000000000 --loser 1 --rounds 9000000002 --risk 5% --seed {rolled}"
@@ -577,8 +510,6 @@ test "--list needs a seed" with scenarios {
     expect run_command("{with_blanks} --list") == refusal("--list needs --seed (see --help)")
   })
 }
-
-const three_boxes = "3 Box A\n11 North #2\r\n\n  6\tLate post \n"
 
 test "with boxes, each pull line gives the box and the place in it" with scenarios {
   with_tool(() => {
@@ -696,17 +627,6 @@ test "a blank at one desk calls for a ballot at another" with scenarios {
   })
 }
 
-fn not_judged(lines: [Str]) -> CommandResult {
-  named = lines.map(line => "ballots-enough: {line}\n").join("")
-  CommandResult {
-    exit_code: 1,
-    stderr: "{named}ballots-enough: the sample wasn't judged. Correct it and run this again\n",
-  }
-}
-
-const unreadable = "expected a ballot's number, and then winner, loser or other, or missing if it can't be found or agreed on"
-const not_called_for = "Check its number, the seed and the options"
-
 test "a refusal names the lines of all the files, in the order given" with scenarios {
   with_tool(() => {
     write_file("north.txt", "3 winner\n14 ?\n8 winner\n")
@@ -739,8 +659,8 @@ test "a ballot that no round calls for is named with its file" with scenarios {
     write_file("north.txt", "3 winner\n14 winner\n")
     write_file("late.txt", "5 winner\n")
     input = "15 winner\n18 winner\n10 loser\n"
-    ten = "standard input: line 3: no round calls for ballot 10. {not_called_for}"
-    five = "late.txt: line 1: no round calls for ballot 5. {not_called_for}"
+    ten = not_called_for("standard input: line 3", 10)
+    five = not_called_for("late.txt: line 1", 5)
     expect run_command("{seeded} north.txt -", input: input) == not_judged([ten])
     expect run_command("{seeded} north.txt - late.txt", input: input) == not_judged([ten, five])
   })
@@ -860,16 +780,6 @@ test "a file's name is shown as typed, but can't add a line of its own" with sce
   })
 }
 
-fn warning(message: Str) -> Text { "ballots-enough: warning: {message}\n" }
-
-fn warned(warnings: Str, otherwise: CommandResult) -> CommandResult {
-  CommandResult { ..otherwise, stderr: warnings }
-}
-
-const only_rise = warning(
-  "the numbers only rise, so they may not be in the order drawn. If a seed drew them, give --seed"
-)
-
 test "a sorted sample gets a warning if its seed is left off" with scenarios {
   with_tool(() => {
     write_file(
@@ -930,10 +840,6 @@ test "just the samples that look sorted get that warning, and it changes nothing
     numbers.swap(at, at + 1)
     expect run_command(command, input: sample_of(numbers, votes)) == falling
   })
-}
-
-fn too_early(line: Str, number: Int) -> Text {
-  warning("{line}: ballot {number} isn't called for yet. Check its number")
 }
 
 test "a number that's mistyped as a later round's ballot gets a warning" with scenarios {
@@ -1090,7 +996,7 @@ test "rounds that can't stop may lie between those that can" with scenarios {
 }
 
 fn not_utf8(line: Int) -> Text {
-  "ballots-enough: --boxes: line {line}: this isn't valid UTF-8, so save the file as UTF-8\n"
+  "--boxes: line {line}: this isn't valid UTF-8, so save the file as UTF-8"
 }
 
 test "boxes in another encoding are refused, and not garbled or taken for one name" with scenarios {
@@ -1099,7 +1005,7 @@ test "boxes in another encoding are refused, and not garbled or taken for one na
     latin_1 = concat(["10 ", [0xd6], "st\n10 ", [0xc4], "st\n"])
     write_file("boxes.txt", each(windows_1251, latin_1))
     expect run_command("{seeded} --boxes boxes.txt{each("", " --list")}")
-      == CommandResult { exit_code: 2, stderr: not_utf8(1) + not_utf8(2) }
+      == refusals([not_utf8(1), not_utf8(2)])
   })
 }
 
@@ -1133,8 +1039,7 @@ test "a box's name is printed as it was saved, or else its line is refused" (
       expect done.stdout.starts_with("3 ? # {one}, ballot 3\n14 ? # {other}, ballot 11\n")
     } else {
       refused = [(1, north), (3, south)].filter(((_, name)) => name.utf8() is none)
-      stderr = refused.map(((line, _)) => not_utf8(line)).join("")
-      expect done == CommandResult { exit_code: 2, stderr }
+      expect done == refusals(refused.map(((line, _)) => not_utf8(line)))
     }
   })
 }

@@ -1,14 +1,13 @@
 import big { Integer, Nat }
-
-const rolled = Seed { digits: "03141592653589793238" }
+import ./helpers { rolled }
 
 test "a seed is 20 or more digits, and keeps its leading zeros" {
-  digits = each("03141592653589793238", "0".repeat(20), "9".repeat(500))
+  digits = each(rolled.digits, "0".repeat(20), "9".repeat(500))
   expect Seed.read(digits) == Seed { digits }
 }
 
 test "anything else isn't a seed" {
-  twenty = "03141592653589793238"
+  twenty = rolled.digits
   text = each("", twenty[1..], "+{twenty}", " {twenty}", "{twenty}\n", "{twenty}a", "٣".repeat(20))
   expect Seed.read(text) is none
 }
