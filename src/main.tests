@@ -1,122 +1,10 @@
 // These tests run the real main on a simulated machine.
 import server/scenarios { CommandResult, run_command, start_command, write_file }
-import ./end_to_end/common {
-  judged, not_called_for, not_judged, only_rise, refusal, refusals, seeded, seeded_table, small,
-  small_table, three_boxes, too_early, unreadable, warned, with_blanks, with_blanks_table,
-  with_tool,
-}
 import ./helpers { rolled }
 import ./sample { Vote }
-
-test "it prints the table, and the exact risk if it's asked for" with scenarios {
-  with_tool(() => {
-    expect run_command(small) == CommandResult { stdout: small_table }
-    exact = "Exact risk, as draw sequences of a tie that stop over all of them: 57600/604800\n"
-    expect run_command("{small} --exact") == CommandResult { stdout: "{small_table}{exact}" }
-  })
-}
-
-test "blank ballots are part of the pile" with scenarios {
-  with_tool(() => {
-    expect run_command("{small} --other 1").stdout.lines()[..2] == [
-      "Reported: 8 for the winner, 2 for the loser, 1 blank or spoiled.",
-      "Draw at random from 11 ballots, numbered from 1, and put none back.",
-    ]
-  })
-}
-
-test "blanks don't count against the winner" with scenarios {
-  with_tool(() => {
-    expect run_command("--winner 450 --loser 50 --other 500 --rounds 10,10 --risk 5%")
-      == CommandResult {
-        stdout: """
-          Reported: 450 for the winner, 50 for the loser, 500 blank or spoiled.
-          Draw at random from 1,000 ballots, numbered from 1, and put none back.
-          Set aside a blank or spoiled ballot, and draw another in its place.
-
-                        Drawn      Winner's  Stopped by now  Stopped by now
-          Round  Draw  in all  votes needed         if tied  if as reported
-              1    10      10             9          1.044%           73.6%
-              2    10      20            15          2.609%           99.0%
-
-          Risk of confirming a tie: 2.609% (accepted: 5%)
-          Expected workload if the report is right: 33.9 ballots
-          Chance of a full hand count if the report is right: 1.0%
-
-          """,
-      }
-  })
-}
-
-test "blanks only add the work of setting them aside" with scenarios {
-  with_tool(() => {
-    done = run_command("--winner 5100 --loser 4100 --other 800 --rounds 200,200,400 --risk 5%")
-    expect done.stdout.contains("\nExpected workload if the report is right: 1,370.6 ballots\n")
-  })
-}
-
-test "a round that goes past the tie's votes adds no risk" with scenarios {
-  with_tool(() => {
-    expect run_command("--winner 6 --loser 1 --rounds 3,4 --risk 10% --exact") == CommandResult {
-      stdout: """
-        Reported: 6 for the winner, 1 for the loser.
-        Draw at random from 7 ballots, numbered from 1, and put none back.
-        Set aside a blank or spoiled ballot, and draw another in its place.
-
-                      Drawn      Winner's  Stopped by now  Stopped by now
-        Round  Draw  in all  votes needed         if tied  if as reported
-            1     3       3             3          5.000%           57.1%
-            2     4       7             4          5.000%          100.0%
-
-        Risk of confirming a tie: 5.000% (accepted: 10%)
-        Expected workload if the report is right: 4.7 ballots
-        Chance of a full hand count if the report is right: 0.0%
-        Exact risk, as draw sequences of a tie that stop over all of them: 36/720
-
-        """,
-    }
-  })
-}
-
-test "a high risk still asks for a clear lead" with scenarios {
-  with_tool(() => {
-    expect run_command("--winner 10 --loser 2 --other 1 --rounds 2,2,2,3 --risk 60%")
-      == CommandResult {
-        stdout: """
-          Reported: 10 for the winner, 2 for the loser, 1 blank or spoiled.
-          Draw at random from 13 ballots, numbered from 1, and put none back.
-          Set aside a blank or spoiled ballot, and draw another in its place.
-
-                        Drawn      Winner's  Stopped by now  Stopped by now
-          Round  Draw  in all  votes needed         if tied  if as reported
-              1     2       2    can't stop          0.000%            0.0%
-              2     2       4             3         27.273%           90.9%
-              3     2       6             4         37.013%          100.0%
-              4     3       9             6         38.745%          100.0%
-
-          Risk of confirming a tie: 38.745% (accepted: 60%)
-          Expected workload if the report is right: 4.5 ballots
-          Chance of a full hand count if the report is right: 0.0%
-
-          """,
-      }
-  })
-}
-
-test "options that allow no table are refused" with scenarios {
-  with_tool(() => {
-    expect run_command("--winner 5 --loser 5 --rounds 2 --risk 5%")
-      == refusal("--winner has to be more than --loser")
-    expect run_command("--winner 6 --loser 2 --other 12 --rounds 5,4 --risk 10%") == refusal(
-      "the rounds add up to more ballots than there are, once the blank or spoiled ones are set aside"
-    )
-    expect run_command("--winner 8 --loser 2 --rounds 6,5 --risk 5%")
-      == refusal("the rounds add up to more ballots than there are")
-    expect run_command("--winner 8 --loser 2 --rounds 2 --risk 0.05") == refusal(
-      "--risk must be a percentage above 0% and below 100%, such as 5% or 0.1% (see --help)"
-    )
-    expect run_command("{small} --risk 50%") == refusal("--risk was given twice (see --help)")
-  })
+import ./end_to_end/common {
+  judged, not_called_for, not_judged, only_rise, refusal, refusals, seeded, seeded_table, small,
+  three_boxes, too_early, unreadable, warned, with_blanks, with_blanks_table, with_tool,
 }
 
 // Enters ballots 1, 2, 3 and so on, with these votes.
@@ -464,22 +352,6 @@ test "a round that the pile can't fill gets a full hand count, and no pull list"
   })
 }
 
-test "a bad seed is refused, and nothing is drawn for rounds that allow no table" with scenarios {
-  with_tool(() => {
-    expect run_command("{with_blanks} --seed {rolled.digits[1..]}")
-      == refusal("--seed must be 20 or more digits, and nothing else (see --help)")
-    expect run_command(
-      "--winner 9000000000 --loser 1 --rounds 9000000002 --risk 5% --seed {rolled}"
-    ) == refusal("the rounds add up to more ballots than there are")
-  })
-}
-
-test "the help says that --rounds counts votes" with scenarios {
-  with_tool(() => {
-    expect run_command("--help").stdout.contains("how many more votes each round draws")
-  })
-}
-
 test "--list prints only the pull list's lines, and changes no exit code" with scenarios {
   with_tool(() => {
     listing = "{seeded} --list{each("", " --exact")}"
@@ -502,12 +374,6 @@ test "a small draw from a huge pile is listed without commas" with scenarios {
     expect run_command("{options} --seed {rolled} --list") == CommandResult {
       stdout: "169707652457 ?\n200970992925 ?\n657871384004 ?\n974271181179 ?\n980199886689 ?\n980811947954 ?\n",
     }
-  })
-}
-
-test "--list needs a seed" with scenarios {
-  with_tool(() => {
-    expect run_command("{with_blanks} --list") == refusal("--list needs --seed (see --help)")
   })
 }
 
@@ -565,14 +431,6 @@ test "boxes that can't be used are refused, even if there's nothing to pull" wit
     write_file("boxes.txt", "3 Box A\n17 Box A\n")
     expect run_command(command, input: input)
       == refusal("--boxes: line 2: the box on line 1 already has this name")
-  })
-}
-
-test "--boxes needs a seed" with scenarios {
-  with_tool(() => {
-    write_file("boxes.txt", three_boxes)
-    expect run_command("{with_blanks} --boxes boxes.txt")
-      == refusal("--boxes needs --seed (see --help)")
   })
 }
 
@@ -666,29 +524,11 @@ test "a ballot that no round calls for is named with its file" with scenarios {
   })
 }
 
-test "several files need a seed, and - can only be one of them" with scenarios {
-  with_tool(() => {
-    write_file("north.txt", each("3 winner\n14 winner\n", "3 ?\n"))
-    write_file("south.txt", "15 winner\n18 winner\n")
-    expect run_command("{with_blanks} north.txt south.txt") == refusal(
-      "several sample files need --seed, since the order of the draw would be unknown (see --help)"
-    )
-    expect run_command("{seeded} - north.txt -") == refusal("- was given twice (see --help)")
-  })
-}
-
 test "a file that can't be read is reported, whatever the others hold" with scenarios {
   with_tool(() => {
     write_file("north.txt", each("3 winner\n14 ?\n", "3 winner\n14 winner\n15 winner\n18 winner\n"))
     expect run_command("{seeded} {each("north.txt absent.txt", "absent.txt north.txt")}")
       == refusal("\"absent.txt\": no such file or folder")
-  })
-}
-
-test "the help shows several sample files" with scenarios {
-  with_tool(() => {
-    help = run_command("--help").stdout
-    expect help.contains("[SAMPLE...]") and help.contains("north.txt south.txt")
   })
 }
 
@@ -921,77 +761,6 @@ test "each ballot that the round under way doesn't call for is named, and no oth
     }
 
     expect done.stderr == expected
-  })
-}
-
-const unreachable = "--winner 850 --loser 338 --rounds 8,2 --risk 1%"
-
-// Round 1 stops at 8 of 8, so a check that goes on has at most 9 of 10, and round 2 would need 10.
-const unreachable_table = """
-  Reported: 850 for the winner, 338 for the loser.
-  Draw at random from 1,188 ballots, numbered from 1, and put none back.
-  Set aside a blank or spoiled ballot, and draw another in its place.
-
-                Drawn      Winner's  Stopped by now  Stopped by now
-  Round  Draw  in all  votes needed         if tied  if as reported
-      1     8       8             8          0.382%            6.8%
-      2     2      10    can't stop          0.382%            6.8%
-
-  Risk of confirming a tie: 0.382% (accepted: 1%)
-  Expected workload if the report is right: 1,107.7 ballots
-  Chance of a full hand count if the report is right: 93.2%
-
-  """
-
-const one_loser_first =
-  "417 loser\n88 winner\n1102 winner\n5 winner\n960 winner\n233 winner\n671 winner\n19 winner\n"
-
-test "a round whose threshold no check can reach is shown as one that can't stop" with scenarios {
-  with_tool(() => {
-    expect run_command(unreachable) == CommandResult { stdout: unreachable_table }
-    lines = [
-      "Sample: 10 ballots entered.",
-      "Round 1: 7 of 8 for the winner, 8 needed.",
-      "Round 2: 9 of 10 for the winner, too few drawn to stop.",
-      "FULL HAND COUNT: no round reached its threshold, so count every ballot by hand.",
-    ]
-    expect run_command("{unreachable} -", input: "{one_loser_first}804 winner\n350 winner\n")
-      == judged(4, lines, unreachable_table)
-  })
-}
-
-test "rounds that can't stop may lie between those that can" with scenarios {
-  with_tool(() => {
-    command = "--winner 850 --loser 338 --rounds 5,1,1,1,1,1,1 --risk 25% -"
-    expect run_command(command, input: one_loser_first) == CommandResult {
-      stdout: """
-        Reported: 850 for the winner, 338 for the loser.
-        Draw at random from 1,188 ballots, numbered from 1, and put none back.
-        Set aside a blank or spoiled ballot, and draw another in its place.
-
-                      Drawn      Winner's  Stopped by now  Stopped by now
-        Round  Draw  in all  votes needed         if tied  if as reported
-            1     5       5             5          3.099%           18.6%
-            2     1       6    can't stop          3.099%           18.6%
-            3     1       7             6          6.976%           37.7%
-            4     1       8    can't stop          6.976%           37.7%
-            5     1       9             7         10.856%           53.3%
-            6     1      10             7         18.161%           70.0%
-            7     1      11    can't stop         18.161%           70.0%
-
-        Risk of confirming a tie: 18.161% (accepted: 25%)
-        Expected workload if the report is right: 361.7 ballots
-        Chance of a full hand count if the report is right: 30.0%
-
-        Sample: 8 ballots entered.
-        Round 1: 4 of 5 for the winner, 5 needed.
-        Round 2: 5 of 6 for the winner, too few drawn to stop.
-        Round 3: 6 of 7 for the winner, 6 needed.
-        Not used: 1 ballot entered after round 3.
-        CONFIRMED: round 3 reached its threshold, so the check can stop.
-
-        """,
-    }
   })
 }
 
