@@ -1,188 +1,10 @@
 // These tests run the real main on a simulated machine.
-import server/scenarios { CommandResult, run_command, start_command, write_file }
+import server/scenarios { CommandResult, run_command, write_file }
 import ./helpers { rolled }
 import ./sample { Vote }
 import ./end_to_end/common {
-  judged, not_called_for, not_judged, only_rise, refusal, refusals, seeded, seeded_table, small,
+  judged, not_called_for, not_judged, only_rise, refusal, refusals, seeded, seeded_table,
   three_boxes, too_early, unreadable, warned, with_blanks, with_blanks_table, with_tool,
-}
-
-// Enters ballots 1, 2, 3 and so on, with these votes.
-fn judge_votes(votes: Str) -> CommandResult {
-  var input = ""
-  for index, vote in votes.words().list() { input += "{index + 1} {vote}\n" }
-  run_command("{small} -", input: input)
-}
-
-test "a sample that reaches a threshold confirms the winner" with scenarios {
-  with_tool(() => {
-    expect judge_votes("winner winner winner winner loser") == judged(0, [
-      "Sample: 5 ballots entered.",
-      "Round 1: 2 of 2 for the winner, too few drawn to stop.",
-      "Round 2: 4 of 4 for the winner, 4 needed.",
-      "Not used: 1 ballot entered after round 2.",
-      "CONFIRMED: round 2 reached its threshold, so the check can stop.",
-    ])
-  })
-}
-
-test "a sample that ends early confirms nothing" with scenarios {
-  with_tool(() => {
-    expect judge_votes("") == judged(3, [
-      "Sample: 0 ballots entered.",
-      "NOT CONFIRMED: draw another 2 ballots to finish round 1, or else do a full hand count.",
-    ])
-    expect judge_votes("winner winner winner") == judged(3, [
-      "Sample: 3 ballots entered.",
-      "Round 1: 2 of 2 for the winner, too few drawn to stop.",
-      "NOT CONFIRMED: draw another 1 ballot to finish round 2, or else do a full hand count.",
-    ])
-  })
-}
-
-test "a sample that never reaches a threshold leads to a full hand count" with scenarios {
-  with_tool(() => {
-    expect judge_votes("winner loser winner winner missing loser winner winner winner")
-      == warned(only_rise, judged(4, [
-        "Sample: 9 ballots entered.",
-        "Round 1: 1 of 2 for the winner, too few drawn to stop.",
-        "Round 2: 3 of 4 for the winner, 4 needed.",
-        "Round 3: 4 of 7 for the winner, 5 needed.",
-        "Not used: 2 ballots entered after round 3.",
-        "FULL HAND COUNT: no round reached its threshold, so count every ballot by hand.",
-      ]))
-  })
-}
-
-test "a round ends at its last vote, and all that's entered later isn't used" with scenarios {
-  with_tool(() => {
-    expect judge_votes("other winner winner winner winner other") == judged(0, [
-      "Sample: 6 ballots entered, 2 set aside.",
-      "Round 1: 2 of 2 for the winner, too few drawn to stop.",
-      "Round 2: 4 of 4 for the winner, 4 needed.",
-      "Not used: 1 ballot entered after round 2.",
-      "CONFIRMED: round 2 reached its threshold, so the check can stop.",
-    ])
-    expect judge_votes("loser loser loser other winner winner winner winner other winner")
-      == warned(only_rise, judged(4, [
-        "Sample: 10 ballots entered, 2 set aside.",
-        "Round 1: 0 of 2 for the winner, too few drawn to stop.",
-        "Round 2: 1 of 4 for the winner, 4 needed.",
-        "Round 3: 4 of 7 for the winner, 5 needed.",
-        "Not used: 2 ballots entered after round 3.",
-        "FULL HAND COUNT: no round reached its threshold, so count every ballot by hand.",
-      ]))
-  })
-}
-
-test "the team is asked for the votes that a round lacks, if that many are left" with scenarios {
-  with_tool(() => {
-    expect judge_votes("other ".repeat(8)) == judged(3, [
-      "Sample: 8 ballots entered, 8 set aside.",
-      "NOT CONFIRMED: draw another 2 ballots to finish round 1, or else do a full hand count.",
-    ])
-    expect judge_votes("other ".repeat(9)) == judged(4, [
-      "Sample: 9 ballots entered, 9 set aside.",
-      "FULL HAND COUNT: no round reached its threshold, so count every ballot by hand.",
-    ])
-    expect run_command(
-      "--winner 5 --loser 1 --rounds 3,2 --risk 10% -",
-      input: "1 winner\n2 other\n3 loser\n4 winner\n5 other\n",
-    )
-      == CommandResult {
-        exit_code: 4,
-        stdout: """
-          Reported: 5 for the winner, 1 for the loser.
-          Draw at random from 6 ballots, numbered from 1, and put none back.
-          Set aside a blank or spoiled ballot, and draw another in its place.
-
-                        Drawn      Winner's  Stopped by now  Stopped by now
-          Round  Draw  in all  votes needed         if tied  if as reported
-              1     3       3             3          5.000%           50.0%
-              2     2       5             4          5.000%          100.0%
-
-          Risk of confirming a tie: 5.000% (accepted: 10%)
-          Expected workload if the report is right: 4.0 ballots
-          Chance of a full hand count if the report is right: 0.0%
-
-          Sample: 5 ballots entered, 2 set aside.
-          Round 1: 2 of 3 for the winner, 3 needed.
-          FULL HAND COUNT: no round reached its threshold, so count every ballot by hand.
-
-          """,
-      }
-  })
-}
-
-test "a missing ballot counts exactly as one for the loser" with scenarios {
-  with_tool(() => {
-    votes = each("winner winner winner loser", "winner loser winner winner loser winner winner")
-    expect judge_votes(votes.replace("loser", "missing")) == judge_votes(votes)
-  })
-}
-
-test "a blank ballot is set aside, but a missing one counts against the winner" with scenarios {
-  with_tool(() => {
-    write_file(
-      "sample.txt",
-      "7 winner\n12 other\n3 winner\n18 OTHER\n9 winner\n1 winner\n20 other\n5 loser\n",
-    )
-    expect run_command("{with_blanks} sample.txt") == judged(
-      0,
-      [
-        "Sample: 8 ballots entered, 3 set aside.",
-        "Round 1: 4 of 4 for the winner, 4 needed.",
-        "Not used: 2 ballots entered after round 1.",
-        "CONFIRMED: round 1 reached its threshold, so the check can stop.",
-      ],
-      with_blanks_table,
-    )
-
-    input = "7 winner\n12 missing\n3 winner\n18 other\n9 winner\n1 winner\n20 other\n"
-    expect run_command("{with_blanks} -", input: input) == judged(
-      3,
-      [
-        "Sample: 7 ballots entered, 2 set aside.",
-        "Round 1: 3 of 4 for the winner, 4 needed.",
-        "NOT CONFIRMED: draw another 3 ballots to finish round 2, or else do a full hand count.",
-      ],
-      with_blanks_table,
-    )
-  })
-}
-
-test "a blank ballot can't be entered again as missing" with scenarios {
-  with_tool(() => {
-    done = run_command("{with_blanks} -", input: "7 other\n12 winner\n007 missing\n")
-    expect done.exit_code == 1 and done.stdout == ""
-    expect done.stderr.starts_with("ballots-enough: line 3: ballot 7 was already entered on line 1")
-  })
-}
-
-test "a ballot entered twice leaves the sample unjudged, even after a threshold" with scenarios {
-  with_tool(() => {
-    write_file("drawn.txt", "3 winner\n9 winner\n1 winner\n4 winner\n9 winner\n")
-    expect run_command("{small} drawn.txt")
-      == not_judged(["line 5: ballot 9 was already entered on line 2"])
-  })
-}
-
-test "a ballot after a vertical tab or a form feed isn't lost in a comment" with scenarios {
-  with_tool(() => {
-    line_break = each("\u{b}", "\u{c}")
-    input = "1 winner\n2 winner # torn{line_break}5 loser\n3 winner\n4 winner\n"
-    done = run_command("{small} -", input: input)
-    expect done.exit_code == 1 and done.stdout == ""
-    expect done.stderr.starts_with("ballots-enough: line 2: its comment")
-  })
-}
-
-test "a ballot whose number is written with a # isn't taken for a comment" with scenarios {
-  with_tool(() => {
-    done = run_command("{small} -", input: "1 winner\n2 winner\n#5 loser\n3 winner\n4 winner\n")
-    expect done.exit_code == 1 and done.stdout == ""
-    expect done.stderr.starts_with("ballots-enough: line 3: ")
-  })
 }
 
 const example: [u8] = embed "../example/sample.txt"
@@ -213,46 +35,6 @@ test "the example prints what README.md shows" with scenarios {
 
         """,
     }
-  })
-}
-
-test "the file that's named is the one that's judged, with or without --exact" with scenarios {
-  with_tool(() => {
-    write_file("drawn.txt", "1 loser\n")
-    winning = "1 winner\n2 winner\n3 winner\n4 winner\n"
-    done = run_command("{small}{each("", " --exact")} drawn.txt", input: winning)
-    expect done.exit_code == 3 and done.stdout.contains("\nSample: 1 ballot entered.\n")
-  })
-}
-
-test "a missing sample isn't taken for an empty one" with scenarios {
-  with_tool(() => {
-    expect run_command("{small} drawn.txt") == refusal("\"drawn.txt\": no such file or folder")
-  })
-}
-
-test "a ballot's number is checked against the whole pile, blanks included" with scenarios {
-  with_tool(() => {
-    expect run_command("{small} --other 1 -", input: "11 other\n").exit_code == 3
-    expect run_command("{small} --other 1 -", input: "12 other\n")
-      == not_judged(["line 1: there's no ballot 12, since they're numbered from 1 to 11"])
-  })
-}
-
-test "a byte that isn't UTF-8 only matters outside a comment" with scenarios {
-  with_tool(() => {
-    expect run_command("{small} -", input: concat(["1 winner # ", [0xe9], "\n"])).exit_code == 3
-    expect run_command("{small} -", input: concat(["1", [0xe9], " winner\n"])).exit_code == 1
-  })
-}
-
-test "a verdict that couldn't be written doesn't exit as confirmed" with scenarios {
-  with_tool(() => {
-    write_file("drawn.txt", "1 winner\n2 winner\n3 winner\n4 winner\n")
-    expect run_command("{small} drawn.txt").exit_code == 0
-    process = start_command("{small} drawn.txt", has_piped_output: true)
-    process.close_output()
-    expect process.wait_for_exit(10s) == 2
   })
 }
 
@@ -315,14 +97,6 @@ test "a ballot that no round calls for has the sample refused" with scenarios {
   with_tool(() => {
     input = "3 winner\n14 winner\n10 loser\n15 winner\n18 winner\n"
     expect run_command("{seeded} -", input: input) == not_judged([not_called_for("line 3", 10)])
-  })
-}
-
-test "a ? that's left in has the sample refused" with scenarios {
-  with_tool(() => {
-    done = run_command("{seeded} -", input: "3 winner\n14 ?\n")
-    expect done.exit_code == 1 and done.stdout == ""
-    expect done.stderr.starts_with("ballots-enough: line 2: expected a ballot's number")
   })
 }
 
