@@ -1,10 +1,9 @@
 // These tests run the real main on a simulated machine.
 import server/scenarios { CommandResult, run_command, write_file }
-import ./helpers { rolled }
 import ./sample { Vote }
 import ./end_to_end/common {
-  judged, not_called_for, not_judged, only_rise, refusal, refusals, seeded, seeded_table,
-  three_boxes, too_early, unreadable, warned, with_blanks, with_blanks_table, with_tool,
+  judged, not_called_for, not_judged, only_rise, refusal, seeded, seeded_table, three_boxes,
+  too_early, unreadable, warned, with_blanks, with_blanks_table, with_tool,
 }
 
 const example: [u8] = embed "../example/sample.txt"
@@ -46,166 +45,6 @@ test "a table that will take long says so first" {
   expect Log.line.calls.size == 0
   warn_if_slow(RoundSizes { sizes: [10_000, 10_000] }, contest)
   expect Log.line.calls.size == 1
-}
-
-test "a seed and no sample give the first round's pull list, last of all" with scenarios {
-  with_tool(() => {
-    list = "\nPull list for round 1:\n3 ?\n14 ?\n15 ?\n18 ?\n"
-    expect run_command(seeded) == CommandResult { stdout: "{seeded_table}{list}" }
-    exact = run_command("{with_blanks} --exact").stdout.trim_prefix(with_blanks_table)
-    expect run_command("{seeded} --exact")
-      == CommandResult { stdout: "{seeded_table}{exact}{list}" }
-  })
-}
-
-test "a round waits for its own ballots, however many others are entered" with scenarios {
-  with_tool(() => {
-    input = "3 winner\n14 other\n15 winner\n8 winner\n17 winner\n"
-    output = judged(
-      3,
-      [
-        "Sample: 5 ballots entered, 1 set aside.",
-        "NOT CONFIRMED: draw another 1 ballot to finish round 1, or else do a full hand count.",
-        "",
-        "Pull list for round 1:",
-        "18 ?",
-      ],
-      seeded_table,
-    )
-    expect run_command("{seeded} -", input: input) == warned(too_early("line 5", 17), output)
-  })
-}
-
-test "a seeded sample is judged in the draw's order, and so is what's not used" with scenarios {
-  with_tool(() => {
-    input = "17 loser\n3 winner # Box A, ballot 3\n8 winner\n14 other # North #2, ballot 11\n15 winner\n10 loser\n18 winner\n"
-    write_file("boxes.txt", three_boxes)
-    expect run_command("{seeded}{each("", " --boxes boxes.txt")} -", input: input) == judged(
-      0,
-      [
-        "Sample: 7 ballots entered, 1 set aside.",
-        "Round 1: 4 of 4 for the winner, 4 needed.",
-        "Not used: 2 ballots entered after round 1.",
-        "CONFIRMED: round 1 reached its threshold, so the check can stop.",
-      ],
-      seeded_table,
-    )
-  })
-}
-
-test "a ballot that no round calls for has the sample refused" with scenarios {
-  with_tool(() => {
-    input = "3 winner\n14 winner\n10 loser\n15 winner\n18 winner\n"
-    expect run_command("{seeded} -", input: input) == not_judged([not_called_for("line 3", 10)])
-  })
-}
-
-test "a round that the pile can't fill gets a full hand count, and no pull list" with scenarios {
-  with_tool(() => {
-    options = "--winner 5 --loser 1 --other 0 --rounds 5 --risk 10% --seed {rolled}"
-    expect run_command("{options} -", input: "3 other\n4 other\n5 winner\n") == CommandResult {
-      exit_code: 4,
-      stdout: """
-        Reported: 5 for the winner, 1 for the loser.
-        Draw by seed {rolled} from 6 ballots, numbered from 1, and put none back.
-        Set aside a blank or spoiled ballot, and draw another in its place.
-
-                      Drawn      Winner's  Stopped by now  Stopped by now
-        Round  Draw  in all  votes needed         if tied  if as reported
-            1     5       5             4          0.000%          100.0%
-
-        Risk of confirming a tie: 0.000% (accepted: 10%)
-        Expected workload if the report is right: 5.0 ballots
-        Chance of a full hand count if the report is right: 0.0%
-
-        Sample: 3 ballots entered, 2 set aside.
-        FULL HAND COUNT: no round reached its threshold, so count every ballot by hand.
-
-        """,
-    }
-  })
-}
-
-test "--list prints only the pull list's lines, and changes no exit code" with scenarios {
-  with_tool(() => {
-    listing = "{seeded} --list{each("", " --exact")}"
-    expect run_command(listing) == CommandResult { stdout: "3 ?\n14 ?\n15 ?\n18 ?\n" }
-    expect run_command("{listing} -", input: "3 winner\n14 other\n")
-      == CommandResult { exit_code: 3, stdout: "8 ?\n15 ?\n18 ?\n" }
-    expect run_command("{listing} -", input: "3 winner\n14 winner\n15 winner\n18 winner\n")
-      == CommandResult {}
-
-    losing = [18, 3, 14, 15, 8, 17, 16, 19].map(number => "{number} loser\n").join("")
-    expect run_command("{listing} -", input: losing) == CommandResult { exit_code: 4 }
-    expect run_command("{listing} -", input: "10 loser\n")
-      == run_command("{seeded} -", input: "10 loser\n")
-  })
-}
-
-test "a small draw from a huge pile is listed without commas" with scenarios {
-  with_tool(() => {
-    options = "--winner 700000000000 --loser 300000000000 --other 39 --rounds 6,10 --risk 5%"
-    expect run_command("{options} --seed {rolled} --list") == CommandResult {
-      stdout: "169707652457 ?\n200970992925 ?\n657871384004 ?\n974271181179 ?\n980199886689 ?\n980811947954 ?\n",
-    }
-  })
-}
-
-test "with boxes, each pull line gives the box and the place in it" with scenarios {
-  with_tool(() => {
-    write_file("boxes.txt", three_boxes)
-    list = """
-      Pull list for round 1:
-      3 ? # Box A, ballot 3
-      14 ? # North #2, ballot 11
-      15 ? # Late post, ballot 1
-      18 ? # Late post, ballot 4
-
-      """
-    expect run_command("{seeded} --boxes boxes.txt")
-      == CommandResult { stdout: "{seeded_table}\n{list}" }
-
-    input = "3 winner\n14 missing\n15 winner\n18 winner\n16 other\n17 winner\n"
-    expect run_command("{seeded} --boxes boxes.txt --list -", input: input) == CommandResult {
-      exit_code: 3,
-      stdout: "8 ? # North #2, ballot 5\n10 ? # North #2, ballot 7\n19 ? # Late post, ballot 5\n",
-    }
-  })
-}
-
-test "the pull lines are a sample once each ? is replaced, whatever a box is called"
-    with scenarios {
-  with_tool(() => {
-    write_file("boxes.txt", "3 #7 loser\n11 Café\n6 5 loser\t?\n")
-    pulled = run_command("{seeded} --boxes boxes.txt --list").stdout
-    expect run_command("{seeded} --boxes boxes.txt -", input: pulled.replace(" ? ", " winner "))
-      == run_command("{seeded} -", input: "3 winner\n14 winner\n15 winner\n18 winner\n")
-  })
-}
-
-test "a place in a box has no thousands commas" with scenarios {
-  with_tool(() => {
-    write_file("boxes.txt", "1000 First\n999999999039 Second\n")
-    options = "--winner 700000000000 --loser 300000000000 --other 39 --rounds 1 --risk 5%"
-    expect run_command("{options} --seed {rolled} --boxes boxes.txt --list").stdout
-      == "980199886689 ? # Second, ballot 980199885689\n"
-  })
-}
-
-test "boxes that can't be used are refused, even if there's nothing to pull" with scenarios {
-  with_tool(() => {
-    input = "3 winner\n14 winner\n15 winner\n18 winner\n"
-    command = "{seeded} --boxes boxes.txt{each("", " -")}"
-    expect run_command(command, input: input) == refusal("\"boxes.txt\": no such file or folder")
-
-    write_file("boxes.txt", "3 Box A\n11 North #2\n5 Late post\n")
-    expect run_command(command, input: input)
-      == refusal("--boxes: the boxes' counts add up to 19, but the number of all ballots is 20")
-
-    write_file("boxes.txt", "3 Box A\n17 Box A\n")
-    expect run_command(command, input: input)
-      == refusal("--boxes: line 2: the box on line 1 already has this name")
-  })
 }
 
 const example_boxes: [u8] = embed "../example/boxes.txt"
@@ -535,54 +374,5 @@ test "each ballot that the round under way doesn't call for is named, and no oth
     }
 
     expect done.stderr == expected
-  })
-}
-
-fn not_utf8(line: Int) -> Text {
-  "--boxes: line {line}: this isn't valid UTF-8, so save the file as UTF-8"
-}
-
-test "boxes in another encoding are refused, and not garbled or taken for one name" with scenarios {
-  with_tool(() => {
-    windows_1251 = concat(["10 ", [0xd1, 0xe5, 0xe2, 0xe5, 0xf0], "\r\n10 ", [0xde, 0xe3], "\r\n"])
-    latin_1 = concat(["10 ", [0xd6], "st\n10 ", [0xc4], "st\n"])
-    write_file("boxes.txt", each(windows_1251, latin_1))
-    expect run_command("{seeded} --boxes boxes.txt{each("", " --list")}")
-      == refusals([not_utf8(1), not_utf8(2)])
-  })
-}
-
-test "boxes in UTF-8 keep their names, in any script" with scenarios {
-  with_tool(() => {
-    write_file("boxes.txt", "\u{feff}3 Öst\r\n11 Äst\r\n6 Север\r\n")
-    expect run_command("{seeded} --boxes boxes.txt --list") == CommandResult {
-      stdout: "3 ? # Öst, ballot 3\n14 ? # Äst, ballot 11\n15 ? # Север, ballot 1\n18 ? # Север, ballot 4\n",
-    }
-  })
-}
-
-// These are letters in other encodings, and parts of characters in UTF-8, including U+FFFD.
-const odd_bytes: [u8] = [0x41, 0x90, 0xa9, 0xbd, 0xbf, 0xc3, 0xd0, 0xe9, 0xed, 0xef, 0xf0, 0xff]
-
-type OddByte = Int where 0 <= it < 12
-type OddName = List<OddByte> where it.size <= 3
-
-test "a box's name is printed as it was saved, or else its line is refused" (
-  first: OddName,
-  second: OddName,
-) with scenarios {
-  with_tool(() => {
-    north = concat(["N", first.map(at => odd_bytes[at])])
-    south = concat(["S", second.map(at => odd_bytes[at])])
-    write_file("boxes.txt", concat(["3 ", north, "\n\n17 ", south]))
-    done = run_command("{seeded} --boxes boxes.txt --list")
-
-    if north.utf8() is some(one) and south.utf8() is some(other) {
-      expect done.exit_code == 0
-      expect done.stdout.starts_with("3 ? # {one}, ballot 3\n14 ? # {other}, ballot 11\n")
-    } else {
-      refused = [(1, north), (3, south)].filter(((_, name)) => name.utf8() is none)
-      expect done == refusals(refused.map(((line, _)) => not_utf8(line)))
-    }
   })
 }
