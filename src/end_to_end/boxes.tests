@@ -60,6 +60,28 @@ test "boxes that can't be used are refused, even if there's nothing to pull" wit
   })
 }
 
+test "wrong boxes are refused before the sample is looked at" with scenarios {
+  with_tool(() => {
+    write_file("boxes.txt", "3 Box A\n11\n6 Box A\n")
+    write_file("sample.txt", "3 winner\n3 winner\n")
+    expect run_command("{seeded} --boxes boxes.txt sample.txt") == refusals([
+      "--boxes: line 2: the box needs a name after its number of ballots",
+      "--boxes: line 3: the box on line 1 already has this name",
+    ])
+  })
+}
+
+test "the boxes and the sample may each begin with two byte-order marks" with scenarios {
+  with_tool(() => {
+    write_file("boxes.txt", "\u{feff}\u{feff}3 Box A\n11 North #2\n6 Late post\n")
+    write_file("sample.txt", "\u{feff}\u{feff}3 winner\n14 other\n")
+    expect run_command("{seeded} --boxes boxes.txt --list sample.txt") == CommandResult {
+      exit_code: 3,
+      stdout: "8 ? # North #2, ballot 5\n15 ? # Late post, ballot 1\n18 ? # Late post, ballot 4\n",
+    }
+  })
+}
+
 fn not_utf8(line: Int) -> Text {
   "--boxes: line {line}: this isn't valid UTF-8, so save the file as UTF-8"
 }

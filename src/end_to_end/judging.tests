@@ -146,6 +146,20 @@ test "a blank ballot is set aside, but a missing one counts against the winner" 
   })
 }
 
+test "a comment takes no place in a round, even if it reads as a ballot" with scenarios {
+  with_tool(() => {
+    input = "9 winner\n# 5 winner\n2 loser\n7 winner\n4 missing\n1 winner\n10 loser\n3 winner\n6 other\n8 winner\n"
+    expect run_command("{small} -", input: input) == judged(4, [
+      "Sample: 9 ballots entered, 1 set aside.",
+      "Round 1: 1 of 2 for the winner, too few drawn to stop.",
+      "Round 2: 2 of 4 for the winner, 4 needed.",
+      "Round 3: 4 of 7 for the winner, 5 needed.",
+      "Not used: 2 ballots entered after round 3.",
+      "FULL HAND COUNT: no round reached its threshold, so count every ballot by hand.",
+    ])
+  })
+}
+
 test "a verdict that couldn't be written doesn't exit as confirmed" with scenarios {
   with_tool(() => {
     write_file("drawn.txt", "1 winner\n2 winner\n3 winner\n4 winner\n")

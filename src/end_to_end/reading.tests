@@ -73,3 +73,15 @@ test "a byte that isn't UTF-8 only matters outside a comment" with scenarios {
     expect run_command("{small} -", input: concat(["1", [0xe9], " winner\n"])).exit_code == 1
   })
 }
+
+test "a wrong line is refused before options that allow no table are" with scenarios {
+  with_tool(() => {
+    expect run_command(
+      "--winner 5 --loser 5 --rounds 2 --risk 10% -",
+      input: "1 winner\n#5 loser\n",
+    )
+      == not_judged([
+        "line 2: write a ballot's number without a #, or put a space after a comment's #",
+      ])
+  })
+}

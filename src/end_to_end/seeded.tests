@@ -16,6 +16,22 @@ test "a seed and no sample give the first round's pull list, last of all" with s
   })
 }
 
+test "the exact risk comes before the judgment, and the pull list after it" with scenarios {
+  with_tool(() => {
+    exact =
+      "Exact risk, as draw sequences of a tie that stop over all of them: 244339200/5079110400\n"
+    lines = [
+      "Sample: 3 ballots entered.",
+      "NOT CONFIRMED: draw another 1 ballot to finish round 1, or else do a full hand count.",
+      "",
+      "Pull list for round 1:",
+      "18 ?",
+    ]
+    expect run_command("{seeded} --exact -", input: "3 winner\n14 winner\n15 winner\n")
+      == judged(3, lines, "{seeded_table}{exact}")
+  })
+}
+
 test "a round waits for its own ballots, however many others are entered" with scenarios {
   with_tool(() => {
     input = "3 winner\n14 other\n15 winner\n8 winner\n17 winner\n"
@@ -77,6 +93,35 @@ test "a round that the pile can't fill gets a full hand count, and no pull list"
         Chance of a full hand count if the report is right: 0.0%
 
         Sample: 3 ballots entered, 2 set aside.
+        FULL HAND COUNT: no round reached its threshold, so count every ballot by hand.
+
+        """,
+    }
+  })
+}
+
+test "blanks that leave too few votes for a later round lead to a full hand count" with scenarios {
+  with_tool(() => {
+    command = "--winner 5 --loser 1 --rounds 3,2 --risk 10% --seed {rolled} -"
+    input = "1 loser\n2 other\n3 winner\n4 winner\n5 other\n6 winner\n"
+    expect run_command(command, input: input) == CommandResult {
+      exit_code: 4,
+      stdout: """
+        Reported: 5 for the winner, 1 for the loser.
+        Draw by seed {rolled} from 6 ballots, numbered from 1, and put none back.
+        Set aside a blank or spoiled ballot, and draw another in its place.
+
+                      Drawn      Winner's  Stopped by now  Stopped by now
+        Round  Draw  in all  votes needed         if tied  if as reported
+            1     3       3             3          5.000%           50.0%
+            2     2       5             4          5.000%          100.0%
+
+        Risk of confirming a tie: 5.000% (accepted: 10%)
+        Expected workload if the report is right: 4.0 ballots
+        Chance of a full hand count if the report is right: 0.0%
+
+        Sample: 6 ballots entered, 2 set aside.
+        Round 1: 2 of 3 for the winner, 3 needed.
         FULL HAND COUNT: no round reached its threshold, so count every ballot by hand.
 
         """,

@@ -1,5 +1,6 @@
 // The warnings about a sorted sample, and about a ballot that was entered early.
 import server/scenarios { CommandResult, run_command, write_file }
+import ../helpers { rolled }
 import ../sample { Vote }
 import ./common {
   judged, only_rise, seeded, seeded_table, three_boxes, too_early, warned, with_blanks,
@@ -81,6 +82,41 @@ test "a number that's mistyped as a later round's ballot gets a warning" with sc
     ]
     expect run_command("{seeded} --boxes boxes.txt -", input: input)
       == warned(too_early("line 5", 10), judged(3, lines, seeded_table))
+  })
+}
+
+test "a ballot of the round under way gets no warning, even after a gap" with scenarios {
+  with_tool(() => {
+    command = "--winner 15 --loser 2 --other 3 --rounds 4,3,3 --risk 10% --seed {rolled} -"
+    input = "5 winner\n3 winner\n14 loser\n15 winner\n18 winner\n16 winner\n"
+    expect run_command(command, input: input) == CommandResult {
+      exit_code: 3,
+      stdout: """
+        Reported: 15 for the winner, 2 for the loser, 3 blank or spoiled.
+        Draw by seed {rolled} from 20 ballots, numbered from 1, and put none back.
+        Set aside a blank or spoiled ballot, and draw another in its place.
+
+                      Drawn      Winner's  Stopped by now  Stopped by now
+        Round  Draw  in all  votes needed         if tied  if as reported
+            1     4       4    can't stop          0.000%            0.0%
+            2     3       7             6          2.864%           84.5%
+            3     3      10             7          9.741%          100.0%
+
+        Risk of confirming a tie: 9.741% (accepted: 10%)
+        Expected workload if the report is right: 8.7 ballots
+        Chance of a full hand count if the report is right: 0.0%
+
+        Sample: 6 ballots entered.
+        Round 1: 3 of 4 for the winner, too few drawn to stop.
+        NOT CONFIRMED: draw another 2 ballots to finish round 2, or else do a full hand count.
+
+        Pull list for round 2:
+        8 ?
+        17 ?
+
+        """,
+      stderr: too_early("line 1", 5),
+    }
   })
 }
 
