@@ -1,5 +1,5 @@
-import ./helpers { plan, rolled }
-import ./sample { Ballot, Line, Refused, Vote }
+import ./helpers { plan, rolled, sample_of }
+import ./sample { Ballot, Refused, Vote }
 
 // The draw begins 18, 3, 14, 15, 8, 17, 16, 19, 10, 5. The table needs 4 votes of 4, or 7 of 8.
 fn standing(lines: Str) -> (Verdict, List<Int>?) {
@@ -63,14 +63,10 @@ fn judge_marks(
   marks: [Vote?],
   is_reversed: Bool = false,
 ) -> (Verdict, List<Int>?)? {
-  var entered = Sample.new(draw.size)
-  for line in 0..marks.size {
-    at = if is_reversed { marks.size - 1 - line } else { line }
-    if marks[at] is some(vote) {
-      entered.enter(Ballot { number: draw[at], vote }, Line { file: 0, number: line + 1 })
-    }
-  }
-
+  ballots = List
+    .filled_by(marks.size, at => at)
+    .filter_map(at => Ballot { number: draw[at], vote: try marks[at] })
+  entered = sample_of(draw.size, if is_reversed { ballots.reversed() } else { ballots })
   found = judge(built, rolled, entered) catch Refused(_) { return none }
   (found.outcome, found.pull_list)
 }

@@ -1,14 +1,13 @@
 // Checks small contests by going through every way that the pile could be shuffled. Nothing here
 // counts paths, so it also checks the definitions that the proofs rest on.
 import big { Integer }
-import ./helpers { plan }
-import ./sample { Ballot, Sample, Vote }
+import ./helpers { WholePercent, numbered, plan, sample_of }
+import ./sample { Vote }
 import ./stopping { Chance, Table }
 import ./verdict
 import ./workload
 
 type Ballots = Int where 1 <= it <= 10
-type WholePercent = Int where 1 <= it <= 99
 
 // Every order of a pile. All are equally likely.
 fn shuffles(winner: Int, loser: Int, other: Int = 0) -> List<List<Vote>> {
@@ -103,15 +102,6 @@ test "the thresholds, the chances and the workload match every shuffle" (setup: 
   expect is_same_ratio(work.ballots, work.over, looked_at, reported.size)
 }
 
-fn judge_order(built: Table, order: [Vote]) -> verdict.Verdict {
-  var entered = Sample.new(order.size)
-  for index, vote in order {
-    entered.enter(Ballot { number: index + 1, vote }, sample.Line { file: 0, number: 1 })
-  }
-
-  verdict.judge(built, entered)
-}
-
 test "a winner who really tied or lost is confirmed within the risk, or else hand counted" (
   setup: Setup,
 ) {
@@ -120,7 +110,7 @@ test "a winner who really tied or lost is confirmed within the risk, or else han
   for won in 0..=setup.ballots / 2 {
     for lost in won..=setup.ballots - won {
       orders = shuffles(won, lost, setup.ballots - won - lost)
-      verdicts = orders.map(order => judge_order(built, order))
+      verdicts = orders.map(order => verdict.judge(built, sample_of(order.size, numbered(order))))
       confirmed = verdicts.count(outcome => outcome is :confirmed(_))
       expect confirmed * 100 <= setup.percent * verdicts.size
       expect shown.out_of.mul_int(confirmed).compare(shown.stopped.mul_int(verdicts.size)) <= 0

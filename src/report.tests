@@ -1,5 +1,5 @@
-import ./helpers { plan }
-import ./sample { Ballot, Line, Sample }
+import ./helpers { WholePercent, numbered, plan, sample_of }
+import ./sample { Vote }
 
 expect exact_risk(plan(5, 1, "3", "5%")).ends_with(": 6/120\n")
 
@@ -11,16 +11,13 @@ test "the exact risk counts sequences of the tie's votes, however far the rounds
 type RoundSize = Int where 1 <= it <= 2
 type LaterRounds = List<RoundSize> where it.size <= 4
 type FirstRound = Int where 1 <= it <= 4
-type WholePercent = Int where 1 <= it <= 99
 
 // A vote is the winner's if its bit is set.
 fn judge_bits(built: Table, bits: Int) -> Standing {
-  var entered = Sample.new(built.contest.ballots())
-  for at in 0..built.rounds[built.rounds.size - 1].drawn {
-    ballot = Ballot { number: at + 1, vote: if ((bits >> at) & 1) == 1 { :winner } else { :loser } }
-    entered.enter(ballot, Line { file: 0, number: at + 1 })
-  }
-
+  drawn = built.rounds[built.rounds.size - 1].drawn
+  votes =
+    List.filled_by(drawn, at => if ((bits >> at) & 1) == 1 { Vote.winner } else { Vote.loser })
+  entered = sample_of(built.contest.ballots(), numbered(votes))
   Standing { outcome: verdict.judge(built, entered), sample: entered, pull_list: none }
 }
 

@@ -119,27 +119,40 @@ fn Typing.written(self) -> Text {
   }
 }
 
-test "a refusal names just the lines that are wrong" (lines: List<Typing>) {
-  var ballots = List<Ballot>(), wrong = List<Int>()
-  for index, line in lines {
-    match line {
-      :plain(number, vote) | :untidy(number, vote) => if 1 <= number <= 8
-          and ballots.all(ballot => ballot.number != number) {
-        ballots.push(Ballot { number, vote })
-      } else {
-        wrong.push(index + 1)
+// `texts` are the `files` as they were saved.
+fn expect_read_as_typed(files: [List<Typing>], texts: [Text]) {
+  var ballots = List<Ballot>(), wrong = List<Line>()
+  for file, lines in files {
+    for index, line in lines {
+      match line {
+        :plain(number, vote) | :untidy(number, vote) => if 1 <= number <= 8
+            and ballots.all(ballot => ballot.number != number) {
+          ballots.push(Ballot { number, vote })
+        } else {
+          wrong.push(Line { file, number: index + 1 })
+        }
+        :misspelled(_) => wrong.push(Line { file, number: index + 1 })
+        :comment(_) | :empty => {}
       }
-      :misspelled(_) => wrong.push(index + 1)
-      :comment(_) | :empty => {}
     }
   }
 
-  entered = parse([lines.map(line => line.written()).join("")], 8) catch e {
-    expect wrong.size > 0 and e.lines.map(refused => refused.line.number) == wrong
+  entered = parse(texts, 8) catch e {
+    expect wrong.size > 0 and e.lines.map(refused => refused.line) == wrong
     return
   }
 
   expect wrong.is_empty() and entered.ballots == ballots
+}
+
+fn text_of(lines: [Typing]) -> Text { lines.map(line => line.written()).join("") }
+
+test "a refusal names just the lines that are wrong" (lines: List<Typing>) {
+  expect_read_as_typed([lines], [text_of(lines)])
+}
+
+test "a refusal names the wrong lines of all the files, in order" (files: List<List<Typing>>) {
+  expect_read_as_typed(files, files.map(lines => "\u{feff}{text_of(lines).trim_end()}"))
 }
 
 test "any text is either read or refused" (text: Text) { _ = refusals(text) }
@@ -185,30 +198,4 @@ test "a ballot that's in two files is refused, even if the first has another mis
       },
     ],
   }
-}
-
-test "a refusal names the wrong lines of all the files, in order" (files: List<List<Typing>>) {
-  var ballots = List<Ballot>(), wrong = List<Line>()
-  for file, lines in files {
-    for index, line in lines {
-      match line {
-        :plain(number, vote) | :untidy(number, vote) => if 1 <= number <= 8
-            and ballots.all(ballot => ballot.number != number) {
-          ballots.push(Ballot { number, vote })
-        } else {
-          wrong.push(Line { file, number: index + 1 })
-        }
-        :misspelled(_) => wrong.push(Line { file, number: index + 1 })
-        :comment(_) | :empty => {}
-      }
-    }
-  }
-
-  texts = files.map(lines => "\u{feff}{lines.map(line => line.written()).join("").trim_end()}")
-  entered = parse(texts, 8) catch e {
-    expect wrong.size > 0 and e.lines.map(refused => refused.line) == wrong
-    return
-  }
-
-  expect wrong.is_empty() and entered.ballots == ballots
 }

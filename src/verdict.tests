@@ -1,21 +1,17 @@
-import ./helpers { plan }
-import ./sample { Line, Vote }
+import ./helpers { numbered, plan, sample_of }
+import ./sample { Vote }
+
+table vote_for(letter: u8) -> Vote {
+  'W'  => :winner
+  'L'  => :loser
+  '?'  => :missing
+  else => :other
+}
 
 // The table can't stop at 2 ballots, and needs 4 votes out of 4, or 5 out of 7.
 fn judged(letters: Str, early: Size = 0) -> Verdict {
-  var entered = Sample.new(10)
-  for index, letter in letters.bytes {
-    vote: Vote = match letter {
-      'W' => :winner
-      'L' => :loser
-      '?' => :missing
-      else => :other
-    }
-
-    entered.enter(Ballot { number: index + 1, vote }, Line { file: 0, number: index + 1 })
-  }
-
-  judge(plan(8, 2, "2,2,3", "10%"), entered, early)
+  ballots = numbered(letters.bytes.map(letter => vote_for(letter)))
+  judge(plan(8, 2, "2,2,3", "10%"), sample_of(10, ballots), early)
 }
 
 expect judged("") == :unfinished(0)

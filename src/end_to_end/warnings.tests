@@ -43,7 +43,7 @@ test "blanks count toward the 8 rising numbers, and a missing ballot is a vote" 
 type Votes = List<Vote> where 6 <= it.size <= 11
 type FirstRound = Int where 1 <= it <= 10
 
-fn sample_of(numbers: [Int], votes: [Vote]) -> Text {
+fn lines_for(numbers: [Int], votes: [Vote]) -> Text {
   List.filled_by(votes.size, at => "{numbers[at]} {votes[at].name}\n").join("")
 }
 
@@ -55,17 +55,17 @@ test "just the samples that look sorted get that warning, and it changes nothing
   with_tool(() => {
     command = "--winner 15 --loser 2 --other 3 --rounds {first_round},4 --risk 10% -"
     var numbers = List.filled_by(votes.size, at => 5 + at)
-    falling = run_command(command, input: sample_of(numbers.reversed(), votes))
+    falling = run_command(command, input: lines_for(numbers.reversed(), votes))
     expect falling.stderr == ""
 
     is_long = votes.size >= 8 and votes.count(vote => vote != :other) > first_round
-    expect run_command(command, input: sample_of(numbers, votes))
+    expect run_command(command, input: lines_for(numbers, votes))
       == CommandResult { ..falling, stderr: if is_long { only_rise } else { "" } }
 
     // One number that's out of line is enough, wherever it is and whatever its ballot.
     at = Int(dip) % (votes.size - 1)
     numbers.swap(at, at + 1)
-    expect run_command(command, input: sample_of(numbers, votes)) == falling
+    expect run_command(command, input: lines_for(numbers, votes)) == falling
   })
 }
 
@@ -159,7 +159,7 @@ test "each ballot that the round under way doesn't call for is named, and no oth
     ]
     for (name, lines) in desks {
       numbers = lines.map(typed => first_drawn[typed.turn])
-      write_file("./{name}", sample_of(numbers, lines.map(typed => typed.vote)))
+      write_file("./{name}", lines_for(numbers, lines.map(typed => typed.vote)))
     }
 
     done = run_command("{seeded} south.txt north.txt")
