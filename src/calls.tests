@@ -28,8 +28,9 @@ test "a ballot past the last round is refused, unless a blank has made room for 
   expect standing("10 winner, 19 other") == (:unfinished(0), [3, 14, 15, 18])
 }
 
-// A check by the ticket's own words, on the draw of the whole pile. `marks` has what's entered for
-// each ballot, in the order of that draw. The result is none if the sample is refused.
+// A slow model of README.md's rules for a seed's rounds, on the draw of the whole pile. `marks` has
+// what's entered for each ballot, in the order of that draw. The result is none if the sample is
+// refused.
 fn model(built: Table, draw: [Int], marks: [Vote?]) -> (Verdict, List<Int>?)? {
   all_called = model_call(marks, built.rounds[built.rounds.size - 1].drawn) else marks.size
   if marks[all_called..].any(mark => mark is not none) { return none }

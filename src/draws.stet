@@ -10,7 +10,8 @@ import big { Integer }
 // sequence.
 pub data Pile { winner: Int, rest: Int } where winner >= 0, rest >= 0
 
-// Once `drawn` ballots have been drawn in all, the check stops if the winner has `needed` of them.
+// Once `drawn` votes have been drawn in all, the check stops if the winner has `needed` of them.
+// Blanks that are set aside don't count.
 pub data Round { drawn: Int, needed: Int }
 
 pub spec fn stops(rounds: [Round], drawn: Int, votes: Int) -> Bool {

@@ -39,10 +39,10 @@ pub spec fn is_within(figure: [u8], accepted: Risk) -> Bool {
 // Rounds up, so that the risk never looks smaller than it is. With more places than the accepted
 // risk has, that can't make it look larger than the accepted one either.
 pub fn risk_shown(chance: Chance, accepted: Risk) -> Text {
-  proved require chance.stopped.value() >= 0, chance.out_of.value() > 0
-  claim is_rounded_up(result, 100 * chance.stopped.value(), chance.out_of.value())
+  proved require chance.sequences.value() >= 0, chance.out_of.value() > 0
+  claim is_rounded_up(result, 100 * chance.sequences.value(), chance.out_of.value())
   claim places_in(result) >= 3
-  claim if chance.stopped.value() * certain <= accepted.percent.units * chance.out_of.value() {
+  claim if chance.sequences.value() * certain <= accepted.percent.units * chance.out_of.value() {
     is_within(result, accepted)
   }
 
@@ -73,13 +73,13 @@ fn places_needed(risk: Risk) -> Size {
 }
 
 pub fn percent(chance: Chance, places: Size, rounding: Round) -> Text {
-  spec top = 100 * chance.stopped.value()
+  spec top = 100 * chance.sequences.value()
   proved require top >= 0, chance.out_of.value() > 0
   claim places_in(result) == places
   claim if rounding is :up { is_rounded_up(result, top, chance.out_of.value()) }
   claim if rounding is :down { is_rounded_down(result, top, chance.out_of.value()) }
 
-  figure = ratio(chance.stopped.mul_int(100), chance.out_of, places, rounding)
+  figure = ratio(chance.sequences.mul_int(100), chance.out_of, places, rounding)
   "{figure}%"
 }
 
@@ -151,9 +151,9 @@ proof fn zeros_add_nothing(zeros: Int, digits: [u8]) {
 
 // `limit` is the accepted risk, in the figure's own units.
 proof fn rounding_up_keeps_limit(figure: [u8], chance: Chance, accepted: Risk, limit: Int) {
-  require is_rounded_up(figure, 100 * chance.stopped.value(), chance.out_of.value())
+  require is_rounded_up(figure, 100 * chance.sequences.value(), chance.out_of.value())
   require limit * certain == 100 * accepted.percent.units * scale_of(figure)
-  claim if chance.stopped.value() * certain <= accepted.percent.units * chance.out_of.value() {
+  claim if chance.sequences.value() * certain <= accepted.percent.units * chance.out_of.value() {
     units_in(figure) <= limit
   }
 }

@@ -1,5 +1,5 @@
-fn chance(stopped: Int, out_of: Int) -> Chance {
-  Chance { stopped: Integer.from_int(stopped), out_of: Integer.from_int(out_of) }
+fn chance(sequences: Int, out_of: Int) -> Chance {
+  Chance { sequences: Integer.from_int(sequences), out_of: Integer.from_int(out_of) }
 }
 
 fn accepted(text: Str) -> Risk { Risk.read(text) else panic("that's a risk") }

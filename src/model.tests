@@ -55,7 +55,7 @@ fn is_same_ratio(top: Integer, bottom: Integer, model_top: Int, model_bottom: In
 }
 
 fn is_share_stopped(chance: Chance, orders: [List<Vote>], rows: [(Int, Int)]) -> Bool {
-  is_same_ratio(chance.stopped, chance.out_of, count_stopped(orders, rows), orders.size)
+  is_same_ratio(chance.sequences, chance.out_of, count_stopped(orders, rows), orders.size)
 }
 
 // Any values give a contest that has a table.
@@ -95,7 +95,7 @@ test "the thresholds, the chances and the workload match every shuffle" (setup: 
 
   hand_count = built.hand_count_chance()
   never_stopped = reported.count(order => stopping_point(order, rows) is none)
-  expect is_same_ratio(hand_count.stopped, hand_count.out_of, never_stopped, reported.size)
+  expect is_same_ratio(hand_count.sequences, hand_count.out_of, never_stopped, reported.size)
 
   work = workload.expected(built)
   looked_at = reported.sum(order => stopping_point(order, rows) else setup.ballots)
@@ -113,7 +113,7 @@ test "a winner who really tied or lost is confirmed within the risk, or else han
       verdicts = orders.map(order => verdict.judge(built, sample_of(order.size, numbered(order))))
       confirmed = verdicts.count(outcome => outcome is :confirmed(_))
       expect confirmed * 100 <= setup.percent * verdicts.size
-      expect shown.out_of.mul_int(confirmed).compare(shown.stopped.mul_int(verdicts.size)) <= 0
+      expect shown.out_of.mul_int(confirmed).compare(shown.sequences.mul_int(verdicts.size)) <= 0
       expect verdicts.count(outcome => outcome is :hand_count(_)) == verdicts.size - confirmed
     }
   }

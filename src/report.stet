@@ -78,7 +78,7 @@ pub fn exact_risk(plan: Table) -> Text {
   claim result.bytes.ends_with(": " + top + "/" + bottom + "\n")
 
   chance = plan.chances[plan.chances.size - 1].if_tied
-  "Exact risk, as draw sequences of a tie that stop over all of them: {chance.stopped}/{chance.out_of}\n"
+  "Exact risk, as draw sequences of a tie that stop over all of them: {chance.sequences}/{chance.out_of}\n"
 }
 
 // A line for each round that was judged, and then what the team has to do. `names` has one for each

@@ -18,8 +18,9 @@ data Entry { line: Line, vote: Vote }
 
 pub type Sample {
   pub readonly pile_size: Int,
-  pub readonly ballots: List<Ballot>,  // These are in the order that they were drawn.
-  pub readonly tallies: List<Int>,     // How many ballots `parse` found in each file.
+  // These are in the order that they were entered, or the one that `in_order_of` was given.
+  pub readonly ballots: List<Ballot>,
+  pub readonly tallies: List<Int>,  // How many ballots `parse` found in each file.
   entry_by_number: Map<Int, Entry>,
 }
   // No ballot counts twice.

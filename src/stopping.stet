@@ -13,8 +13,8 @@ import ./outcomes { every_sequence_counts_once, stopped_is_a_count }
 import ./paths { Paths }
 import ./wrong_winner { is_clear_lead, more_is_clear_too, stops_no_more, wrong_winner_stops_less }
 
-// An exact chance of stopping, as counts of draw sequences.
-pub data Chance { stopped: Integer, out_of: Integer }
+// An exact chance: the draw sequences in which something happens, out of all of them.
+pub data Chance { sequences: Integer, out_of: Integer }
 
 // The chances of having stopped by the end of a round.
 pub data Chances { if_tied: Chance, if_as_reported: Chance }
@@ -50,7 +50,7 @@ pub type Table {
   }
 
 pub spec fn is_exact(chance: Chance, rounds: [Round], pile: Pile) -> Bool {
-  chance.stopped.value() == stopped(rounds, pile)
+  chance.sequences.value() == stopped(rounds, pile)
     and chance.out_of.value() == all_sequences(rounds, pile)
 }
 
@@ -101,7 +101,7 @@ pub fn Table.new(contest: Contest, sizes: RoundSizes, risk: Risk) -> Table {
   if not fit_in(sizes.sizes, contest.votes()) { fail Unplannable.too_few_votes }
 
   spec planned = sizes.sizes.size
-  no_chance = Chance { stopped: Integer.from_int(0), out_of: Integer.from_int(1) }
+  no_chance = Chance { sequences: Integer.from_int(0), out_of: Integer.from_int(1) }
   var paths = Paths.new(), chances = List<Chances>()
   var so_far = Chances { if_tied: no_chance, if_as_reported: no_chance }
   for index, size in sizes.sizes {
@@ -145,13 +145,13 @@ pub fn Table.new(contest: Contest, sizes: RoundSizes, risk: Risk) -> Table {
 
 // The chance that no round stops, if the reported totals are right.
 pub fn Table.hand_count_chance(self) -> Chance {
-  claim result.stopped.value() == unstopped(@rounds, @contest.reported())
+  claim result.sequences.value() == unstopped(@rounds, @contest.reported())
   claim result.out_of.value() == all_sequences(@rounds, @contest.reported())
-  claim 0 <= result.stopped.value() <= result.out_of.value()
+  claim 0 <= result.sequences.value() <= result.out_of.value()
 
   proof every_sequence_counts_once(@rounds, @contest.reported())
   overall = @chances[@chances.size - 1].if_as_reported
-  Chance { stopped: overall.out_of.sub(overall.stopped), out_of: overall.out_of }
+  Chance { sequences: overall.out_of.sub(overall.sequences), out_of: overall.out_of }
 }
 
 // What the report needs in order to divide one count by another.
@@ -159,8 +159,8 @@ pub proof fn chances_are_counts(plan: Table, index: Int) {
   require 0 <= index < plan.chances.size
 
   spec chances = plan.chances[index]
-  claim chances.if_tied.stopped.value() >= 0 and chances.if_tied.out_of.value() > 0
-  claim chances.if_as_reported.stopped.value() >= 0 and chances.if_as_reported.out_of.value() > 0
+  claim chances.if_tied.sequences.value() >= 0 and chances.if_tied.out_of.value() > 0
+  claim chances.if_as_reported.sequences.value() >= 0 and chances.if_as_reported.out_of.value() > 0
 
   stopped_is_a_count(plan.rounds[..index + 1], plan.contest.tied())
 }
@@ -210,11 +210,11 @@ fn add_round(
   }
 
   out_of = tied_before.out_of
-  spent = tied_before.stopped
+  spent = tied_before.sequences
   allowed = allowance(out_of, risk, paths.rounds.size + 1, planned)
 
   proof shares_grow(
-    before.if_tied.stopped.value(),
+    before.if_tied.sequences.value(),
     before.if_tied.out_of.value(),
     continuations(contest.tied(), start, paths.drawn),
     risk.percent.units,
@@ -242,9 +242,9 @@ fn add_round(
   prove tied.votes == lowest or not fits_share(lowered, planned, contest, risk)
 
   Chances {
-    if_tied: Chance { stopped: spent.add(tied.sequences), out_of },
+    if_tied: Chance { sequences: spent.add(tied.sequences), out_of },
     if_as_reported: Chance {
-      stopped: reported_before.stopped.add(reported.sequences),
+      sequences: reported_before.sequences.add(reported.sequences),
       out_of: reported_before.out_of,
     },
   }
@@ -268,13 +268,14 @@ fn least_clear_lead(drawn: Int, size: Int) -> Int {
 fn extended(chance: Chance, pile: Pile, drawn: Int, more: Size) -> Chance {
   require 0 <= drawn <= pile.winner + pile.rest
   proved require chance.out_of.value() == continuations(pile, 0, drawn)
-  claim result.stopped.value() == chance.stopped.value() * continuations(pile, drawn, drawn + more)
+  claim result.sequences.value()
+    == chance.sequences.value() * continuations(pile, drawn, drawn + more)
   claim result.out_of.value() == chance.out_of.value() * continuations(pile, drawn, drawn + more)
   claim result.out_of.value() == continuations(pile, 0, drawn + more)
 
   proof continuations_split(pile, drawn, drawn + more)
   extensions = count_continuations(pile, drawn, drawn + more)
-  Chance { stopped: chance.stopped.mul(extensions), out_of: chance.out_of.mul(extensions) }
+  Chance { sequences: chance.sequences.mul(extensions), out_of: chance.out_of.mul(extensions) }
 }
 
 // The most sequences, out of these, that a tie may stop in `rounds` of the `planned` rounds.

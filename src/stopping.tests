@@ -4,7 +4,7 @@ fn Table.thresholds(self) -> List<Int> { @rounds.map(round => round.needed) }
 
 fn Table.tie_risk(self) -> Text {
   chance = @chances[@chances.size - 1].if_tied
-  "{chance.stopped}/{chance.out_of}"
+  "{chance.sequences}/{chance.out_of}"
 }
 
 test "the risk may be met exactly, but not passed" {

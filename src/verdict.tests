@@ -8,7 +8,7 @@ table vote_for(letter: u8) -> Vote {
   else => :other
 }
 
-// The table can't stop at 2 ballots, and needs 4 votes out of 4, or 5 out of 7.
+// The table can't stop at 2 votes, and needs 4 votes out of 4, or 5 out of 7.
 fn judged(letters: Str, early: Size = 0) -> Verdict {
   ballots = numbered(letters.bytes.map(letter => vote_for(letter)))
   judge(plan(8, 2, "2,2,3", "10%"), sample_of(10, ballots), early)

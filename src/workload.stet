@@ -92,7 +92,7 @@ pub fn expected(plan: Table) -> Workload {
     )
     proof round_adds_its_tail(plan.rounds[..index + 1], pile, length)
 
-    stopped_by_now = chance.stopped.mul(extensions.quotient)
+    stopped_by_now = chance.sequences.mul(extensions.quotient)
     prove stopped_by_now.value() == stopped_within(plan.rounds[..index + 1], pile, length)
     votes = votes.add(stopped_by_now.sub(stopped_earlier).mul_int(round.drawn))
     stopped_earlier = stopped_by_now
