@@ -1,5 +1,5 @@
 // What the team supplies: the reported totals, the sizes of the rounds and the accepted risk.
-import ./draws { Pile }
+import ./draws { VotePool }
 
 // The reported totals. `other` counts the blank and spoiled ballots.
 pub data Contest { winner: Size, loser: Size, other: Size = 0 }
@@ -9,26 +9,26 @@ pub fn Contest.ballots(self) -> Int { @winner + @loser + @other }
 pub fn Contest.votes(self) -> Int { @winner + @loser }
 
 // The votes if the first count was right.
-pub fn Contest.reported(self) -> Pile {
+pub fn Contest.reported(self) -> VotePool {
   claim result.winner == @winner and result.rest == @loser
   claim result.winner + result.rest == @votes()
 
-  Pile { winner: @winner, rest: @loser }
+  VotePool { winner: @winner, rest: @loser }
 }
 
-// The pile that's hardest to tell from a win. It doesn't trust the reported number of blanks,
+// The pool that's hardest to tell from a win. It doesn't trust the reported number of blanks,
 // so it has all the ballots, but for one if their number is odd.
-pub fn Contest.tied(self) -> Pile {
+pub fn Contest.tied(self) -> VotePool {
   spec all_ballots = @winner + @loser + @other
   claim result.winner == result.rest and all_ballots - 1 <= 2 * result.winner <= all_ballots
 
-  // A reported winner who didn't really win has no more votes than in this pile.
+  // A reported winner who didn't really win has no more votes than in this pool.
   claim every won: Size, lost: Size {
     if won <= lost and won + lost <= all_ballots { won <= result.winner }
   }
 
   half = @ballots() / 2
-  Pile { winner: half, rest: half }
+  VotePool { winner: half, rest: half }
 }
 
 // How many more votes each round draws.

@@ -1,6 +1,6 @@
-expect Contest { winner: 60, loser: 40 }.tied() == Pile { winner: 50, rest: 50 }
-expect Contest { winner: 60, loser: 40, other: 5 }.tied() == Pile { winner: 52, rest: 52 }
-expect Contest { winner: 60, loser: 40, other: 5 }.reported() == Pile { winner: 60, rest: 40 }
+expect Contest { winner: 60, loser: 40 }.tied() == VotePool { winner: 50, rest: 50 }
+expect Contest { winner: 60, loser: 40, other: 5 }.tied() == VotePool { winner: 52, rest: 52 }
+expect Contest { winner: 60, loser: 40, other: 5 }.reported() == VotePool { winner: 60, rest: 40 }
 
 expect RoundSizes.read("100") == RoundSizes { sizes: [100] }
 expect RoundSizes.read("200, 50,400") == RoundSizes { sizes: [200, 50, 400] }

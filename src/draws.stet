@@ -1,14 +1,14 @@
 // What it means to draw ballots at random without putting them back. The claims of the other
 // modules are stated in these terms.
 //
-// A *sequence* is an ordered choice of different ballots from the pile. All sequences of one length
+// A *sequence* is an ordered choice of different votes from a pool. All sequences of one length
 // are equally likely, so a chance is one count of sequences divided by another.
 import big { Integer }
 
-// The ballots as they really are: those for the reported winner, and the rest, which are the
-// loser's or missing. Blanks are set aside as they're drawn, so they're no part of a Pile or a
-// sequence.
-pub data Pile { winner: Int, rest: Int } where winner >= 0, rest >= 0
+// The votes that can be drawn: those for the reported winner, and the rest, which are the loser's
+// or missing. Blanks are set aside as they're drawn, so they're no part of a pool or a sequence.
+// Throughout the program, the *pile* is all the ballots, blanks included.
+pub data VotePool { winner: Int, rest: Int } where winner >= 0, rest >= 0
 
 // Once `drawn` votes have been drawn in all, the check stops if the winner has `needed` of them.
 // Blanks that are set aside don't count.
@@ -26,54 +26,54 @@ pub spec fn orders(ballots: Int, count: Int) -> Int {
   if count <= 0 { 1 } else { orders(ballots, count - 1) * (ballots - (count - 1)) }
 }
 
-// The number of sequences of `drawn` ballots that hold `votes` for the winner, and that none of
+// The number of sequences of length `drawn` that hold `votes` for the winner, and that none of
 // these rounds has stopped. Each is a shorter one, followed by one of the ballots that were left.
-pub spec fn running(rounds: [Round], pile: Pile, drawn: Int, votes: Int) -> Int {
+pub spec fn running(rounds: [Round], pool: VotePool, drawn: Int, votes: Int) -> Int {
   decreases drawn
 
   if votes < 0 or votes > drawn or stops(rounds, drawn, votes) { return 0 }
   if drawn == 0 { return 1 }
 
-  running(rounds, pile, drawn - 1, votes - 1) * (pile.winner - (votes - 1))
-    + running(rounds, pile, drawn - 1, votes) * (pile.rest - (drawn - 1 - votes))
+  running(rounds, pool, drawn - 1, votes - 1) * (pool.winner - (votes - 1))
+    + running(rounds, pool, drawn - 1, votes) * (pool.rest - (drawn - 1 - votes))
 }
 
 // The same, for `votes` or more.
-pub spec fn reaching(rounds: [Round], pile: Pile, drawn: Int, votes: Int) -> Int {
+pub spec fn reaching(rounds: [Round], pool: VotePool, drawn: Int, votes: Int) -> Int {
   decreases drawn + 1 - votes
 
   if votes > drawn { return 0 }
-  running(rounds, pile, drawn, votes) + reaching(rounds, pile, drawn, votes + 1)
+  running(rounds, pool, drawn, votes) + reaching(rounds, pool, drawn, votes + 1)
 }
 
 pub spec fn drawn_by(rounds: [Round]) -> Int {
   if rounds.last() is some(last) { last.drawn } else { 0 }
 }
 
-// The number of sequences that are as long as all the rounds together, or else use up the pile.
-pub spec fn all_sequences(rounds: [Round], pile: Pile) -> Int {
-  continuations(pile, 0, drawn_by(rounds))
+// The number of sequences that are as long as all the rounds together, or else use up the pool.
+pub spec fn all_sequences(rounds: [Round], pool: VotePool) -> Int {
+  continuations(pool, 0, drawn_by(rounds))
 }
 
-// The number of those that one of the rounds stops. A round that goes past the pile stops none.
-pub spec fn stopped(rounds: [Round], pile: Pile) -> Int {
+// The number of those that one of the rounds stops. A round that goes past the pool stops none.
+pub spec fn stopped(rounds: [Round], pool: VotePool) -> Int {
   last = rounds.last() else return 0
   earlier = rounds[..rounds.size - 1]
-  stopped(earlier, pile) * continuations(pile, drawn_by(earlier), last.drawn)
-    + reaching(earlier, pile, last.drawn, last.needed)
+  stopped(earlier, pool) * continuations(pool, drawn_by(earlier), last.drawn)
+    + reaching(earlier, pool, last.drawn, last.needed)
 }
 
 // The number of sequences of that length that no round stops. They lead to a full hand count.
-pub spec fn unstopped(rounds: [Round], pile: Pile) -> Int {
-  reaching(rounds, pile, drawn_by(rounds), 0)
+pub spec fn unstopped(rounds: [Round], pool: VotePool) -> Int {
+  reaching(rounds, pool, drawn_by(rounds), 0)
 }
 
-// The number of ways to extend one sequence of `drawn` ballots until it has `length`, or the pile
+// The number of ways to extend one sequence of `drawn` votes until it has `length`, or the pool
 // is used up.
-pub spec fn continuations(pile: Pile, drawn: Int, length: Int) -> Int {
+pub spec fn continuations(pool: VotePool, drawn: Int, length: Int) -> Int {
   claim result > 0
 
-  orders(pile.winner + pile.rest - drawn, min(length, pile.winner + pile.rest) - drawn)
+  orders(pool.winner + pool.rest - drawn, min(length, pool.winner + pool.rest) - drawn)
 }
 
 pub proof fn orders_split(ballots: Int, first: Int, more: Int) {
@@ -81,12 +81,12 @@ pub proof fn orders_split(ballots: Int, first: Int, more: Int) {
   claim orders(ballots, first + more) == orders(ballots, first) * orders(ballots - first, more)
 }
 
-pub proof fn continuations_split(pile: Pile, drawn: Int, length: Int) {
+pub proof fn continuations_split(pool: VotePool, drawn: Int, length: Int) {
   require 0 <= drawn <= length
-  claim continuations(pile, 0, length)
-    == continuations(pile, 0, drawn) * continuations(pile, drawn, length)
+  claim continuations(pool, 0, length)
+    == continuations(pool, 0, drawn) * continuations(pool, drawn, length)
 
-  size = pile.winner + pile.rest
+  size = pool.winner + pool.rest
   if drawn <= size { orders_split(size, drawn, min(length, size) - drawn) }
 }
 
@@ -100,11 +100,11 @@ pub fn count_orders(ballots: Int, count: Int) -> Integer {
   product
 }
 
-pub fn count_continuations(pile: Pile, drawn: Int, length: Int) -> Integer {
-  require 0 <= drawn <= length, drawn <= pile.winner + pile.rest
-  claim result.value() == continuations(pile, drawn, length)
+pub fn count_continuations(pool: VotePool, drawn: Int, length: Int) -> Integer {
+  require 0 <= drawn <= length, drawn <= pool.winner + pool.rest
+  claim result.value() == continuations(pool, drawn, length)
 
-  left = pile.winner + pile.rest - drawn
+  left = pool.winner + pool.rest - drawn
   count_orders(left, min(length - drawn, left))
 }
 

@@ -27,7 +27,7 @@ test "each path stands for every sequence of ballots that follows it" {
   paths.draw_to(3)
 
   // Of the 6 * 5 * 4 sequences, 6 have three votes, 54 have two, 54 have one and 6 have none.
-  tie = Pile { winner: 3, rest: 3 }
+  tie = VotePool { winner: 3, rest: 3 }
   expect shown(paths.tail(tie, 0, none)) == "120 with 0 or more"
   expect shown(paths.tail(tie, 2, none)) == "60 with 2 or more"
   expect shown(paths.tail(tie, 4, none)) == "0 with 4 or more"
@@ -36,18 +36,18 @@ test "each path stands for every sequence of ballots that follows it" {
 test "a limit may be met, but not passed" {
   var paths = Paths.new()
   paths.draw_to(3)
-  tie = Pile { winner: 3, rest: 3 }
+  tie = VotePool { winner: 3, rest: 3 }
   expect shown(paths.tail(tie, 0, Integer.from_int(60))) == "60 with 2 or more"
   expect shown(paths.tail(tie, 0, Integer.from_int(59))) == "6 with 3 or more"
   expect shown(paths.tail(tie, 0, Integer.from_int(5))) == "0 with 4 or more"
 }
 
 test "every sequence is counted, even if one side runs out of ballots" {
-  pile = Pile { winner: each(0..5), rest: each(0..5) }
-  ballots = pile.winner + pile.rest
+  pool = VotePool { winner: each(0..5), rest: each(0..5) }
+  ballots = pool.winner + pool.rest
   var paths = Paths.new()
   for drawn in 1..=ballots {
     paths.draw()
-    expect paths.tail(pile, 0, none).sequences == count_orders(ballots, drawn)
+    expect paths.tail(pool, 0, none).sequences == count_orders(ballots, drawn)
   }
 }

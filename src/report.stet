@@ -64,8 +64,8 @@ fn average_workload(plan: Table) -> Text {
 }
 
 fn hand_count_chance(plan: Table) -> Text {
-  spec pile = plan.contest.reported()
-  claim is_rounded_up(result, 100 * unstopped(plan.rounds, pile), all_sequences(plan.rounds, pile))
+  spec pool = plan.contest.reported()
+  claim is_rounded_up(result, 100 * unstopped(plan.rounds, pool), all_sequences(plan.rounds, pool))
   claim places_in(result) == 1
 
   percent(plan.hand_count_chance(), 1, :up)

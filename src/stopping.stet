@@ -6,7 +6,7 @@
 import big { Integer }
 import ./contest { Contest, Risk, RoundSizes, certain }
 import ./draws {
-  Pile, Round, all_sequences, continuations, continuations_split, count_continuations, drawn_by,
+  VotePool, Round, all_sequences, continuations, continuations_split, count_continuations, drawn_by,
   reaching, stopped, unstopped,
 }
 import ./outcomes { every_sequence_counts_once, stopped_is_a_count }
@@ -32,7 +32,7 @@ pub type Table {
   // If the reported winner really tied or lost, with any number of blanks, the chance of stopping
   // is no more than that tie's, and so no more than the risk. Any ballot may really be a vote, even
   // one that was reported as blank.
-  claim every real: Pile {
+  claim every real: VotePool {
     if real.winner + real.rest <= @contest.winner + @contest.loser + @contest.other
         and real.winner <= real.rest {
       stops_no_more(@rounds, real, @contest.tied())
@@ -49,9 +49,9 @@ pub type Table {
     0 < round.drawn <= @contest.votes() and round.drawn < 2 * round.needed
   }
 
-pub spec fn is_exact(chance: Chance, rounds: [Round], pile: Pile) -> Bool {
-  chance.sequences.value() == stopped(rounds, pile)
-    and chance.out_of.value() == all_sequences(rounds, pile)
+pub spec fn is_exact(chance: Chance, rounds: [Round], pool: VotePool) -> Bool {
+  chance.sequences.value() == stopped(rounds, pool)
+    and chance.out_of.value() == all_sequences(rounds, pool)
 }
 
 pub spec fn are_exact(chances: Chances, rounds: [Round], contest: Contest) -> Bool {
@@ -123,7 +123,7 @@ pub fn Table.new(contest: Contest, sizes: RoundSizes, risk: Risk) -> Table {
   }
 
   // The thresholds were set for a tie, and no wrong result stops more often than that.
-  prove every real: Pile {
+  prove every real: VotePool {
     if real.winner + real.rest <= contest.ballots() and real.winner <= real.rest {
       stops_no_more(paths.rounds, real, contest.tied())
         and stopped(paths.rounds, real) * certain
@@ -225,7 +225,7 @@ fn add_round(
   proof at_most_quotient(spent.value(), allowed.value(), share, planned)
   prove spent.value() <= allowed.value()
 
-  // The tie sets the threshold, and the reported pile is then counted down to the same one.
+  // The tie sets the threshold, and the reported pool is then counted down to the same one.
   lowest = least_clear_lead(paths.drawn, 2 * contest.tied().winner)
   tied = paths.tail(contest.tied(), lowest, allowed.sub(spent))
   reported = paths.tail(contest.reported(), tied.votes, none)
@@ -264,17 +264,17 @@ fn least_clear_lead(drawn: Int, size: Int) -> Int {
   }
 }
 
-// Scales a chance that counts sequences of `drawn` ballots up to those that have `more`.
-fn extended(chance: Chance, pile: Pile, drawn: Int, more: Size) -> Chance {
-  require 0 <= drawn <= pile.winner + pile.rest
-  proved require chance.out_of.value() == continuations(pile, 0, drawn)
+// Scales a chance that counts sequences of `drawn` votes up to those that have `more`.
+fn extended(chance: Chance, pool: VotePool, drawn: Int, more: Size) -> Chance {
+  require 0 <= drawn <= pool.winner + pool.rest
+  proved require chance.out_of.value() == continuations(pool, 0, drawn)
   claim result.sequences.value()
-    == chance.sequences.value() * continuations(pile, drawn, drawn + more)
-  claim result.out_of.value() == chance.out_of.value() * continuations(pile, drawn, drawn + more)
-  claim result.out_of.value() == continuations(pile, 0, drawn + more)
+    == chance.sequences.value() * continuations(pool, drawn, drawn + more)
+  claim result.out_of.value() == chance.out_of.value() * continuations(pool, drawn, drawn + more)
+  claim result.out_of.value() == continuations(pool, 0, drawn + more)
 
-  proof continuations_split(pile, drawn, drawn + more)
-  extensions = count_continuations(pile, drawn, drawn + more)
+  proof continuations_split(pool, drawn, drawn + more)
+  extensions = count_continuations(pool, drawn, drawn + more)
   Chance { sequences: chance.sequences.mul(extensions), out_of: chance.out_of.mul(extensions) }
 }
 

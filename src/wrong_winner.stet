@@ -5,7 +5,7 @@
 // loser's surplus votes are taken out, which leaves a tie, nor if that tie then grows by a vote for
 // each.
 import ./draws {
-  Pile, Round, all_sequences, continuations, continuations_split, drawn_by, orders, reaching,
+  VotePool, Round, all_sequences, continuations, continuations_split, drawn_by, orders, reaching,
   running, stopped,
 }
 import ./paths { path_count, paths_give_sequences, too_few_to_draw }
@@ -19,17 +19,17 @@ pub spec fn is_clear_lead(votes: Int, drawn: Int, size: Int) -> Bool {
 
 // Whether these rounds stop no greater a share of the sequences from `real` than of those from
 // `tie`.
-pub spec fn stops_no_more(rounds: [Round], real: Pile, tie: Pile) -> Bool {
+pub spec fn stops_no_more(rounds: [Round], real: VotePool, tie: VotePool) -> Bool {
   stopped(rounds, real) * all_sequences(rounds, tie)
     <= stopped(rounds, tie) * all_sequences(rounds, real)
 }
 
 // Whether the winner isn't ahead in `real`, and has no more votes there than in this tie.
-pub spec fn is_wrong_within(real: Pile, tie: Pile) -> Bool {
+pub spec fn is_wrong_within(real: VotePool, tie: VotePool) -> Bool {
   real.winner <= real.rest and real.winner <= tie.winner and tie.winner == tie.rest
 }
 
-pub proof fn wrong_winner_stops_less(rounds: [Round], real: Pile, tie: Pile) {
+pub proof fn wrong_winner_stops_less(rounds: [Round], real: VotePool, tie: VotePool) {
   require is_wrong_within(real, tie)
   require every at in 1..rounds.size { rounds[at - 1].drawn < rounds[at].drawn }
   require every round in rounds {
@@ -56,8 +56,8 @@ pub proof fn wrong_winner_stops_less(rounds: [Round], real: Pile, tie: Pile) {
 
 proof fn wrong_winner_reaches_less(
   earlier: [Round],
-  real: Pile,
-  tie: Pile,
+  real: VotePool,
+  tie: VotePool,
   last: Round,
   votes: Int,
 ) {
@@ -99,7 +99,7 @@ proof fn wrong_winner_reaches_less(
   }
 }
 
-// The chance of any one path, with these votes for each side, from a pile that can be drawn so far.
+// The chance of any one path, with these votes for each side, from a pool that can be drawn so far.
 spec data Odds { following: Int, out_of: Int }
 
 spec fn odds(winner: Int, rest: Int, won: Int, lost: Int) -> Odds {
