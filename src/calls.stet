@@ -4,6 +4,7 @@ import ./call_rules {
   arranged_counts, blanks_are_entered, call, early_for, in_turn_decides, is_all_called_for,
   is_pull_list, is_verdict, places, reaches,
 }
+import ./checks { stops_at }
 import ./draws { Round, drawn_by }
 import ./entries { arranged, counted_among, vote_among }
 import ./sample { Ballot, Sample }
@@ -84,7 +85,7 @@ fn judge_by(plan: Table, draw: [Int], entered: Sample) -> Standing {
   prove every round in plan.rounds {
     call_rules.is_finished(round, draw, entered.ballots) == (round.drawn <= in_turn)
       and call_rules.confirms(round, draw, entered.ballots)
-        == verdict.stops_at(plan, votes[..in_turn], round.drawn)
+        == stops_at(plan, votes[..in_turn], round.drawn)
   } by {
     in_turn_decides(round, draw, gap, entered.ballots)
   }

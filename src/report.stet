@@ -3,13 +3,14 @@ import system
 import unicode
 import ./boxes { Boxes }
 import ./calls { Standing }
+import ./checks { some_check_stops_at }
 import ./draws { all_sequences, drawn_by, stopped, unstopped }
 import ./figures {
   is_nearest, is_rounded_down, is_rounded_up, is_within, percent, places_in, ratio, risk_shown,
 }
 import ./seed { Seed }
 import ./stopping { Table, chances_are_counts }
-import ./verdict { Verdict, can_stop, some_check_stops_at, winner_votes }
+import ./verdict { winner_votes }
 import ./workload { shares, total_cost }
 
 pub fn stopping_table(plan: Table, seed: Seed?) -> Text {
@@ -125,7 +126,7 @@ fn needed(plan: Table, index: Int) -> Text {
     result == "too few drawn to stop"
   }
 
-  if not can_stop(plan, index) { return "too few drawn to stop" }
+  if not plan.can_stop(index) { return "too few drawn to stop" }
   "{plan.rounds[index].needed.with_commas()} needed"
 }
 
@@ -219,7 +220,7 @@ fn row(plan: Table, index: Int) -> List<Text> {
     "{index + 1}",
     (round.drawn - drawn_before).with_commas(),
     round.drawn.with_commas(),
-    if can_stop(plan, index) { round.needed.with_commas() } else { "can't stop" },
+    if plan.can_stop(index) { round.needed.with_commas() } else { "can't stop" },
     risk_shown(chances.if_tied, plan.risk),
     percent(chances.if_as_reported, 1, :down),
   ]

@@ -4,6 +4,7 @@
 // round r of n, the chance that a tie has been confirmed is at most r/n of the risk. Each round
 // asks for the fewest votes that keep to that, and always for a clear lead in the sample.
 import big { Integer }
+import ./checks { Check, first_stops_at, losers_first, some_check_stops_at }
 import ./contest { Contest, Risk, RoundSizes, certain }
 import ./draws {
   VotePool, Round, all_sequences, continuations, continuations_split, count_continuations, drawn_by,
@@ -153,6 +154,26 @@ pub fn Table.hand_count_chance(self) -> Chance {
   overall = @chances[@chances.size - 1].if_as_reported
   Chance { sequences: overall.out_of.sub(overall.sequences), out_of: overall.out_of }
 }
+
+// A check only gets past a round with more votes against the winner than that round's leeway, so a
+// later round can only stop if it has more leeway than all those before it.
+pub fn Table.can_stop(self, index: Int) -> Bool {
+  require 0 <= index < @rounds.size
+  claim result == some_check_stops_at(self, index)
+
+  round = @rounds[index]
+  has_most_leeway =
+    leeway(round) >= 0 and @rounds[..index].all(earlier => leeway(earlier) < leeway(round))
+
+  // One check that stops there uses up the leeway at once, and then has only the winner's votes.
+  spec example = Check { votes: losers_first(leeway(round), round.drawn) }
+  prove if has_most_leeway { first_stops_at(self, example.votes, index) }
+
+  has_most_leeway
+}
+
+// How many of a round's votes may go against the winner, if it's to stop.
+fn leeway(round: Round) -> Int { round.drawn - round.needed }
 
 // What the report needs in order to divide one count by another.
 pub proof fn chances_are_counts(plan: Table, index: Int) {

@@ -1,5 +1,6 @@
 // Judges a sample against the stopping table.
-import ./draws { Round, drawn_by, stops }
+import ./checks { Check, first_stops_at, some_check_stops_at, stops_at }
+import ./draws { drawn_by }
 import ./entries { counted_among }
 import ./sample { Ballot, Sample }
 import ./stopping { Table }
@@ -11,58 +12,6 @@ pub type Verdict =
   | hand_count(rounds_finished: Int)
 
 pub fn winner_votes(ballots: [Ballot]) -> Int { ballots.count(ballot => ballot.vote == :winner) }
-
-// Whether the first `drawn` votes stop the check, by the same rule that the risk is counted with.
-pub spec fn stops_at(plan: Table, votes: [Ballot], drawn: Int) -> Bool {
-  0 <= drawn <= votes.size
-    and stops(plan.rounds, drawn, votes[..drawn].count(ballot => ballot.vote is :winner))
-}
-
-// Whether these votes stop the check at this round, having passed the earlier ones.
-spec fn first_stops_at(plan: Table, votes: [Ballot], index: Int) -> Bool {
-  0 <= index < plan.rounds.size
-    and stops_at(plan, votes, plan.rounds[index].drawn)
-    and every earlier in 0..index { not stops_at(plan, votes, plan.rounds[earlier].drawn) }
-}
-
-// Any sequence of votes, however long.
-spec data Check { votes: List<Ballot> }
-
-pub spec fn some_check_stops_at(plan: Table, index: Int) -> Bool {
-  any check: Check { first_stops_at(plan, check.votes, index) }
-}
-
-// How many of a round's votes may go against the winner, if it's to stop.
-fn leeway(round: Round) -> Int { round.drawn - round.needed }
-
-// A check only gets past a round with more votes against the winner than that round's leeway, so a
-// later round can only stop if it has more leeway than all those before it.
-pub fn can_stop(plan: Table, index: Int) -> Bool {
-  require 0 <= index < plan.rounds.size
-  claim result == some_check_stops_at(plan, index)
-
-  round = plan.rounds[index]
-  has_most_leeway =
-    leeway(round) >= 0 and plan.rounds[..index].all(earlier => leeway(earlier) < leeway(round))
-
-  // One check that stops there uses up the leeway at once, and then has only the winner's votes.
-  spec example = Check { votes: losers_first(leeway(round), round.drawn) }
-  prove if has_most_leeway { first_stops_at(plan, example.votes, index) }
-
-  has_most_leeway
-}
-
-// `size` votes, of which just the first `against` are the loser's.
-spec fn losers_first(against: Int, size: Int) -> [Ballot] {
-  claim result.size == max(size, 0)
-  claim every drawn in 0..=size {
-    result[..drawn].count(ballot => ballot.vote is :winner) == max(drawn - max(against, 0), 0)
-  }
-
-  if size <= 0 { return [] }
-  losers_first(against, size - 1)
-    + [Ballot { number: 1, vote: if size <= against { :loser } else { :winner } }]
-}
 
 // The sample's last `early` votes are ahead of their turn, so they count as not yet entered.
 pub fn judge(plan: Table, sample: Sample, early: Size = 0) -> Verdict {
