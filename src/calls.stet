@@ -9,17 +9,9 @@ import ./draws { Round, drawn_by }
 import ./entries { arranged, counted_among, vote_among }
 import ./sample { Ballot, Sample }
 import ./seed { Seed, begins_draw }
+import ./standing { Standing }
 import ./stopping { Table }
-import ./verdict { Verdict }
-
-// Where a check stands.
-pub data Standing {
-  sample: Sample,  // This is in the order of the draw.
-  outcome: Verdict,
-  pull_list: List<Int>?,  // There's one if a seed's round is under way.
-  // The entered ballots that the round under way doesn't call for, in their lines' order.
-  early: List<Int> = [],
-}
+import ./verdict
 
 // Whether the verdict, the pull list and the early ballots are the ones that these ballots give,
 // for this draw.
@@ -40,13 +32,13 @@ pub spec fn follows_draw(
     }
 }
 
-pub fn judge(plan: Table, seed: Seed, entered: Sample) -> Standing {
+pub fn standing_by_seed(plan: Table, seed: Seed, entered: Sample) -> Standing {
   spec draw = draw_for(plan, seed, entered)
   claim succeeds == is_all_called_for(plan.rounds, draw, entered.ballots)
   claim if succeeds { follows_draw(result, plan.rounds, draw, entered.ballots) }
   claim if succeeds { result.sample.tallies == entered.tallies }
 
-  judge_by(plan, draw_for(plan, seed, entered), entered)
+  standing_by_draw(plan, draw_for(plan, seed, entered), entered)
 }
 
 // Draws far enough for the last round, which calls for its votes and at most every entered blank.
@@ -64,7 +56,7 @@ pub fn draw_for(plan: Table, seed: Seed, entered: Sample) -> List<Int> {
   draw
 }
 
-fn judge_by(plan: Table, draw: [Int], entered: Sample) -> Standing {
+fn standing_by_draw(plan: Table, draw: [Int], entered: Sample) -> Standing {
   proved require draw.all_distinct(number => number), draw.size <= entered.pile_size
   proved require reaches(draw, entered.ballots, drawn_by(plan.rounds), entered.pile_size)
   claim succeeds == is_all_called_for(plan.rounds, draw, entered.ballots)
@@ -74,13 +66,13 @@ fn judge_by(plan: Table, draw: [Int], entered: Sample) -> Standing {
   called = called_for(draw, entered, plan.rounds[plan.rounds.size - 1].drawn)
   sample = entered.in_order_of(called)
 
-  // A vote was entered early if it comes after a ballot that hasn't been entered.
+  // A vote has to wait if it comes after a ballot that hasn't been entered, even in its own round.
   gap = called.find_where(number => entered.vote_on(number) is none) else called.size
   in_turn = called[..gap].count(number => takes_a_place(entered, number))
   prove in_turn == places(draw[..gap], entered.ballots)
   proof arranged_counts(called, gap, entered.ballots)
   spec votes = counted_among(sample.ballots)
-  outcome = verdict.judge(plan, sample, early: sample.counted().size - in_turn)
+  outcome = verdict.judge(plan, sample, waiting: sample.counted().size - in_turn)
   prove votes[..in_turn] == counted_among(arranged(entered.ballots, draw[..gap]))
   prove every round in plan.rounds {
     call_rules.is_finished(round, draw, entered.ballots) == (round.drawn <= in_turn)

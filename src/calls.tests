@@ -1,9 +1,14 @@
 import ./helpers { plan, rolled, sample_of }
 import ./sample { Ballot, Refused, Vote }
+import ./verdict { Verdict }
 
 // The draw begins 18, 3, 14, 15, 8, 17, 16, 19, 10, 5. The table needs 4 votes of 4, or 7 of 8.
 fn standing(lines: Str) -> (Verdict, List<Int>?) {
-  found = judge(plan(15, 2, "4,4", "10%", 3), rolled, sample.parse([lines.replace(",", "\n")], 20))
+  found = standing_by_seed(
+    plan(15, 2, "4,4", "10%", 3),
+    rolled,
+    sample.parse([lines.replace(",", "\n")], 20),
+  )
   (found.outcome, found.pull_list)
 }
 
@@ -68,7 +73,7 @@ fn judge_marks(
     .filled_by(marks.size, at => at)
     .filter_map(at => Ballot { number: draw[at], vote: try marks[at] })
   entered = sample_of(draw.size, if is_reversed { ballots.reversed() } else { ballots })
-  found = judge(built, rolled, entered) catch Refused(_) { return none }
+  found = standing_by_seed(built, rolled, entered) catch Refused(_) { return none }
   (found.outcome, found.pull_list)
 }
 

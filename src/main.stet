@@ -2,12 +2,11 @@ import cli
 import io
 import system
 import ./boxes { Boxes }
-import ./call_rules { is_all_called_for }
-import ./calls { Standing, follows_draw }
 import ./contest { Contest, Risk, RoundSizes }
 import ./report
 import ./sample { Sample }
 import ./seed { Seed }
+import ./standing { Standing }
 import ./stopping { Table }
 import ./verdict { Verdict }
 
@@ -121,7 +120,7 @@ fn run(options: Options) -> u8 {
     any io.read(_, _) returned contents { contents == given }
   }
 
-  claim before judge(judged_by, seed, judged) {
+  claim before Standing.new(judged_by, seed, judged) {
     (any Table.new(_, _, _) returned built { built == judged_by })
       and seed == options.seed
       and judged.pile_size == judged_by.contest.ballots()
@@ -132,17 +131,17 @@ fn run(options: Options) -> u8 {
 
   // A sample or list of boxes that's refused, or a file that can't be read, gets no table and no
   // verdict.
-  claim if read_sample failed or sample.parse failed or judge failed or boxes.parse failed {
+  claim if read_sample failed or sample.parse failed or Standing.new failed or boxes.parse failed {
     fails and io.write_stdout never called
   }
 
   // The verdict is the one that's reported, and it decides the exit code.
   claim before report.judgment(_, reported, _) {
-    any judge(_, _, _) returned found { identical(found, reported) }
+    any Standing.new(_, _, _) returned found { identical(found, reported) }
   }
 
   claim if succeeds and not options.samples.is_empty() {
-    any judge(_, _, _) returned found {
+    any Standing.new(_, _, _) returned found {
       (result == 0) == (found.outcome is :confirmed(_))
         and (result == 4) == (found.outcome is :hand_count(_))
     }
@@ -153,7 +152,9 @@ fn run(options: Options) -> u8 {
   claim before io.write_stdout(_) { not warn_of_slips called }
   claim before warn_of_slips(judged_by, given, warned_of) {
     identical(given, options)
-      and any judge(by, _, _) returned found { by == judged_by and identical(found, warned_of) }
+      and any Standing.new(by, _, _) returned found {
+        by == judged_by and identical(found, warned_of)
+      }
   }
 
   contest = Contest { winner: options.winner, loser: options.loser, other: options.other }
@@ -171,7 +172,7 @@ fn run(options: Options) -> u8 {
 
   warn_if_slow(options.rounds, contest)
   plan = Table.new(contest, options.rounds, options.risk)
-  standing = judge(plan, options.seed, entered)
+  standing = Standing.new(plan, options.seed, entered)
   if options.list {
     io.write_stdout(report.pull_lines(standing, stored))
   } else {
@@ -195,25 +196,6 @@ fn read_sample(file: cli.FileOrDash) -> Text {
   }
 
   io.reader_or_stdin(file.path()).read_all().utf8_lossy()
-}
-
-// Without a seed, the lines are taken to be in the order of the draw.
-fn judge(plan: Table, seed: Seed?, take entered: Sample) -> Standing {
-  claim if succeeds { result.sample.tallies == entered.tallies }
-  claim if seed is some(digits) {
-    draw = calls.draw_for(plan, digits, entered)
-    succeeds == is_all_called_for(plan.rounds, draw, entered.ballots)
-      and if succeeds { follows_draw(result, plan.rounds, draw, entered.ballots) }
-  } else {
-    succeeds
-      and result.outcome == verdict.judge(plan, entered)
-      and result.sample.ballots == entered.ballots
-      and result.pull_list is none
-      and result.early.is_empty()
-  }
-
-  if seed is some(digits) { return calls.judge(plan, digits, entered) }
-  Standing { outcome: verdict.judge(plan, entered), sample: entered, pull_list: none }
 }
 
 // This can reach nothing but standard error, so a warning changes no output and no verdict.

@@ -1,17 +1,18 @@
 // What the team can rely on when it changes a seeded sample and has it judged again.
 import ./call_rules { call, confirms, is_all_called_for, is_finished, places }
-import ./calls { Standing, draw_for, follows_draw, judge }
+import ./calls { draw_for, follows_draw, standing_by_seed }
 import ./draws { Round, drawn_by }
 import ./entries { ballots_on, is_acceptable, lines_in, vote_among }
 import ./sample { Ballot, Sample }
 import ./seed { Seed, draws_agree }
+import ./standing { Standing }
 import ./stopping { Table }
 
 spec fn has_all(more: [Ballot], fewer: [Ballot]) -> Bool {
   every ballot in fewer { more.has(ballot) }
 }
 
-// `judge` claims to refuse just the samples for which this is false.
+// `standing_by_seed` claims to refuse just the samples for which this is false.
 spec fn is_accepted(plan: Table, seed: Seed, entered: Sample) -> Bool {
   is_all_called_for(plan.rounds, draw_for(plan, seed, entered), entered.ballots)
 }
@@ -27,8 +28,8 @@ pub proof fn order_changes_nothing(plan: Table, seed: Seed, one: Sample, other: 
   require one.pile_size == other.pile_size
   require has_all(one.ballots, other.ballots), has_all(other.ballots, one.ballots)
   claim is_accepted(plan, seed, one) == is_accepted(plan, seed, other)
-  claim if judge(plan, seed, one) returns first {
-    if judge(plan, seed, other) returns second {
+  claim if standing_by_seed(plan, seed, one) returns first {
+    if standing_by_seed(plan, seed, other) returns second {
       first.outcome == second.outcome and first.pull_list == second.pull_list
     }
   }
@@ -50,8 +51,8 @@ pub proof fn order_changes_nothing(plan: Table, seed: Seed, one: Sample, other: 
     same_call(round.drawn, plan, seed, one, other)
   }
 
-  if judge(plan, seed, one) returns first {
-    if judge(plan, seed, other) returns second {
+  if standing_by_seed(plan, seed, one) returns first {
+    if standing_by_seed(plan, seed, other) returns second {
       prove first.outcome == second.outcome
       if first.pull_list is some(numbers) and second.pull_list is some(other_numbers) {
         same_members_sorted(numbers, other_numbers, (a, b) => a < b)
@@ -77,9 +78,10 @@ pub proof fn sharing_changes_nothing(
       and sample.parse(other_texts, pile_size) returns other {
     if draw_for(plan, seed, one) returns _ and draw_for(plan, seed, other) returns _ {
       is_accepted(plan, seed, one) == is_accepted(plan, seed, other)
-        and if judge(plan, seed, one) returns first and judge(plan, seed, other) returns second {
-          first.outcome == second.outcome and first.pull_list == second.pull_list
-        }
+        and if standing_by_seed(plan, seed, one) returns first
+            and standing_by_seed(plan, seed, other) returns second {
+              first.outcome == second.outcome and first.pull_list == second.pull_list
+            }
     }
   }
 
@@ -105,8 +107,8 @@ proof fn stays_acceptable(lines: [Str], reordered: [Str], pile_size: Int) {
 pub proof fn leaving_out_gains_nothing(plan: Table, seed: Seed, whole: Sample, part: Sample) {
   require draw_for(plan, seed, whole) returns _, draw_for(plan, seed, part) returns _
   require whole.pile_size == part.pile_size, has_all(whole.ballots, part.ballots)
-  claim if judge(plan, seed, whole) returns of_whole {
-    if judge(plan, seed, part) returns of_part {
+  claim if standing_by_seed(plan, seed, whole) returns of_whole {
+    if standing_by_seed(plan, seed, part) returns of_part {
       if of_part.outcome is :confirmed(_) { of_whole.outcome == of_part.outcome }
     }
   }
@@ -124,7 +126,7 @@ pub proof fn leaving_out_gains_nothing(plan: Table, seed: Seed, whole: Sample, p
 }
 
 pub proof fn a_pull_list_is_sound(plan: Table, seed: Seed, entered: Sample) {
-  claim if judge(plan, seed, entered) returns standing {
+  claim if standing_by_seed(plan, seed, entered) returns standing {
     if standing.pull_list is some(numbers) {
       numbers.size > 0 and numbers.all_distinct(number => number) and every number in numbers {
         1 <= number <= entered.pile_size
@@ -147,7 +149,7 @@ spec fn adds_votes(after: Sample, before: Sample, numbers: [Int]) -> Bool {
 }
 
 // The sample is still accepted, and its verdict is past the round that was under way. Of
-// `standing`, this asks only what `judge` claims of its result.
+// `standing`, this asks only what `standing_by_seed` claims of its result.
 pub proof fn pulling_finishes_the_round(
   plan: Table,
   seed: Seed,
@@ -164,7 +166,7 @@ pub proof fn pulling_finishes_the_round(
   claim is_accepted(plan, seed, after)
   claim standing.outcome is :unfinished(index)
     and is_finished(plan.rounds[index], draw_for(plan, seed, after), after.ballots)
-    and if judge(plan, seed, after) returns next {
+    and if standing_by_seed(plan, seed, after) returns next {
       match next.outcome {
         :confirmed(later) => later >= index
         :unfinished(later) | :hand_count(later) => later > index

@@ -2,13 +2,13 @@
 import system
 import unicode
 import ./boxes { Boxes }
-import ./calls { Standing }
 import ./checks { some_check_stops_at }
 import ./draws { all_sequences, drawn_by, stopped, unstopped }
 import ./figures {
   is_nearest, is_rounded_down, is_rounded_up, is_within, percent, places_in, ratio, risk_shown,
 }
 import ./seed { Seed }
+import ./standing { Standing }
 import ./stopping { Table, chances_are_counts }
 import ./verdict { winner_votes }
 import ./workload { shares, total_cost }

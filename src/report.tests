@@ -17,8 +17,7 @@ fn judge_bits(built: Table, bits: Int) -> Standing {
   drawn = built.rounds[built.rounds.size - 1].drawn
   votes =
     List.filled_by(drawn, at => if ((bits >> at) & 1) == 1 { Vote.winner } else { Vote.loser })
-  entered = sample_of(built.contest.ballots(), numbered(votes))
-  Standing { outcome: verdict.judge(built, entered), sample: entered, pull_list: none }
+  Standing.new(built, none, sample_of(built.contest.ballots(), numbered(votes)))
 }
 
 test "a round shows the votes that it needs exactly when some sequence of votes stops there" (

@@ -13,13 +13,13 @@ pub type Verdict =
 
 pub fn winner_votes(ballots: [Ballot]) -> Int { ballots.count(ballot => ballot.vote == :winner) }
 
-// The sample's last `early` votes are ahead of their turn, so they count as not yet entered.
-pub fn judge(plan: Table, sample: Sample, early: Size = 0) -> Verdict {
-  proved require early <= counted_among(sample.ballots).size
+// The sample's last `waiting` votes come after a gap in the draw, so they count as not yet entered.
+pub fn judge(plan: Table, sample: Sample, waiting: Size = 0) -> Verdict {
+  proved require waiting <= counted_among(sample.ballots).size
 
   spec entered = counted_among(sample.ballots)
-  spec votes = entered[..entered.size - early]
-  spec left = sample.pile_size - sample.ballots.size + early
+  spec votes = entered[..entered.size - waiting]
+  spec left = sample.pile_size - sample.ballots.size + waiting
 
   // The first round that reaches its threshold confirms the winner, and nothing else does.
   claim (result is :confirmed(_)) == any round in plan.rounds { stops_at(plan, votes, round.drawn) }
@@ -56,14 +56,14 @@ pub fn judge(plan: Table, sample: Sample, early: Size = 0) -> Verdict {
   claim if result is :confirmed(index) { some_check_stops_at(plan, index) }
 
   counted = sample.counted()
-  not_entered = sample.pile_size - sample.ballots.size + early
+  not_entered = sample.pile_size - sample.ballots.size + waiting
   for index, round in plan.rounds {
     invariant every earlier in 0..index {
       plan.rounds[earlier].drawn <= votes.size
         and not stops_at(plan, votes, plan.rounds[earlier].drawn)
     }
 
-    lacking = round.drawn - (counted.size - early)
+    lacking = round.drawn - (counted.size - waiting)
     if lacking > 0 {
       return if lacking <= not_entered { :unfinished(index) } else { :hand_count(index) }
     }

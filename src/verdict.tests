@@ -9,9 +9,9 @@ table vote_for(letter: u8) -> Vote {
 }
 
 // The table can't stop at 2 votes, and needs 4 votes out of 4, or 5 out of 7.
-fn judged(letters: Str, early: Size = 0) -> Verdict {
+fn judged(letters: Str, waiting: Size = 0) -> Verdict {
   ballots = numbered(letters.bytes.map(letter => vote_for(letter)))
-  judge(plan(8, 2, "2,2,3", "10%"), sample_of(10, ballots), early)
+  judge(plan(8, 2, "2,2,3", "10%"), sample_of(10, ballots), waiting)
 }
 
 expect judged("") == :unfinished(0)
@@ -49,9 +49,9 @@ test "ballots that come after the verdict don't change it" {
   expect judged("WWWLWLLWWW") == :hand_count(3)
 }
 
-test "a vote that's entered early finishes no round, but isn't lost to it" {
-  expect judged("WWWW", early: 1) == :unfinished(1)
-  expect judged("WWWWL", early: 1) == :confirmed(1)
-  expect judged("WWWL---WWW", early: 3) == :unfinished(2)
-  expect judged("WWWL----WW", early: 2) == :hand_count(2)
+test "a vote that waits behind a gap finishes no round, but isn't lost to it" {
+  expect judged("WWWW", waiting: 1) == :unfinished(1)
+  expect judged("WWWWL", waiting: 1) == :confirmed(1)
+  expect judged("WWWL---WWW", waiting: 3) == :unfinished(2)
+  expect judged("WWWL----WW", waiting: 2) == :hand_count(2)
 }
