@@ -9,7 +9,7 @@ import ./draws { Round, drawn_by }
 import ./entries { arranged, counted_among, vote_among }
 import ./sample { Ballot, Sample }
 import ./seed { Seed, begins_draw }
-import ./standing { Standing }
+import ./standing { Stage, Standing, verdict_of }
 import ./stopping { Table }
 import ./verdict
 
@@ -21,14 +21,13 @@ pub spec fn follows_draw(
   draw: [Int],
   entered: [Ballot],
 ) -> Bool {
-  is_verdict(standing.outcome, rounds, draw, entered)
+  is_verdict(verdict_of(standing.stage), rounds, draw, entered)
     and standing.sample.ballots == arranged(entered, call(draw, entered, drawn_by(rounds)))
-    and if standing.outcome is :unfinished(index) {
-      standing.pull_list is some(numbers)
-        and is_pull_list(numbers, rounds[index], draw, entered)
-        and standing.early == early_for(rounds[index], draw, entered)
-    } else {
-      standing.pull_list is none and standing.early.is_empty()
+    and match standing.stage {
+      :pulling(index, numbers, early) => is_pull_list(numbers, rounds[index], draw, entered)
+        and early == early_for(rounds[index], draw, entered)
+      :drawing(_) => false
+      :confirmed(_) | :hand_count(_) => true
     }
 }
 
@@ -82,13 +81,16 @@ fn standing_by_draw(plan: Table, draw: [Int], entered: Sample) -> Standing {
     in_turn_decides(round, draw, gap, entered.ballots)
   }
 
-  :unfinished(index) = outcome else return Standing { sample, outcome, pull_list: none }
-  Standing {
-    sample,
-    outcome,
-    pull_list: to_pull(draw, entered, plan.rounds[index]),
-    early: entered_early(draw, entered, plan.rounds[index]),
+  stage: Stage = match outcome {
+    :confirmed(index) => :confirmed(index)
+    :unfinished(index) => {
+      round = plan.rounds[index]
+      :pulling(index, to_pull(draw, entered, round), entered_early(draw, entered, round))
+    }
+    :hand_count(finished) => :hand_count(finished)
   }
+
+  Standing { sample, stage }
 }
 
 fn to_pull(draw: [Int], entered: Sample, round: Round) -> List<Int> {

@@ -2,6 +2,15 @@ import ./helpers { plan, rolled, sample_of }
 import ./sample { Ballot, Refused, Vote }
 import ./verdict { Verdict }
 
+fn verdict_and_pull_list(found: Standing) -> (Verdict, List<Int>?) {
+  match found.stage {
+    :confirmed(round) => (:confirmed(round), none)
+    :drawing(_) => panic("with a seed, the team draws nothing itself")
+    :pulling(round, numbers, _) => (:unfinished(round), numbers)
+    :hand_count(finished) => (:hand_count(finished), none)
+  }
+}
+
 // The draw begins 18, 3, 14, 15, 8, 17, 16, 19, 10, 5. The table needs 4 votes of 4, or 7 of 8.
 fn standing(lines: Str) -> (Verdict, List<Int>?) {
   found = standing_by_seed(
@@ -9,7 +18,7 @@ fn standing(lines: Str) -> (Verdict, List<Int>?) {
     rolled,
     sample.parse([lines.replace(",", "\n")], 20),
   )
-  (found.outcome, found.pull_list)
+  verdict_and_pull_list(found)
 }
 
 expect standing("") == (:unfinished(0), [3, 14, 15, 18])
@@ -74,7 +83,7 @@ fn judge_marks(
     .filter_map(at => Ballot { number: draw[at], vote: try marks[at] })
   entered = sample_of(draw.size, if is_reversed { ballots.reversed() } else { ballots })
   found = standing_by_seed(built, rolled, entered) catch Refused(_) { return none }
-  (found.outcome, found.pull_list)
+  verdict_and_pull_list(found)
 }
 
 // Every way to enter some of this many ballots. A missing ballot is like the loser's.

@@ -6,9 +6,8 @@ import ./contest { Contest, Risk, RoundSizes }
 import ./report
 import ./sample { Sample }
 import ./seed { Seed }
-import ./standing { Standing }
+import ./standing { Stage, Standing }
 import ./stopping { Table }
-import ./verdict { Verdict }
 
 // Builds a stopping table for hand-checking randomly drawn ballots, and judges a sample against it.
 data Options {
@@ -49,10 +48,11 @@ const trouble: u8 = 2
 
 const slow_draws = 15_000
 
-table exit_code(outcome: Verdict) -> u8 {
-  :confirmed(_)  => 0
-  :unfinished(_) => 3
-  :hand_count(_) => 4
+table exit_code(stage: Stage) -> u8 {
+  :confirmed(_)     => 0
+  :drawing(_)       => 3
+  :pulling(_, _, _) => 3
+  :hand_count(_)    => 4
 }
 
 fn main() -> u8 {
@@ -142,8 +142,8 @@ fn run(options: Options) -> u8 {
 
   claim if succeeds and not options.samples.is_empty() {
     any Standing.new(_, _, _) returned found {
-      (result == 0) == (found.outcome is :confirmed(_))
-        and (result == 4) == (found.outcome is :hand_count(_))
+      (result == 0) == (found.stage is :confirmed(_))
+        and (result == 4) == (found.stage is :hand_count(_))
     }
   }
 
@@ -186,7 +186,7 @@ fn run(options: Options) -> u8 {
   }
 
   warn_of_slips(plan, options, standing)
-  if options.samples.is_empty() { 0 } else { exit_code(standing.outcome) }
+  if options.samples.is_empty() { 0 } else { exit_code(standing.stage) }
 }
 
 fn read_sample(file: cli.FileOrDash) -> Text {
@@ -201,7 +201,8 @@ fn read_sample(file: cli.FileOrDash) -> Text {
 // This can reach nothing but standard error, so a warning changes no output and no verdict.
 fn warn_of_slips(plan: Table, options: Options, standing: Standing) uses Log {
   spec is_sorted = options.seed is none and standing.sample.looks_sorted(plan.rounds[0].drawn)
-  claim warn.calls.size == standing.early.size + if is_sorted { 1 } else { 0 }
+  spec early_count = if standing.stage is :pulling(_, _, early) { early.size } else { 0 }
+  claim warn.calls.size == early_count + if is_sorted { 1 } else { 0 }
 
   if options.seed is none and standing.sample.looks_sorted(plan.rounds[0].drawn) {
     warn(
@@ -209,8 +210,9 @@ fn warn_of_slips(plan: Table, options: Options, standing: Standing) uses Log {
     )
   }
 
+  :pulling(_, _, early) = standing.stage else return
   names = options.sample_names()
-  for number in standing.early {
+  for number in early {
     line = standing.sample.line_of(number) else panic("an early ballot has been entered")
     warn("{line.label(names)}: ballot {number} isn't called for yet. Check its number")
   }

@@ -5,7 +5,7 @@ import ./draws { Round, drawn_by }
 import ./entries { ballots_on, is_acceptable, lines_in, vote_among }
 import ./sample { Ballot, Sample }
 import ./seed { Seed, draws_agree }
-import ./standing { Standing }
+import ./standing { Standing, verdict_of }
 import ./stopping { Table }
 
 spec fn has_all(more: [Ballot], fewer: [Ballot]) -> Bool {
@@ -15,6 +15,18 @@ spec fn has_all(more: [Ballot], fewer: [Ballot]) -> Bool {
 // `standing_by_seed` claims to refuse just the samples for which this is false.
 spec fn is_accepted(plan: Table, seed: Seed, entered: Sample) -> Bool {
   is_all_called_for(plan.rounds, draw_for(plan, seed, entered), entered.ballots)
+}
+
+// Whether these have the same verdict and the same pull list. Their early ballots are in their
+// lines' order, so those may differ.
+spec fn agree(first: Standing, second: Standing) -> Bool {
+  if first.stage is :pulling(round, numbers, _) {
+    second.stage is :pulling(other_round, other_numbers, _)
+      and round == other_round
+      and numbers == other_numbers
+  } else {
+    first.stage == second.stage
+  }
 }
 
 // This carries the next two claims from a sample's ballots to its lines.
@@ -29,9 +41,7 @@ pub proof fn order_changes_nothing(plan: Table, seed: Seed, one: Sample, other: 
   require has_all(one.ballots, other.ballots), has_all(other.ballots, one.ballots)
   claim is_accepted(plan, seed, one) == is_accepted(plan, seed, other)
   claim if standing_by_seed(plan, seed, one) returns first {
-    if standing_by_seed(plan, seed, other) returns second {
-      first.outcome == second.outcome and first.pull_list == second.pull_list
-    }
+    if standing_by_seed(plan, seed, other) returns second { agree(first, second) }
   }
 
   spec draw = draw_for(plan, seed, one)
@@ -53,8 +63,10 @@ pub proof fn order_changes_nothing(plan: Table, seed: Seed, one: Sample, other: 
 
   if standing_by_seed(plan, seed, one) returns first {
     if standing_by_seed(plan, seed, other) returns second {
-      prove first.outcome == second.outcome
-      if first.pull_list is some(numbers) and second.pull_list is some(other_numbers) {
+      prove verdict_of(first.stage) == verdict_of(second.stage)
+      if first.stage is :pulling(_, numbers, _) and second.stage is :pulling(_, other_numbers, _) {
+        prove every number in numbers { other_numbers.has(number) }
+        prove every number in other_numbers { numbers.has(number) }
         same_members_sorted(numbers, other_numbers, (a, b) => a < b)
       }
     }
@@ -80,7 +92,7 @@ pub proof fn sharing_changes_nothing(
       is_accepted(plan, seed, one) == is_accepted(plan, seed, other)
         and if standing_by_seed(plan, seed, one) returns first
             and standing_by_seed(plan, seed, other) returns second {
-              first.outcome == second.outcome and first.pull_list == second.pull_list
+              agree(first, second)
             }
     }
   }
@@ -109,7 +121,7 @@ pub proof fn leaving_out_gains_nothing(plan: Table, seed: Seed, whole: Sample, p
   require whole.pile_size == part.pile_size, has_all(whole.ballots, part.ballots)
   claim if standing_by_seed(plan, seed, whole) returns of_whole {
     if standing_by_seed(plan, seed, part) returns of_part {
-      if of_part.outcome is :confirmed(_) { of_whole.outcome == of_part.outcome }
+      if of_part.stage is :confirmed(_) { of_whole.stage == of_part.stage }
     }
   }
 
@@ -127,7 +139,7 @@ pub proof fn leaving_out_gains_nothing(plan: Table, seed: Seed, whole: Sample, p
 
 pub proof fn a_pull_list_is_sound(plan: Table, seed: Seed, entered: Sample) {
   claim if standing_by_seed(plan, seed, entered) returns standing {
-    if standing.pull_list is some(numbers) {
+    if standing.stage is :pulling(_, numbers, _) {
       numbers.size > 0 and numbers.all_distinct(number => number) and every number in numbers {
         1 <= number <= entered.pile_size
           and every ballot in entered.ballots { ballot.number != number }
@@ -161,13 +173,13 @@ pub proof fn pulling_finishes_the_round(
 
   require draw_for(plan, seed, before) returns _, draw_for(plan, seed, after) returns _
   require is_accepted(plan, seed, before), follows_draw(standing, plan.rounds, draw, before.ballots)
-  require standing.pull_list is some(numbers) and adds_votes(after, before, numbers)
+  require standing.stage is :pulling(_, numbers, _) and adds_votes(after, before, numbers)
 
   claim is_accepted(plan, seed, after)
-  claim standing.outcome is :unfinished(index)
+  claim standing.stage is :pulling(index, _, _)
     and is_finished(plan.rounds[index], draw_for(plan, seed, after), after.ballots)
     and if standing_by_seed(plan, seed, after) returns next {
-      match next.outcome {
+      match verdict_of(next.stage) {
         :confirmed(later) => later >= index
         :unfinished(later) | :hand_count(later) => later > index
       }
@@ -189,7 +201,7 @@ pub proof fn pulling_finishes_the_round(
     finished_round_stands(round, plan, seed, after, before)
   }
 
-  if standing.outcome is :unfinished(index) {
+  if standing.stage is :pulling(index, _, _) {
     spec called = call(draw, before.ballots, plan.rounds[index].drawn)
     same_call(plan.rounds[index].drawn, plan, seed, after, before)
     same_call(drawn_by(plan.rounds), plan, seed, after, before)

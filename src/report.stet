@@ -88,10 +88,9 @@ pub fn judgment(plan: Table, standing: Standing, names: [Text]) -> Text {
   claim result.ends_with(instruction(plan, standing))
 
   entered = standing.sample
-  outcome = standing.outcome
-  judged = match outcome {
+  judged = match standing.stage {
     :confirmed(index) => plan.rounds[..index + 1]
-    :unfinished(finished) | :hand_count(finished) => plan.rounds[..finished]
+    :drawing(finished) | :pulling(finished, _, _) | :hand_count(finished) => plan.rounds[..finished]
   }
 
   counted = entered.counted()
@@ -108,7 +107,7 @@ pub fn judgment(plan: Table, standing: Standing, names: [Text]) -> Text {
   }
 
   // Ballots of a round that's under way aren't left over, even if it can't be finished.
-  if outcome is :confirmed(_) or judged.size == plan.rounds.size {
+  if standing.stage is :confirmed(_) or judged.size == plan.rounds.size {
     surplus = entered.entered_after(judged[judged.size - 1].drawn)
     if surplus > 0 {
       text += "Not used: {ballots(surplus)} entered after round {judged.size}.\n"
@@ -136,34 +135,33 @@ fn tally_line(name: Str, tally: Int) -> Text {
 }
 
 fn instruction(plan: Table, standing: Standing) -> Text {
-  claim result.starts_with("CONFIRMED") == (standing.outcome is :confirmed(_))
-  claim result.starts_with("FULL HAND COUNT") == (standing.outcome is :hand_count(_))
+  claim result.starts_with("CONFIRMED") == (standing.stage is :confirmed(_))
+  claim result.starts_with("FULL HAND COUNT") == (standing.stage is :hand_count(_))
 
-  match standing.outcome {
+  match standing.stage {
     :confirmed(index) =>
       "CONFIRMED: round {index + 1} reached its threshold, so the check can stop.\n"
-    :unfinished(index) => {
-      lacking =
-        standing.pull_list?.size else (plan.rounds[index].drawn - standing.sample.counted().size)
-      "NOT CONFIRMED: draw another {ballots(lacking)} to finish round {index + 1}, or else do a full hand count.\n"
-    }
+    :drawing(index) =>
+      not_confirmed(index, plan.rounds[index].drawn - standing.sample.counted().size)
+    :pulling(index, numbers, _) => not_confirmed(index, numbers.size)
     :hand_count(_) =>
       "FULL HAND COUNT: no round reached its threshold, so count every ballot by hand.\n"
   }
 }
 
+fn not_confirmed(index: Int, lacking: Int) -> Text {
+  "NOT CONFIRMED: draw another {ballots(lacking)} to finish round {index + 1}, or else do a full hand count.\n"
+}
+
 // The pull list under its heading, if there is one.
 pub fn pull_list(standing: Standing, stored: Boxes?) -> Text {
-  if standing.pull_list is not none and standing.outcome is :unfinished(index) {
-    "\nPull list for round {index + 1}:\n{pull_lines(standing, stored)}"
-  } else {
-    ""
-  }
+  :pulling(index, _, _) = standing.stage else return ""
+  "\nPull list for round {index + 1}:\n{pull_lines(standing, stored)}"
 }
 
 // These are lines of a sample, once each ? has been replaced.
 pub fn pull_lines(standing: Standing, stored: Boxes?) -> Text {
-  numbers = standing.pull_list else return ""
+  :pulling(_, numbers, _) = standing.stage else return ""
   numbers.map(number => pull_line(number, stored)).join("")
 }
 

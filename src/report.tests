@@ -28,10 +28,10 @@ test "a round shows the votes that it needs exactly when some sequence of votes 
 ) {
   sizes = "{first}" + later.map(size => ",{size}").join("")
   built = plan(Int(loser) + 12, loser, sizes, "{percent}%")
-  outcomes = List.filled_by(1 << (first + later.sum()), bits => judge_bits(built, bits).outcome)
+  stages = List.filled_by(1 << (first + later.sum()), bits => judge_bits(built, bits).stage)
   all_lost = judgment(built, judge_bits(built, 0), []).lines()
   for index, round in built.rounds {
-    (cell, words) = if outcomes.has(:confirmed(index)) {
+    (cell, words) = if stages.has(:confirmed(index)) {
       ("{round.needed}", "{round.needed} needed")
     } else {
       ("can't stop", "too few drawn to stop")
