@@ -1,5 +1,5 @@
 // The boxes that the ballots are kept in, and where each ballot is among them.
-import ./sample { runs_on }
+import ./plain_text { byte_lines, runs_on }
 
 // `before` is the number of ballots in the boxes that come before this one.
 pub data BallotBox { name: Text, count: Int, before: Int }
@@ -46,23 +46,30 @@ data Label { count: Int, name: Text }
 pub fn parse(contents: [u8], pile_size: Int) -> Boxes {
   claim if succeeds { result.pile_size == pile_size }
 
+  labels = read_labels(contents, pile_size)
+  total = labels.sum(label => i128(label.count))
+  if total != pile_size { fail Refused { problems: [:wrong_total(total, pile_size)] } }
+  Boxes { pile_size, boxes: numbered(labels) }
+}
+
+// Names every line that's wrong, including each that repeats an earlier box's name.
+fn read_labels(contents: [u8], pile_size: Int) -> List<Label> {
+  claim if succeeds {
+    (every label in result { label.count > 0 }) and result.all_distinct(label => label.name)
+  }
+
   var labels = List<Label>(), line_by_name = Map<Text, Int>(), problems = List<Problem>()
-  for index, bytes in without_marks(contents).split('\n').list() {
+  for index, written in byte_lines(contents) {
     invariant every label in labels { label.count > 0 and line_by_name.has(label.name) }
     invariant labels.all_distinct(label => label.name)
 
     line = index + 1
-    written = bytes.utf8() else {
-      problems.push(:on_line(line, :not_utf8))
-      continue
-    }
-
-    if written.is_blank() { continue }
-    label = parse_label(written, pile_size) catch mistake {
+    found = label_on(written, pile_size) catch mistake {
       problems.push(:on_line(line, mistake))
       continue
     }
 
+    label = found else continue
     if line_by_name.get(label.name) is some(first_line) {
       problems.push(:on_line(line, :name_repeated(first_line)))
     } else {
@@ -72,34 +79,43 @@ pub fn parse(contents: [u8], pile_size: Int) -> Boxes {
   }
 
   if not problems.is_empty() { fail Refused { problems } }
-  total = labels.sum(label => i128(label.count))
-  if total != pile_size { fail Refused { problems: [:wrong_total(total, pile_size)] } }
+  labels
+}
+
+// Numbers the ballots through the boxes, in their order.
+fn numbered(labels: [Label]) -> List<BallotBox> {
+  claim result.size == labels.size and ballots_in(result) == labels.sum(label => label.count)
+  claim every at, box in result {
+    box.name == labels[at].name
+      and box.count == labels[at].count
+      and box.before == ballots_in(result[..at])
+  }
 
   var boxes = List<BallotBox>(), before = 0
   for at, label in labels {
     invariant boxes.size == at and before == ballots_in(boxes)
     invariant before == labels[..at].sum(done => done.count)
     invariant every done, box in boxes {
-      box.name == labels[done].name and box.count > 0 and box.before == ballots_in(boxes[..done])
+      box.name == labels[done].name
+        and box.count == labels[done].count
+        and box.before == ballots_in(boxes[..done])
     }
 
     boxes.push(BallotBox { name: label.name, count: label.count, before })
     before += label.count
   }
 
-  Boxes { pile_size, boxes }
-}
-
-// A file may begin with two byte-order marks, as a sample may.
-fn without_marks(contents: [u8]) -> [u8] {
-  rest = contents.strip_prefix("\u{feff}") else contents
-  rest.strip_prefix("\u{feff}") else rest
+  boxes
 }
 
 const white_space = ascii_set_where(byte => byte.is_space())
 
-fn parse_label(written: Str, pile_size: Int) -> Label {
-  entry = written.trim()
+// A blank line has no label.
+fn label_on(written: [u8], pile_size: Int) -> Label? {
+  text = written.utf8() else fail Mistake.not_utf8
+  if text.is_blank() { return none }
+
+  entry = text.trim()
   end = entry.find_in(white_space) else entry.size
   count = entry[..end].parse_digits(10) else fail Mistake.bad_count(pile_size)
   if count == 0 { fail Mistake.bad_count(pile_size) }

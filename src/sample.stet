@@ -3,6 +3,7 @@ import ./entries {
   arranged, ballot_on, ballots_on, counted_among, is_acceptable, is_well_formed, lines_in, lines_of,
   vote_among,
 }
+import ./plain_text { runs_on, text_lines }
 
 // What the team saw on a ballot. `other` is one that's in hand, and is blank or spoiled. `missing`
 // is one that can't be found or agreed on. It may be the loser's, so that's how it counts.
@@ -209,7 +210,7 @@ pub fn parse(texts: [Text], pile_size: Int) -> Sample {
 
     spec earlier = lines_in(texts[..file])
     before = sample.ballots.size
-    for index, written in text.trim_prefix("\u{feff}").lines() {
+    for index, written in text_lines(text) {
       invariant refused.is_empty() == is_acceptable(earlier + lines_of(text)[..index], pile_size)
       invariant if refused.is_empty() {
         sample.ballots == ballots_on(earlier + lines_of(text)[..index])
@@ -250,17 +251,6 @@ fn Sample.enter_line(edit self, written: Str, line: Line) {
   }
 
   if not entry.is_blank() { @enter(parse_ballot(entry), line) }
-}
-
-// An editor or a terminal may show a new line after one of these characters, though `lines` doesn't
-// begin one. A ballot that was entered there would be lost in the comment.
-pub fn runs_on(comment: Str) -> Bool {
-  for char in comment.trim_end().chars {
-    is_control = char is '\u{0}'..='\u{1f}' | '\u{7f}'..='\u{9f}'
-    if (is_control and char != '\t') or char is '\u{2028}' | '\u{2029}' { return true }
-  }
-
-  false
 }
 
 fn parse_ballot(entry: Str) -> Ballot {
