@@ -1,5 +1,6 @@
 import ./helpers { plan, rolled, sample_of }
 import ./sample { Ballot, Refused, Vote }
+import ./sample_text
 import ./verdict { Verdict }
 
 fn verdict_and_pull_list(found: Standing) -> (Verdict, List<Int>?) {
@@ -16,7 +17,7 @@ fn standing(lines: Str) -> (Verdict, List<Int>?) {
   found = standing_by_seed(
     plan(15, 2, "4,4", "10%", 3),
     rolled,
-    sample.parse([lines.replace(",", "\n")], 20),
+    sample_text.parse([lines.replace(",", "\n")], 20),
   )
   verdict_and_pull_list(found)
 }

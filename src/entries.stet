@@ -1,4 +1,5 @@
-// What the lines of an entered sample mean. The claims of `sample.parse` are stated in these terms.
+// What the lines of an entered sample mean. The claims of `sample_text.parse` are stated in these
+// terms.
 import ./sample { Ballot, Vote }
 
 // Each file has its own byte-order mark, and its last line ends with it.

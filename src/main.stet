@@ -4,7 +4,8 @@ import system
 import ./boxes { Boxes }
 import ./contest { Contest, Risk, RoundSizes }
 import ./report
-import ./sample { Sample }
+import ./sample
+import ./sample_text
 import ./seed { Seed }
 import ./standing { Stage, Standing }
 import ./stopping { Table }
@@ -69,7 +70,7 @@ fn main() -> u8 {
       sample.Refused(refused) => {
         names = options.sample_names()
         for line in refused.lines {
-          Log.line(system.unquoted_line("ballots-enough: {line.message(names)}"))
+          Log.line(system.unquoted_line("ballots-enough: {report.refused_line(line, names)}"))
         }
 
         io.report(
@@ -100,12 +101,12 @@ fn run(options: Options) -> u8 {
   // Blanks are part of the pile that's numbered, drawn from and kept in the boxes. These claims add
   // up the options themselves, so that they can't share a slip with `Contest.ballots`.
   spec all_ballots = options.winner + options.loser + options.other
-  claim before sample.parse(_, pile_size) { pile_size == all_ballots }
+  claim before sample_text.parse(_, pile_size) { pile_size == all_ballots }
   claim before Seed.draw(_, pile_size, _) { pile_size == all_ballots }
   claim before boxes.parse(_, pile_size) { pile_size == all_ballots }
 
   // What's judged is the sample as it was read, from the pile that the table is for.
-  claim before sample.parse(texts, _) {
+  claim before sample_text.parse(texts, _) {
     texts.size == options.samples.size and every index, text in texts {
       any read_sample(file) returned contents {
         identical(file, options.samples[index]) and contents == text
@@ -113,7 +114,7 @@ fn run(options: Options) -> u8 {
     }
   }
 
-  claim before sample.parse(texts, _) { texts.size <= 1 or options.seed is not none }
+  claim before sample_text.parse(texts, _) { texts.size <= 1 or options.seed is not none }
 
   // The boxes are taken from their file's very bytes.
   claim before boxes.parse(given, _) {
@@ -124,14 +125,17 @@ fn run(options: Options) -> u8 {
     (any Table.new(_, _, _) returned built { built == judged_by })
       and seed == options.seed
       and judged.pile_size == judged_by.contest.ballots()
-      and any sample.parse(_, _) returned parsed {
+      and any sample_text.parse(_, _) returned parsed {
         parsed.ballots == judged.ballots and parsed.tallies == judged.tallies
       }
   }
 
   // A sample or list of boxes that's refused, or a file that can't be read, gets no table and no
   // verdict.
-  claim if read_sample failed or sample.parse failed or Standing.new failed or boxes.parse failed {
+  claim if read_sample failed
+      or sample_text.parse failed
+      or Standing.new failed
+      or boxes.parse failed {
     fails and io.write_stdout never called
   }
 
@@ -168,7 +172,7 @@ fn run(options: Options) -> u8 {
 
   // A file that can't be read is reported whatever the others hold, so they're all read first.
   texts = options.samples.map(file => read_sample(file))
-  entered = sample.parse(texts, contest.ballots())
+  entered = sample_text.parse(texts, contest.ballots())
 
   warn_if_slow(options.rounds, contest)
   plan = Table.new(contest, options.rounds, options.risk)
@@ -214,7 +218,7 @@ fn warn_of_slips(plan: Table, options: Options, standing: Standing) uses Log {
   names = options.sample_names()
   for number in early {
     line = standing.sample.line_of(number) else panic("an early ballot has been entered")
-    warn("{line.label(names)}: ballot {number} isn't called for yet. Check its number")
+    warn("{report.line_label(line, names)}: ballot {number} isn't called for yet. Check its number")
   }
 }
 

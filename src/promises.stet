@@ -4,6 +4,7 @@ import ./calls { draw_for, follows_draw, standing_by_seed }
 import ./draws { Round, drawn_by }
 import ./entries { ballots_on, is_acceptable, lines_in, vote_among }
 import ./sample { Ballot, Sample }
+import ./sample_text
 import ./seed { Seed, draws_agree }
 import ./standing { Standing, verdict_of }
 import ./stopping { Table }
@@ -86,8 +87,8 @@ pub proof fn sharing_changes_nothing(
 
   // `parse` claims to refuse just the lines for which this is false.
   claim is_acceptable(lines_in(texts), pile_size) == is_acceptable(lines_in(other_texts), pile_size)
-  claim if sample.parse(texts, pile_size) returns one
-      and sample.parse(other_texts, pile_size) returns other {
+  claim if sample_text.parse(texts, pile_size) returns one
+      and sample_text.parse(other_texts, pile_size) returns other {
     if draw_for(plan, seed, one) returns _ and draw_for(plan, seed, other) returns _ {
       is_accepted(plan, seed, one) == is_accepted(plan, seed, other)
         and if standing_by_seed(plan, seed, one) returns first
@@ -103,8 +104,8 @@ pub proof fn sharing_changes_nothing(
   stays_acceptable(other_lines, lines, pile_size)
   lines_give_their_ballots(lines, other_lines)
   lines_give_their_ballots(other_lines, lines)
-  if sample.parse(texts, pile_size) returns one
-      and sample.parse(other_texts, pile_size) returns other {
+  if sample_text.parse(texts, pile_size) returns one
+      and sample_text.parse(other_texts, pile_size) returns other {
     if draw_for(plan, seed, one) returns _ and draw_for(plan, seed, other) returns _ {
       order_changes_nothing(plan, seed, one, other)
     }

@@ -7,6 +7,7 @@ import ./draws { all_sequences, drawn_by, stopped, unstopped }
 import ./figures {
   is_nearest, is_rounded_down, is_rounded_up, is_within, percent, places_in, ratio, risk_shown,
 }
+import ./sample { Line, RefusedLine }
 import ./seed { Seed }
 import ./standing { Standing }
 import ./stopping { Table, chances_are_counts }
@@ -222,6 +223,28 @@ fn row(plan: Table, index: Int) -> List<Text> {
     risk_shown(chances.if_tied, plan.risk),
     percent(chances.if_as_reported, 1, :down),
   ]
+}
+
+pub fn refused_line(refused: RefusedLine, names: [Text]) -> Text {
+  reason = match refused.mistake {
+    :unreadable => "expected a ballot's number, and then winner, loser or other, or missing if it can't be found or agreed on"
+    :comment_runs_on =>
+      "its comment holds a line break or a control character. End each line with LF or CR LF"
+    :comment_or_ballot => "write a ballot's number without a #, or put a space after a comment's #"
+    :not_in_pile(number, pile_size) =>
+      "there's no ballot {number}, since they're numbered from 1 to {pile_size}"
+    :entered_twice(number, first_line) =>
+      "ballot {number} was already entered on {line_label(first_line, names)}"
+    :not_called_for(number) =>
+      "no round calls for ballot {number}. Check its number, the seed and the options"
+  }
+
+  "{line_label(refused.line, names)}: {reason}"
+}
+
+// `names` has one for each of the sample's files. A single file needs none to tell it apart.
+pub fn line_label(line: Line, names: [Text]) -> Text {
+  if names.size > 1 { "{names[line.file]}: line {line.number}" } else { "line {line.number}" }
 }
 
 fn ballots(count: Int) -> Text {

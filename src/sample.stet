@@ -1,9 +1,5 @@
-// The ballots that the team has drawn, and the text that they're entered in.
-import ./entries {
-  arranged, ballot_on, ballots_on, counted_among, is_acceptable, is_well_formed, lines_in, lines_of,
-  vote_among,
-}
-import ./plain_text { runs_on, text_lines }
+// The ballots that the team has entered.
+import ./entries { arranged, counted_among, vote_among }
 
 // What the team saw on a ballot. `other` is one that's in hand, and is blank or spoiled. `missing`
 // is one that can't be found or agreed on. It may be the loser's, so that's how it counts.
@@ -21,7 +17,7 @@ pub type Sample {
   pub readonly pile_size: Int,
   // These are in the order that they were entered, or the one that `in_order_of` was given.
   pub readonly ballots: List<Ballot>,
-  pub readonly tallies: List<Int>,  // How many ballots `parse` found in each file.
+  pub readonly tallies: List<Int>,  // How many ballots each file holds.
   entry_by_number: Map<Int, Entry>,
 }
   // No ballot counts twice.
@@ -47,28 +43,6 @@ pub type Mistake =
 pub data RefusedLine { line: Line, mistake: Mistake }
 pub data Refused { lines: List<RefusedLine> }
 
-// `names` has one for each of the sample's files. A single file needs none to tell it apart.
-pub fn Line.label(self, names: [Text]) -> Text {
-  if names.size > 1 { "{names[@file]}: line {@number}" } else { "line {@number}" }
-}
-
-pub fn RefusedLine.message(self, names: [Text]) -> Text {
-  reason = match @mistake {
-    :unreadable => "expected a ballot's number, and then winner, loser or other, or missing if it can't be found or agreed on"
-    :comment_runs_on =>
-      "its comment holds a line break or a control character. End each line with LF or CR LF"
-    :comment_or_ballot => "write a ballot's number without a #, or put a space after a comment's #"
-    :not_in_pile(number, pile_size) =>
-      "there's no ballot {number}, since they're numbered from 1 to {pile_size}"
-    :entered_twice(number, first_line) =>
-      "ballot {number} was already entered on {first_line.label(names)}"
-    :not_called_for(number) =>
-      "no round calls for ballot {number}. Check its number, the seed and the options"
-  }
-
-  "{@line.label(names)}: {reason}"
-}
-
 pub fn Sample.new(pile_size: Int) -> Sample {
   claim result.pile_size == pile_size and result.ballots.is_empty()
 
@@ -89,6 +63,8 @@ pub fn Sample.enter(edit self, ballot: Ballot, line: Line) {
   @entry_by_number[number] = Entry { line, vote: ballot.vote }
   @ballots.push(ballot)
 }
+
+pub fn Sample.add_tally(edit self, tally: Int) { @tallies.push(tally) }
 
 // What was entered for this ballot, if anything was.
 pub fn Sample.vote_on(self, number: Int) -> Vote? {
@@ -169,93 +145,4 @@ pub fn Sample.looks_sorted(self, first_round: Int) -> Bool {
   @ballots.size >= telling_rise
     and @ballots.map(ballot => ballot.number).is_sorted()
     and @counted().size > first_round
-}
-
-// Reads a line such as "4711 winner" for each ballot, from each file's text in turn. If any line is
-// refused, the whole sample is, since skipping it could drop a ballot that was really drawn.
-pub fn parse(texts: [Text], pile_size: Int) -> Sample {
-  spec lines = lines_in(texts)
-  claim succeeds == is_acceptable(lines, pile_size)
-
-  // No ballot is dropped, added, changed or moved.
-  claim if succeeds {
-    result.ballots == ballots_on(lines) and result.pile_size == pile_size
-  }
-
-  // Each file's tally is of its own ballots.
-  claim if succeeds {
-    result.tallies.size == texts.size
-      and every file, text in texts { result.tallies[file] == ballots_on(lines_of(text)).size }
-  }
-
-  // Two lines with the same number have the sample refused, whatever else is in it.
-  claim every later in 0..lines.size {
-    every earlier in 0..later {
-      if ballot_on(lines[earlier]) is some(first) and ballot_on(lines[later]) is some(second) {
-        if first.number == second.number { fails }
-      }
-    }
-  }
-
-  var sample = Sample.new(pile_size), refused = List<RefusedLine>()
-  for file, text in texts {
-    invariant refused.is_empty() == is_acceptable(lines_in(texts[..file]), pile_size)
-    invariant if refused.is_empty() { sample.ballots == ballots_on(lines_in(texts[..file])) }
-    invariant sample.tallies.size == file
-      and if refused.is_empty() {
-        every done in 0..file {
-          sample.tallies[done] == ballots_on(lines_of(texts[done])).size
-        }
-      }
-
-    spec earlier = lines_in(texts[..file])
-    before = sample.ballots.size
-    for index, written in text_lines(text) {
-      invariant refused.is_empty() == is_acceptable(earlier + lines_of(text)[..index], pile_size)
-      invariant if refused.is_empty() {
-        sample.ballots == ballots_on(earlier + lines_of(text)[..index])
-      }
-
-      line = Line { file, number: index + 1 }
-      sample.enter_line(written, line) catch mistake { refused.push(RefusedLine { line, mistake }) }
-    }
-
-    sample.tallies.push(sample.ballots.size - before)
-  }
-
-  if not refused.is_empty() { fail Refused { lines: refused } }
-  sample
-}
-
-fn Sample.enter_line(edit self, written: Str, line: Line) {
-  claim succeeds
-    == (is_well_formed(written)
-      and if ballot_on(written) is some(ballot) {
-        1 <= ballot.number <= @pile_size
-          and not (old @ballots).any(earlier => earlier.number == ballot.number)
-      })
-
-  claim @ballots
-    == if succeeds and ballot_on(written) is some(ballot) {
-      old @ballots + [ballot]
-    } else {
-      old @ballots
-    }
-
-  claim @pile_size == old @pile_size and @tallies == old @tallies
-
-  (entry, comment) = written.cut('#')
-  if comment is some(text) {
-    if runs_on(text) { fail Mistake.comment_runs_on }
-    if entry.is_blank() and text.get(0) is some('0'..='9') { fail Mistake.comment_or_ballot }
-  }
-
-  if not entry.is_blank() { @enter(parse_ballot(entry), line) }
-}
-
-fn parse_ballot(entry: Str) -> Ballot {
-  [digits, word] = entry.words().list() else fail Mistake.unreadable
-  number = digits.parse_digits(10) else fail Mistake.unreadable
-  vote = Vote.from_name(word.lower_ascii()) else fail Mistake.unreadable
-  Ballot { number, vote }
 }
