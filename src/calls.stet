@@ -7,7 +7,7 @@ import ./call_rules {
 import ./checks { stops_at }
 import ./draws { Round, drawn_by }
 import ./entries { arranged, counted_among, vote_among }
-import ./sample { Ballot, Sample }
+import ./sample { Ballot, Refused, RefusedLine, Sample }
 import ./seed { Seed, begins_draw }
 import ./standing { Stage, Standing, verdict_of }
 import ./stopping { Table }
@@ -63,6 +63,7 @@ fn standing_by_draw(plan: Table, draw: [Int], entered: Sample) -> Standing {
   claim if succeeds { result.sample.tallies == entered.tallies }
 
   called = called_for(draw, entered, plan.rounds[plan.rounds.size - 1].drawn)
+  refuse_any_not_called_for(entered, called)
   sample = entered.in_order_of(called)
 
   // A vote has to wait if it comes after a ballot that hasn't been entered, even in its own round.
@@ -93,6 +94,14 @@ fn standing_by_draw(plan: Table, draw: [Int], entered: Sample) -> Standing {
   Standing { sample, stage }
 }
 
+fn refuse_any_not_called_for(entered: Sample, called: [Int]) {
+  claim succeeds == every ballot in entered.ballots { called.has(ballot.number) }
+
+  lines = entered_outside(entered, called)
+    .map(number => RefusedLine { line: entered.line_of(number), mistake: :not_called_for(number) })
+  if not lines.is_empty() { fail Refused { lines } }
+}
+
 fn to_pull(draw: [Int], entered: Sample, round: Round) -> List<Int> {
   proved require draw.all_distinct(number => number), round.drawn >= 0
   claim is_pull_list(result, round, draw, entered.ballots)
@@ -104,7 +113,12 @@ fn entered_early(draw: [Int], entered: Sample, round: Round) -> List<Int> {
   proved require round.drawn >= 0
   claim result == early_for(round, draw, entered.ballots)
 
-  is_called = Set.of(called_for(draw, entered, round.drawn))
+  entered_outside(entered, called_for(draw, entered, round.drawn))
+}
+
+// The entered ballots that aren't among these, in the sample's order.
+fn entered_outside(entered: Sample, called: [Int]) -> List<Int> {
+  is_called = Set.of(called)
   entered.ballots.map(ballot => ballot.number).filter(number => not is_called.has(number))
 }
 

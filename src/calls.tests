@@ -1,5 +1,5 @@
 import ./helpers { plan, rolled, sample_of }
-import ./sample { Ballot, Refused, Vote }
+import ./sample { Line, Vote }
 import ./sample_text
 import ./verdict { Verdict }
 
@@ -41,6 +41,16 @@ test "a ballot past the last round is refused, unless a blank has made room for 
   expect standing("10 winner") fails Refused { .. }
   expect standing("10 other") fails Refused { .. }
   expect standing("10 winner, 19 other") == (:unfinished(0), [3, 14, 15, 18])
+}
+
+test "each ballot that isn't called for is named, in the order of the lines" {
+  entered = sample_text.parse(["9 other\n\n2 winner\n5 loser\n"], 10)
+  expect refuse_any_not_called_for(entered, [7, 2]) fails Refused {
+    lines: [
+      RefusedLine { line: Line { file: 0, number: 1 }, mistake: :not_called_for(9) },
+      RefusedLine { line: Line { file: 0, number: 4 }, mistake: :not_called_for(5) },
+    ],
+  }
 }
 
 // A slow model of README.md's rules for a seed's rounds, on the draw of the whole pile. `marks` has

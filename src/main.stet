@@ -7,6 +7,7 @@ import ./report
 import ./sample
 import ./sample_text
 import ./seed { Seed }
+import ./sorting { looks_sorted }
 import ./standing { Stage, Standing }
 import ./stopping { Table }
 
@@ -204,11 +205,11 @@ fn read_sample(file: cli.FileOrDash) -> Text {
 
 // This can reach nothing but standard error, so a warning changes no output and no verdict.
 fn warn_of_slips(plan: Table, options: Options, standing: Standing) uses Log {
-  spec is_sorted = options.seed is none and standing.sample.looks_sorted(plan.rounds[0].drawn)
+  spec is_sorted = options.seed is none and looks_sorted(standing.sample, plan.rounds[0].drawn)
   spec early_count = if standing.stage is :pulling(_, _, early) { early.size } else { 0 }
   claim warn.calls.size == early_count + if is_sorted { 1 } else { 0 }
 
-  if options.seed is none and standing.sample.looks_sorted(plan.rounds[0].drawn) {
+  if options.seed is none and looks_sorted(standing.sample, plan.rounds[0].drawn) {
     warn(
       "the numbers only rise, so they may not be in the order drawn. If a seed drew them, give --seed"
     )
@@ -217,7 +218,7 @@ fn warn_of_slips(plan: Table, options: Options, standing: Standing) uses Log {
   :pulling(_, _, early) = standing.stage else return
   names = options.sample_names()
   for number in early {
-    line = standing.sample.line_of(number) else panic("an early ballot has been entered")
+    line = standing.sample.line_of(number)
     warn("{report.line_label(line, names)}: ballot {number} isn't called for yet. Check its number")
   }
 }

@@ -73,35 +73,24 @@ pub fn Sample.vote_on(self, number: Int) -> Vote? {
   @entry_by_number.get(number)?.vote
 }
 
-// Where this ballot was entered, if it was.
-pub fn Sample.line_of(self, number: Int) -> Line? { @entry_by_number.get(number)?.line }
+// Where one of the sample's ballots was entered.
+pub fn Sample.line_of(self, number: Int) -> Line {
+  @entry_by_number.get(number)?.line else panic("this ballot has been entered")
+}
 
-// The same ballots, in the order that they're called for. Any other ballot has the sample refused.
-pub fn Sample.in_order_of(self, called: [Int]) -> Sample {
-  proved require called.all_distinct(number => number)
-  claim succeeds == every ballot in @ballots { called.has(ballot.number) }
-  claim if succeeds {
-    result.ballots == arranged(@ballots, called)
-      and result.pile_size == @pile_size
-      and result.tallies == @tallies
-  }
+// The same ballots, in the order of these numbers, which have to include them all.
+pub fn Sample.in_order_of(self, numbers: [Int]) -> Sample {
+  proved require numbers.all_distinct(number => number)
+  proved require every ballot in @ballots { numbers.has(ballot.number) }
+  claim result.ballots == arranged(@ballots, numbers)
+    and result.pile_size == @pile_size
+    and result.tallies == @tallies
 
   // No ballot is dropped, added or changed.
-  claim if succeeds {
-    (every ballot in @ballots { result.ballots.has(ballot) })
-      and every ballot in result.ballots { @ballots.has(ballot) }
-  }
+  claim (every ballot in @ballots { result.ballots.has(ballot) })
+    and every ballot in result.ballots { @ballots.has(ballot) }
 
-  is_called = Set.of(called)
-  var refused = List<RefusedLine>()
-  for number, entry in @entry_by_number {
-    if not is_called.has(number) {
-      refused.push(RefusedLine { line: entry.line, mistake: :not_called_for(number) })
-    }
-  }
-
-  if not refused.is_empty() { fail Refused { lines: refused } }
-  ballots = called.filter_map(number => Ballot { number, vote: try @vote_on(number) })
+  ballots = numbers.filter_map(number => Ballot { number, vote: try @vote_on(number) })
   prove ballots.all_distinct(ballot => ballot.number)
   Sample { ..self, ballots }
 }
@@ -129,20 +118,4 @@ pub fn Sample.entered_after(self, votes: Int) -> Int {
   }
 
   @ballots.size - end
-}
-
-// A true draw can rise too, but seldom for this many ballots.
-const telling_rise = 8
-
-// Whether the ballots may have been sorted by number, which matters once there are more votes than
-// the first round draws.
-pub fn Sample.looks_sorted(self, first_round: Int) -> Bool {
-  claim result
-    == (@ballots.size >= 8
-      and counted_among(@ballots).size > first_round
-      and every at in 1..@ballots.size { @ballots[at - 1].number < @ballots[at].number })
-
-  @ballots.size >= telling_rise
-    and @ballots.map(ballot => ballot.number).is_sorted()
-    and @counted().size > first_round
 }

@@ -161,23 +161,6 @@ test "a refusal names the wrong lines of all the files, in order" (files: List<L
 
 test "any text is either read or refused" (text: Text) { _ = refusals(text) }
 
-test "a sample is put in the order that it's called for, whatever is still to be entered" {
-  expect parse(["5 loser\n9 other\n2 winner\n"], 10).in_order_of([2, 7, 5, 9, 1]).ballots == [
-    Ballot { number: 2, vote: :winner },
-    Ballot { number: 5, vote: :loser },
-    Ballot { number: 9, vote: :other },
-  ]
-}
-
-test "each ballot that isn't called for is named, in the order of the lines" {
-  expect parse(["9 other\n\n2 winner\n5 loser\n"], 10).in_order_of([7, 2]) fails Refused {
-    lines: [
-      RefusedLine { line: Line { file: 0, number: 1 }, mistake: :not_called_for(9) },
-      RefusedLine { line: Line { file: 0, number: 4 }, mistake: :not_called_for(5) },
-    ],
-  }
-}
-
 test "each file has its own byte-order mark and its own last line, and may be empty" {
   texts: List<Text> = ["\u{feff}1 winner # torn", "", "\u{feff}2 loser\r\n3 other", "4 missing"]
   expect parse(texts, 100).ballots == [
