@@ -41,9 +41,13 @@ Options is cli.Cli {
   boxes as "--boxes FILE"
 }
 
-fn Options.sample_names(self) -> List<Text> {
+// A name for each of the sample's files, or none at all if there aren't several to tell apart.
+fn Options.names_to_show(self) -> List<Text> {
+  if @samples.size <= 1 { return [] }
   @samples.map(sample => sample.file()?.text() else "standard input")
 }
+
+const program = "ballots-enough"
 
 const sample_refused: u8 = 1
 const trouble: u8 = 2
@@ -62,30 +66,22 @@ fn main() -> u8 {
   claim if run failed { result == 1 or result == 2 }
   claim every run(_) returned code { result == code }
 
-  options = cli.read<Options>("ballots-enough", reject_repeats: true) catch e {
-    return cli.report(e)
-  }
+  options = cli.read<Options>(program, reject_repeats: true) catch e { return cli.report(e) }
 
   run(options) catch e {
     match e {
       sample.Refused(refused) => {
-        names = options.sample_names()
-        for line in refused.lines {
-          Log.line(system.unquoted_line("ballots-enough: {report.refused_line(line, names)}"))
-        }
-
-        io.report(
-          sample_refused,
-          "ballots-enough: the sample wasn't judged. Correct it and run this again",
-        )
+        names = options.names_to_show()
+        for line in refused.lines { say(report.refused_line(line, names)) }
+        say(report.not_judged)
+        return sample_refused
       }
-      boxes.Refused(refused) => {
-        for problem in refused.problems { Log.line("ballots-enough: --boxes: {problem}") }
-        trouble
-      }
-      stopping.Unplannable(reason) => io.report(trouble, "ballots-enough: {reason.message}")
-      io.Error(reason) => io.report(trouble, "ballots-enough: {reason}")
+      boxes.Refused(refused) => for problem in refused.problems { say("--boxes: {problem}") }
+      stopping.Unplannable(reason) => say("{reason.message}")
+      io.Error(reason) => say("{reason}")
     }
+
+    trouble
   }
 }
 
@@ -184,7 +180,7 @@ fn run(options: Options) -> u8 {
     io.write_stdout(report.stopping_table(plan, options.seed))
     if options.exact { io.write_stdout(report.exact_risk(plan)) }
     if not options.samples.is_empty() {
-      io.write_stdout("\n{report.judgment(plan, standing, options.sample_names())}")
+      io.write_stdout("\n{report.judgment(plan, standing, options.names_to_show())}")
     }
 
     io.write_stdout(report.pull_list(standing, stored))
@@ -210,30 +206,22 @@ fn warn_of_slips(plan: Table, options: Options, standing: Standing) uses Log {
   claim warn.calls.size == early_count + if is_sorted { 1 } else { 0 }
 
   if options.seed is none and looks_sorted(standing.sample, plan.rounds[0].drawn) {
-    warn(
-      "the numbers only rise, so they may not be in the order drawn. If a seed drew them, give --seed"
-    )
+    warn(report.only_rising)
   }
 
   :pulling(_, _, early) = standing.stage else return
-  names = options.sample_names()
-  for number in early {
-    line = standing.sample.line_of(number)
-    warn("{report.line_label(line, names)}: ballot {number} isn't called for yet. Check its number")
-  }
+  names = options.names_to_show()
+  for number in early { warn(report.early_ballot(standing.sample, number, names)) }
 }
 
-fn warn(message: Str) {
-  Log.line(system.unquoted_line("ballots-enough: warning: {message}"))
-}
+fn warn(message: Str) { say("warning: {message}") }
 
 // The time grows with the cube of the number of draws, so one digit too many would look like a
 // hang.
 fn warn_if_slow(rounds: RoundSizes, contest: Contest) {
   draws = rounds.sizes.sum(size => i128(size))
-  if slow_draws <= draws <= contest.votes() {
-    Log.line(
-      "ballots-enough: counting the paths of {draws} draws. 20000 take about a minute, and twice as many take eight times as long"
-    )
-  }
+  if slow_draws <= draws <= contest.votes() { say(report.slow_table(draws)) }
 }
+
+// Writes one line to standard error. A line break in a file's name is escaped.
+fn say(message: Str) { Log.line(system.unquoted_line("{program}: {message}")) }

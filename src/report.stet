@@ -1,4 +1,6 @@
-// Words the results for people.
+// Words the results, the warnings and a sample's refusal for people.
+//
+// `names` has one for each of the sample's files, or is empty if the files aren't to be named.
 import system
 import unicode
 import ./boxes { Boxes }
@@ -7,7 +9,7 @@ import ./draws { all_sequences, drawn_by, stopped, unstopped }
 import ./figures {
   is_nearest, is_rounded_down, is_rounded_up, is_within, percent, places_in, ratio, risk_shown,
 }
-import ./sample { Line, RefusedLine }
+import ./sample { Line, RefusedLine, Sample }
 import ./seed { Seed }
 import ./standing { Standing }
 import ./stopping { Table, chances_are_counts }
@@ -83,8 +85,7 @@ pub fn exact_risk(plan: Table) -> Text {
   "Exact risk, as draw sequences of a tie that stop over all of them: {chance.sequences}/{chance.out_of}\n"
 }
 
-// A line for each round that was judged, and then what the team has to do. `names` has one for each
-// of the sample's files.
+// A line for each round that was judged, and then what the team has to do.
 pub fn judgment(plan: Table, standing: Standing, names: [Text]) -> Text {
   claim result.ends_with(instruction(plan, standing))
 
@@ -98,9 +99,7 @@ pub fn judgment(plan: Table, standing: Standing, names: [Text]) -> Text {
   blanks = entered.ballots.size - counted.size
   set_aside = if blanks > 0 { ", {blanks.with_commas()} set aside" } else { "" }
   var text = "Sample: {ballots(entered.ballots.size)} entered{set_aside}.\n"
-  if names.size > 1 {
-    for file, name in names { text += tally_line(name, entered.tallies[file]) }
-  }
+  for file, name in names { text += tally_line(name, entered.tallies[file]) }
 
   for index, round in judged {
     votes = winner_votes(counted[..round.drawn])
@@ -225,6 +224,19 @@ fn row(plan: Table, index: Int) -> List<Text> {
   ]
 }
 
+pub const only_rising =
+  "the numbers only rise, so they may not be in the order drawn. If a seed drew them, give --seed"
+
+pub fn early_ballot(entered: Sample, number: Int, names: [Text]) -> Text {
+  "{line_label(entered.line_of(number), names)}: ballot {number} isn't called for yet. Check its number"
+}
+
+pub fn slow_table(draws: i128) -> Text {
+  "counting the paths of {draws} draws. 20000 take about a minute, and twice as many take eight times as long"
+}
+
+pub const not_judged = "the sample wasn't judged. Correct it and run this again"
+
 pub fn refused_line(refused: RefusedLine, names: [Text]) -> Text {
   reason = match refused.mistake {
     :unreadable => "expected a ballot's number, and then winner, loser or other, or missing if it can't be found or agreed on"
@@ -242,9 +254,12 @@ pub fn refused_line(refused: RefusedLine, names: [Text]) -> Text {
   "{line_label(refused.line, names)}: {reason}"
 }
 
-// `names` has one for each of the sample's files. A single file needs none to tell it apart.
-pub fn line_label(line: Line, names: [Text]) -> Text {
-  if names.size > 1 { "{names[line.file]}: line {line.number}" } else { "line {line.number}" }
+fn line_label(line: Line, names: [Text]) -> Text {
+  if names.get(line.file) is some(name) {
+    "{name}: line {line.number}"
+  } else {
+    "line {line.number}"
+  }
 }
 
 fn ballots(count: Int) -> Text {

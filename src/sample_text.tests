@@ -2,9 +2,7 @@ import unicode
 import ./report
 
 fn refusals(text: Str) -> List<Text> {
-  _ = parse([text], 100) catch e {
-    return e.lines.map(line => report.refused_line(line, ["sample.txt"]))
-  }
+  _ = parse([text], 100) catch e { return e.lines.map(line => report.refused_line(line, [])) }
 
   []
 }
