@@ -4,7 +4,7 @@ import system
 import ./boxes { Boxes }
 import ./contest { Contest, Risk, RoundSizes }
 import ./report
-import ./sample
+import ./sample { Sample }
 import ./sample_text
 import ./seed { Seed }
 import ./sorting { looks_sorted }
@@ -40,6 +40,8 @@ Options is cli.Cli {
   seed as "--seed DIGITS",
   boxes as "--boxes FILE"
 }
+
+fn Options.contest(self) -> Contest { Contest { winner: @winner, loser: @loser, other: @other } }
 
 // A name for each of the sample's files, or none at all if there aren't several to tell apart.
 fn Options.names_to_show(self) -> List<Text> {
@@ -85,7 +87,100 @@ fn main() -> u8 {
   }
 }
 
+// Each step has its own claims. These say that it's handed what the steps before it found.
 fn run(options: Options) -> u8 {
+  // What's judged is the sample as it was read, by the table and the seed that were asked for.
+  claim before Standing.new(plan, seed, entered) {
+    (any build_table(given) returned built { identical(given, options) and built == plan })
+      and (any read_sample(given) returned parsed {
+        identical(given, options) and identical(parsed, entered)
+      })
+      and seed == options.seed
+      and entered.pile_size == plan.contest.ballots()
+  }
+
+  claim before Seed.draw(_, pile_size, _) { pile_size == all_ballots(options) }
+
+  // That's the verdict that's announced, along with the boxes as they were read.
+  claim before announce(given, plan, announced, stored) {
+    identical(given, options)
+      and (any Standing.new(by, _, _) returned found { by == plan and identical(found, announced) })
+      and any read_boxes(from) returned read { identical(from, options) and read == stored }
+  }
+
+  // Nothing else writes the output, warns of slips or chooses the exit code.
+  claim never uses Stdout except [announce]
+  claim never uses warn_of_slips except [announce]
+  claim if succeeds {
+    any announce returned code { result == code }
+  }
+
+  // A sample or list of boxes that's refused, or a file that can't be read, gets no table, no
+  // verdict and no warning.
+  claim if read_boxes failed or read_sample failed or Standing.new failed {
+    fails and io.write_stdout never called
+  }
+
+  claim succeeds == (warn_of_slips called)
+
+  // The files come first, so that nobody waits for a large table only to hear of a typing mistake.
+  stored = read_boxes(options)
+  entered = read_sample(options)
+  plan = build_table(options)
+  announce(options, plan, Standing.new(plan, options.seed, entered), stored)
+}
+
+// Blanks are part of the pile that's numbered, drawn from and kept in the boxes. This adds up the
+// options itself, so that the claims can't share a slip with `Contest.ballots`.
+spec fn all_ballots(options: Options) -> Int { options.winner + options.loser + options.other }
+
+fn read_boxes(options: Options) -> Boxes? {
+  // The boxes are taken from their file's very bytes.
+  claim before boxes.parse(given, pile_size) {
+    pile_size == all_ballots(options) and any io.read(_, _) returned contents { contents == given }
+  }
+
+  claim if boxes.parse failed { fails }
+
+  file = options.boxes else return none
+  boxes.parse(io.read(file.path()), options.contest().ballots())
+}
+
+fn read_sample(options: Options) -> Sample {
+  // The sample is what's in all the files that were given, and there are several only with a seed.
+  claim before sample_text.parse(texts, _) {
+    texts.size == options.samples.size and every index, text in texts {
+      any read_file(file) returned contents {
+        identical(file, options.samples[index]) and contents == text
+      }
+    }
+  }
+
+  claim before sample_text.parse(texts, pile_size) {
+    pile_size == all_ballots(options) and (texts.size <= 1 or options.seed is not none)
+  }
+
+  claim if succeeds {
+    any sample_text.parse returned parsed { identical(result, parsed) }
+  }
+
+  claim if read_file failed or sample_text.parse failed { fails }
+
+  // A file that can't be read is reported whatever the others hold, so they're all read first.
+  texts = options.samples.map(file => read_file(file))
+  sample_text.parse(texts, options.contest().ballots())
+}
+
+fn read_file(file: cli.FileOrDash) -> Text {
+  claim before io.reader_or_stdin(path) { identical(path, file.path()) }
+  claim if succeeds {
+    any io.Reader.read_all returned contents { result == contents.utf8_lossy() }
+  }
+
+  io.reader_or_stdin(file.path()).read_all().utf8_lossy()
+}
+
+fn build_table(options: Options) -> Table {
   // The table is the one that was asked for.
   claim before Table.new(totals, sizes, risk) {
     totals.winner == options.winner
@@ -95,108 +190,54 @@ fn run(options: Options) -> u8 {
       and risk == options.risk
   }
 
-  // Blanks are part of the pile that's numbered, drawn from and kept in the boxes. These claims add
-  // up the options themselves, so that they can't share a slip with `Contest.ballots`.
-  spec all_ballots = options.winner + options.loser + options.other
-  claim before sample_text.parse(_, pile_size) { pile_size == all_ballots }
-  claim before Seed.draw(_, pile_size, _) { pile_size == all_ballots }
-  claim before boxes.parse(_, pile_size) { pile_size == all_ballots }
-
-  // What's judged is the sample as it was read, from the pile that the table is for.
-  claim before sample_text.parse(texts, _) {
-    texts.size == options.samples.size and every index, text in texts {
-      any read_sample(file) returned contents {
-        identical(file, options.samples[index]) and contents == text
-      }
-    }
+  claim if succeeds {
+    any Table.new returned built { result == built }
   }
 
-  claim before sample_text.parse(texts, _) { texts.size <= 1 or options.seed is not none }
+  warn_if_slow(options.rounds, options.contest())
+  Table.new(options.contest(), options.rounds, options.risk)
+}
 
-  // The boxes are taken from their file's very bytes.
-  claim before boxes.parse(given, _) {
-    any io.read(_, _) returned contents { contents == given }
-  }
+// The time grows with the cube of the number of draws, so one digit too many would look like a
+// hang.
+fn warn_if_slow(rounds: RoundSizes, contest: Contest) {
+  draws = rounds.sizes.sum(size => i128(size))
+  if slow_draws <= draws <= contest.votes() { say(report.slow_table(draws)) }
+}
 
-  claim before Standing.new(judged_by, seed, judged) {
-    (any Table.new(_, _, _) returned built { built == judged_by })
-      and seed == options.seed
-      and judged.pile_size == judged_by.contest.ballots()
-      and any sample_text.parse(_, _) returned parsed {
-        parsed.ballots == judged.ballots and parsed.tallies == judged.tallies
-      }
-  }
-
-  // A sample or list of boxes that's refused, or a file that can't be read, gets no table and no
-  // verdict.
-  claim if read_sample failed
-      or sample_text.parse failed
-      or Standing.new failed
-      or boxes.parse failed {
-    fails and io.write_stdout never called
-  }
-
+// Writes the output and then the warnings, and returns the exit code.
+fn announce(options: Options, plan: Table, standing: Standing, stored: Boxes?) -> u8 {
   // The verdict is the one that's reported, and it decides the exit code.
-  claim before report.judgment(_, reported, _) {
-    any Standing.new(_, _, _) returned found { identical(found, reported) }
-  }
-
+  claim before report.judgment(_, reported, _) { identical(reported, standing) }
   claim if succeeds and not options.samples.is_empty() {
-    any Standing.new(_, _, _) returned found {
-      (result == 0) == (found.stage is :confirmed(_))
-        and (result == 4) == (found.stage is :hand_count(_))
-    }
+    (result == 0) == (standing.stage is :confirmed(_))
+      and (result == 4) == (standing.stage is :hand_count(_))
   }
 
-  // The warnings are about that verdict. They come after all the output, and a refusal gets none.
-  claim succeeds == (warn_of_slips called)
+  // The warnings are about that verdict, and come after all the output.
   claim before io.write_stdout(_) { not warn_of_slips called }
   claim before warn_of_slips(judged_by, given, warned_of) {
-    identical(given, options)
-      and any Standing.new(by, _, _) returned found {
-        by == judged_by and identical(found, warned_of)
-      }
+    judged_by == plan and identical(given, options) and identical(warned_of, standing)
   }
 
-  contest = Contest { winner: options.winner, loser: options.loser, other: options.other }
-
-  // The files come first, so that nobody waits for a large table only to hear of a typing mistake.
-  stored: Boxes? = if options.boxes is some(file) {
-    boxes.parse(io.read(file.path()), contest.ballots())
-  } else {
-    none
-  }
-
-  // A file that can't be read is reported whatever the others hold, so they're all read first.
-  texts = options.samples.map(file => read_sample(file))
-  entered = sample_text.parse(texts, contest.ballots())
-
-  warn_if_slow(options.rounds, contest)
-  plan = Table.new(contest, options.rounds, options.risk)
-  standing = Standing.new(plan, options.seed, entered)
-  if options.list {
-    io.write_stdout(report.pull_lines(standing, stored))
-  } else {
-    io.write_stdout(report.stopping_table(plan, options.seed))
-    if options.exact { io.write_stdout(report.exact_risk(plan)) }
-    if not options.samples.is_empty() {
-      io.write_stdout("\n{report.judgment(plan, standing, options.names_to_show())}")
-    }
-
-    io.write_stdout(report.pull_list(standing, stored))
-  }
-
+  write_output(options, plan, standing, stored)
   warn_of_slips(plan, options, standing)
   if options.samples.is_empty() { 0 } else { exit_code(standing.stage) }
 }
 
-fn read_sample(file: cli.FileOrDash) -> Text {
-  claim before io.reader_or_stdin(path) { identical(path, file.path()) }
-  claim if succeeds {
-    any io.Reader.read_all returned contents { result == contents.utf8_lossy() }
+fn write_output(options: Options, plan: Table, standing: Standing, stored: Boxes?) {
+  if options.list {
+    io.write_stdout(report.pull_lines(standing, stored))
+    return
   }
 
-  io.reader_or_stdin(file.path()).read_all().utf8_lossy()
+  io.write_stdout(report.stopping_table(plan, options.seed))
+  if options.exact { io.write_stdout(report.exact_risk(plan)) }
+  if not options.samples.is_empty() {
+    io.write_stdout("\n{report.judgment(plan, standing, options.names_to_show())}")
+  }
+
+  io.write_stdout(report.pull_list(standing, stored))
 }
 
 // This can reach nothing but standard error, so a warning changes no output and no verdict.
@@ -215,13 +256,6 @@ fn warn_of_slips(plan: Table, options: Options, standing: Standing) uses Log {
 }
 
 fn warn(message: Str) { say("warning: {message}") }
-
-// The time grows with the cube of the number of draws, so one digit too many would look like a
-// hang.
-fn warn_if_slow(rounds: RoundSizes, contest: Contest) {
-  draws = rounds.sizes.sum(size => i128(size))
-  if slow_draws <= draws <= contest.votes() { say(report.slow_table(draws)) }
-}
 
 // Writes one line to standard error. A line break in a file's name is escaped.
 fn say(message: Str) { Log.line(system.unquoted_line("{program}: {message}")) }
