@@ -1,100 +1,269 @@
 # Ballots Enough to Stop
 
-A command for a team that checks the reported winner of a two-way contest by hand, on randomly drawn
-postal ballots. It prints how many votes the winner needs after each round, and judges the sample
-against that table. The risk of confirming a tie comes from counting every draw sequence, without
-replacement and in whole numbers, so nothing is approximated or simulated. Given a seed that was rolled
-in public, it also draws the sample, so that anyone can check which ballots belong in it.
+This command is for a team that has counted the postal ballots of a two-way contest, and wants to check
+the reported winner without counting them all again. The team draws ballots at random, in rounds, and
+reads them by hand. The command prints how many votes the winner needs after each round, and then judges
+the sample: the winner is confirmed, more ballots are needed, or there has to be a full hand count.
 
-To build it:
+You choose the *risk*, which is the highest chance that you accept of confirming a winner who really
+tied or lost. The command keeps to it by counting every sequence of votes that could be drawn, in whole
+numbers, so nothing is approximated or simulated. That is [proved](#whats-proved).
+If you give it a *seed*, which is a number that was rolled in public, it also draws the sample, so that
+anyone can check which ballots belong in it.
+
+To build it, run this in the project's folder:
 
     stet release -o out/ballots-enough
 
 ## A whole check
 
-This contest has only 20 ballots, to keep the lists short. The later sections explain the table and
-the sample's words.
+This contest has only 20 ballots, to keep the lists short. You can paste each command into a shell in
+the project's folder.
 
 **1. Fix the options and the ballots' order, and publish them, before you roll the seed.** The options
 are the totals, the rounds and the risk. The order is that of the boxes, and of the ballots in each
 box. Anyone who can change one of those once the seed is known can steer the result, and the risk no
 longer holds. The program can't tell if that happened.
 
-List the boxes, each with its number of ballots and then its name, as example/boxes.txt does:
+List the boxes in a file, each with its number of ballots and then its name:
 
-    3 Box A
-    11 North #2
-    6 Late post
+```sh
+cat example/boxes.txt
+```
+```text
+3 Box A
+11 North #2
+6 Late post
+```
 
-Ballots are numbered through the boxes in that order, so North #2 has 4 to 14. The counts have to add
-up to all the ballots, blanks included, and each box needs a name of its own. The file has no comments.
-Save it as UTF-8, since a line in another encoding is refused. If the ballots already have numbers,
-you can leave `--boxes` out.
+All the ballots together, blanks included, are the *pile*. They're numbered from 1 through the boxes in
+that order, so North #2 has 4 to 14. The counts have to add up to the whole pile, and each box needs a
+name of its own. The file has no comments. Save it as UTF-8, since a line in another encoding is
+refused. If the ballots already have numbers, you can leave `--boxes` out.
 
 **2. Roll the seed in public.** It's 20 or more digits, from ten-sided dice. Keep any leading zeros,
 and never roll again because of what it draws.
 
-**3. Get the first pull list.** Every run uses the same options:
+**3. Get the table and the first pull list,** which names the ballots to take out of their boxes. Every
+run has to have the same options, so put them in a shell function. Here the count gave 15 votes to the
+winner and 2 to the loser, and 3 ballots were blank. The team will draw up to two rounds of 4 votes.
 
-    check() {
-      out/ballots-enough --winner 15 --loser 2 --other 3 --rounds 4,4 --risk 10% \
-        --seed 03141592653589793238 --boxes example/boxes.txt "$@"
-    }
-    check
+```sh
+check() {
+  out/ballots-enough --winner 15 --loser 2 --other 3 --rounds 4,4 --risk 10% \
+    --seed 03141592653589793238 --boxes example/boxes.txt "$@"
+}
+check
+```
+```text
+Reported: 15 for the winner, 2 for the loser, 3 blank or spoiled.
+Draw by seed 03141592653589793238 from 20 ballots, numbered from 1, and put none back.
+Set aside a blank or spoiled ballot, and draw another in its place.
 
-That prints the table, which needs 4 votes out of 4 or 7 out of 8, and then:
+              Drawn      Winner's  Stopped by now  Stopped by now
+Round  Draw  in all  votes needed         if tied  if as reported
+    1     4       4             4          4.335%           57.3%
+    2     4       8             7          4.811%           83.8%
 
-    Pull list for round 1:
-    3 ? # Box A, ballot 3
-    14 ? # North #2, ballot 11
-    15 ? # Late post, ballot 1
-    18 ? # Late post, ballot 4
+Risk of confirming a tie: 4.811% (accepted: 10%)
+Expected workload if the report is right: 8.4 ballots
+Chance of a full hand count if the report is right: 16.2%
 
-**4. Pull those ballots, and enter them.** `--list` prints only the ballots' lines, so
-`check --list > sample.txt` starts the sample. Replace each `?` with `winner`, `loser`, `other` or
-`missing`, since a `?` that's left in is refused. Put each ballot back in its place, or leave a marker
-there, so that the later ones keep their numbers.
+Pull list for round 1:
+3 ? # Box A, ballot 3
+14 ? # North #2, ballot 11
+15 ? # Late post, ballot 1
+18 ? # Late post, ballot 4
+```
 
-    3 winner # Box A, ballot 3
-    14 other # North #2, ballot 11
-    15 winner # Late post, ballot 1
-    18 loser # Late post, ballot 4
+The winner needs 4 votes out of the first 4, or else 7 out of 8.
 
-**5. Judge the sample** with `check sample.txt`. Ballot 14 was blank, so round 1 calls for another:
+**4. Pull those ballots, and enter them.** `--list` prints only the pull list's lines, which start the
+sample's file. Replace each `?` with `winner`, `loser`, `other` for a blank or spoiled ballot, or
+`missing` for one that you can't find or agree on. A `?` that's left in is refused. You would do that in
+an editor, and here `enter` does it for you.
 
-    Sample: 4 ballots entered, 1 set aside.
-    NOT CONFIRMED: draw another 1 ballot to finish round 1, or else do a full hand count.
+```sh
+enter() { sed "s/^$1 ?/$1 $2/" sample.txt > edited.txt && mv edited.txt sample.txt; }
+check --list > sample.txt
+enter 3 winner; enter 14 other; enter 15 winner; enter 18 loser
+cat sample.txt
+```
+```text
+3 winner # Box A, ballot 3
+14 other # North #2, ballot 11
+15 winner # Late post, ballot 1
+18 loser # Late post, ballot 4
+```
 
-    Pull list for round 1:
-    8 ? # North #2, ballot 5
+Put each ballot back in its place, or leave a marker there, so that the later ones keep their numbers.
 
-**6. Repeat until there's a verdict.** `check --list sample.txt >> sample.txt` adds the next lines.
-Ballot 8 is the winner's, which makes 3 of 4, so round 2 calls for 10, 16, 17 and 19. Those are all
-the winner's too:
+**5. Judge the sample.** The table is printed again, and then the verdict. Ballot 14 was blank, so round
+1 calls for another.
 
-    Sample: 9 ballots entered, 1 set aside.
-    Round 1: 3 of 4 for the winner, 4 needed.
-    Round 2: 7 of 8 for the winner, 7 needed.
-    CONFIRMED: round 2 reached its threshold, so the check can stop.
+```sh
+check sample.txt
+```
+```text
+Sample: 4 ballots entered, 1 set aside.
+NOT CONFIRMED: draw another 1 ballot to finish round 1, or else do a full hand count.
 
-With a seed, the lines may come in any order, and are judged in the order of the draw. A round calls
-for the draw's ballots from the first, until those not entered as `other` number its "Drawn in all".
-It isn't judged until they're all entered, so no ballot can be left out. One that's entered early waits
-for its round, with a warning, and one that no round calls for has the sample refused.
+Pull list for round 1:
+8 ? # North #2, ballot 5
+```
 
-## Share the list among desks
+**6. Add the next pull list, enter it and judge again, until the check ends.** Run `echo` first. It ends
+the file's last line if your editor didn't, and otherwise adds a blank line, which does no harm.
 
-With a seed, each desk can type its own file. Give them all, in any order, and don't join them:
+```sh
+echo >> sample.txt; check --list sample.txt >> sample.txt
+enter 8 winner
+check sample.txt
+```
+```text
+Sample: 5 ballots entered, 1 set aside.
+Round 1: 3 of 4 for the winner, 4 needed.
+NOT CONFIRMED: draw another 4 ballots to finish round 2, or else do a full hand count.
 
-    check north.txt south.txt
+Pull list for round 2:
+10 ? # North #2, ballot 7
+16 ? # Late post, ballot 2
+17 ? # Late post, ballot 3
+19 ? # Late post, ballot 5
+```
 
-The ballots of all the files are judged together, so a blank at one desk may call for a ballot at
-another. The verdict, the pull list and `--list` go by all of them. Each desk can check its own tally,
-which counts ballots of every kind:
+Those four are all the winner's, which ends the check.
 
-    Sample: 9 ballots entered, 1 set aside.
-      north.txt: 4 ballots
-      south.txt: 5 ballots
+```sh
+echo >> sample.txt; check --list sample.txt >> sample.txt
+enter 10 winner; enter 16 winner; enter 17 winner; enter 19 winner
+check sample.txt
+```
+```text
+Sample: 9 ballots entered, 1 set aside.
+Round 1: 3 of 4 for the winner, 4 needed.
+Round 2: 7 of 8 for the winner, 7 needed.
+CONFIRMED: round 2 reached its threshold, so the check can stop.
+```
+
+If the last round had fallen short too, the verdict would have been FULL HAND COUNT.
+
+## The options and the table
+
+`--winner` and `--loser` are the reported votes, and `--other` is the blank and spoiled ballots.
+`--rounds` says how many more votes each round draws, not counting the blanks that are set aside. Write
+2500 and not 2,500, which is two rounds. Add `--exact` to see the risk as a fraction. The options are
+refused if the winner has no more votes than the loser, or the rounds add up to more than their votes
+together.
+
+The votes that a round needs are its *threshold*. The rounds get equal shares of the risk, and what one
+can't use passes to the next. A round says "can't stop" if no check could stop there, because it's too
+small, or because any check with enough votes would have stopped earlier. Its ballots still count toward
+the later rounds.
+
+The first count may be wrong about blanks too, so the risk doesn't rely on `--other`. The tie that's
+shown gives each side half of the pile, rounded down. A threshold always asks for a lead that's clear
+enough for a tie with more blanks to stop no more often than that one.
+
+The other figures suppose that the reported totals are right. The workload is the average number of
+ballots looked at, including those set aside, where a full hand count is the whole pile. Risks and the
+chance of a full hand count are rounded up, the chance of stopping as reported down, and the workload to
+the nearest tenth.
+
+Every run builds the table again. Rounds that add up to 5,000 ballots take under a second, 10,000 about
+5 seconds and 20,000 about 40. Thousands of tiny rounds take longer: 10,000 rounds of one ballot need
+half a minute and 500 MB. A seed's draw adds little, however large the pile is.
+
+## The sample
+
+A sample has a line for each ballot, with its number in the pile and a word, as in `417 winner`. Give
+its file after the options, or `-` for standard input, which is otherwise not read.
+
+| Word | The ballot | How it counts |
+|-|-|-|
+| `winner`, `loser` | is a vote for that side | It takes a place in its round |
+| `other` | is in your hand, and is blank or spoiled | It's set aside. Draw another in its place |
+| `missing` | can't be found, or you can't agree on it | It counts exactly as `loser`. Don't draw another |
+
+**Never write `other` for a ballot that you can't find or agree on.** It may be the loser's vote, and
+setting it aside could confirm the wrong winner.
+
+A `#` starts a comment, which is never counted, even if it reads like `# 417 loser`. A line that begins
+like `#417` could be either, so it's refused. **Joining files can hide a ballot in a comment:** if one
+ends in a comment with no line break, the next one's first ballot becomes part of it. So check the number
+of ballots entered. With a seed, give the files separately instead.
+
+The whole sample is refused if a line can't be read, or a ballot is entered twice or isn't in the pile.
+
+| Exit code | Meaning |
+|-|-|
+| 0 | The winner is confirmed, or no sample was given |
+| 1 | The sample was refused. Each wrong line is named |
+| 2 | The options or the boxes were refused, or a file couldn't be read or the output written |
+| 3 | The winner isn't confirmed yet. Draw more ballots, or else count them all |
+| 4 | No round reached its threshold, and no other can be finished, so do a full hand count |
+
+### With a seed
+
+The lines may come in any order, and are judged in the order of the draw. A round calls for the draw's
+ballots from the first, until those not entered as `other` number its "Drawn in all". It isn't judged
+until they're all entered, so no ballot can be left out. One that's entered early waits for its round,
+with a warning, and one that no round calls for has the sample refused.
+
+The risk only holds if you do what the program can't check. Fix the options and the ballots' order
+first, roll fairly, pull the ballots that are named and enter the right words.
+
+### Without a seed
+
+You can also draw the ballots yourself. The risk then only holds if you do three things that the program
+can't check. Fix the options before you draw, and don't change them. Draw at random from the whole pile.
+Enter every ballot, in the order that it was drawn, and with the right word.
+
+```sh
+out/ballots-enough --winner 850 --loser 338 --other 12 --rounds 20,20,40 --risk 5% example/sample.txt
+```
+```text
+Reported: 850 for the winner, 338 for the loser, 12 blank or spoiled.
+Draw at random from 1,200 ballots, numbered from 1, and put none back.
+Set aside a blank or spoiled ballot, and draw another in its place.
+
+              Drawn      Winner's  Stopped by now  Stopped by now
+Round  Draw  in all  votes needed         if tied  if as reported
+    1    20      20            16          0.558%           28.4%
+    2    20      40            27          2.080%           78.4%
+    3    40      80            49          3.831%           98.7%
+
+Risk of confirming a tie: 3.831% (accepted: 5%)
+Expected workload if the report is right: 57.6 ballots
+Chance of a full hand count if the report is right: 1.3%
+
+Sample: 41 ballots entered, 1 set aside.
+Round 1: 15 of 20 for the winner, 16 needed.
+Round 2: 28 of 40 for the winner, 27 needed.
+CONFIRMED: round 2 reached its threshold, so the check can stop.
+```
+
+Leave the file out to get only the table, before you draw.
+
+### At several desks
+
+With a seed, each desk can type its own file. Give them all, in any order, and don't join them. Here two
+desks share the sample of the whole check above.
+
+```sh
+grep -v 'Late post' sample.txt > north.txt
+grep 'Late post' sample.txt > south.txt
+check north.txt south.txt
+```
+```text
+Sample: 9 ballots entered, 1 set aside.
+  north.txt: 4 ballots
+  south.txt: 5 ballots
+```
+
+Each desk can check its own tally, which counts ballots of every kind. The ballots of all the files are
+judged together, so a blank at one desk may call for a ballot at another. The verdict, the pull list and
+`--list` go by all of them.
 
 A file may be empty, and its last line needs no line break. One of them may be `-`, which is shown as
 `standard input`. A refusal says which desk to go back to, and counts each file's lines from 1:
@@ -102,112 +271,6 @@ A file may be empty, and its last line needs no line break. One of them may be `
     ballots-enough: south.txt: line 2: ballot 14 was already entered on north.txt: line 2
 
 Several files are refused without a seed, since the order of the draw would be unknown.
-
-## Recompute a draw
-
-An observer needs only the seed and the number of all ballots. For i = 1, 2, 3 and so on, take the
-SHA-256 of the seed, a comma and i, with no line break:
-
-    printf '%s' 03141592653589793238,1 | sha256sum
-    e577dd5fde182898aa5096c0c7c7675aea6560459d530f0cb16f26cba0647e2d  -
-
-Read that as a hexadecimal number, divide it by the number of all ballots, and add 1 to the remainder.
-Here the remainder by 20 is 17, so the first ballot is 18. Skip a ballot that's already been drawn.
-In Python:
-
-    import hashlib
-    seed, ballots, wanted = "03141592653589793238", 20, 9
-    drawn, i = [], 0
-    while len(drawn) < min(wanted, ballots):
-        i += 1
-        digest = hashlib.sha256(f"{seed},{i}".encode()).hexdigest()
-        number = int(digest, 16) % ballots + 1
-        if number not in drawn:
-            drawn.append(number)
-    print(drawn)
-
-That prints `[18, 3, 14, 15, 8, 17, 16, 19, 10]`. The first four are the first pull list, which shows
-them lowest first. Ballot 8 took the blank's place, and the last four are round 2.
-
-## Make the table
-
-    out/ballots-enough --winner 850 --loser 338 --other 12 --rounds 20,20,40 --risk 5%
-
-    Reported: 850 for the winner, 338 for the loser, 12 blank or spoiled.
-    Draw at random from 1,200 ballots, numbered from 1, and put none back.
-    Set aside a blank or spoiled ballot, and draw another in its place.
-
-                  Drawn      Winner's  Stopped by now  Stopped by now
-    Round  Draw  in all  votes needed         if tied  if as reported
-        1    20      20            16          0.558%           28.4%
-        2    20      40            27          2.080%           78.4%
-        3    40      80            49          3.831%           98.7%
-
-    Risk of confirming a tie: 3.831% (accepted: 5%)
-    Expected workload if the report is right: 57.6 ballots
-    Chance of a full hand count if the report is right: 1.3%
-
-`--other` is for blank and spoiled ballots, and `--rounds` says how many more votes each round draws,
-not counting the ballots that are set aside. Write 2500 and not 2,500, which is two rounds. Add
-`--exact` to see the risk as a fraction. The rounds get equal shares of the risk, and what one can't
-use passes to the next. The workload is the average number of ballots looked at, including those set
-aside, where a full hand count is the whole pile.
-
-A round says "can't stop" if no check could stop there. It's too small, or any check with enough votes
-would have stopped earlier. Its ballots still count toward the later rounds.
-
-The first count may be wrong about blanks too, so the risk doesn't rely on `--other`. The tie that's
-shown gives each side half of all the ballots, rounded down. A threshold always asks for a lead that's
-clear enough for a tie with more blanks to stop no more often than that one.
-
-Rounds that add up to 5,000 ballots take under a second, 10,000 about 5 seconds and 20,000 about 40.
-Thousands of tiny rounds take longer: 10,000 rounds of one ballot need half a minute and 500 MB. A
-seed's draw adds little, however large the pile is.
-
-## Judge a sample
-
-Write a line for each ballot that you draw, with its number in the pile and a word, as in
-`417 winner`:
-
-| Word | The ballot | How it counts |
-|-|-|-|
-| `winner`, `loser` | is a vote for that side | It takes a place in its round |
-| `other` | is in your hand, and is blank or spoiled | It's set aside. Draw another in its place |
-| `missing` | can't be found, or you can't agree on it | Exactly as `loser`. Don't draw another |
-
-**Never write `other` for a ballot that you can't find or agree on.** It may be the loser's vote, and
-setting it aside could confirm the wrong winner. `other` used to cover lost ballots too, so change
-those to `missing` in an older sample.
-
-A `#` starts a comment, which is never counted. A line that begins like `#417` could be either, so
-it's refused. **Joining files can hide a ballot in a comment:** if one ends in a comment with no line
-break, the next one's first ballot becomes part of it. So check the number of ballots entered. With a
-seed, give the files separately instead.
-
-Then give the same options and the file, or `-` for standard input:
-
-    out/ballots-enough --winner 850 --loser 338 --other 12 --rounds 20,20,40 --risk 5% example/sample.txt
-
-It prints the table again, and then:
-
-    Sample: 41 ballots entered, 1 set aside.
-    Round 1: 15 of 20 for the winner, 16 needed.
-    Round 2: 28 of 40 for the winner, 27 needed.
-    CONFIRMED: round 2 reached its threshold, so the check can stop.
-
-| Exit code | Meaning |
-|-|-|
-| 0 | The winner is confirmed, or no sample was given |
-| 1 | The sample was refused, as for a ballot that's entered twice or that no round calls for. Each such line is named |
-| 2 | The options or the boxes were refused, or a file couldn't be read or the output written |
-| 3 | Not confirmed yet. Draw more ballots, or else count them all |
-| 4 | No round reached its threshold, and no other can be finished, so do a full hand count |
-
-Without a seed, the risk only holds if you do three things that the program can't check. Fix the
-options before you draw, and don't change them. Draw at random from the whole pile. Enter every ballot,
-in the order that it was drawn, and with the right word. With a seed, what's left to you is to fix the
-options and the ballots' order first, roll fairly, pull the ballots that are named and enter the right
-words.
 
 ## Warnings
 
@@ -232,6 +295,36 @@ warned of each entered ballot that the round under way doesn't call for, also wi
 With several files, the file's name comes first, as in `warning: south.txt: line 3:`. A slip to a number
 that's already called for gets no warning. Correct a slip before you go on, since the warning ends once
 that ballot's round is under way.
+
+## Recompute a draw
+
+An observer needs only the seed and the number of all ballots. For i = 1, 2, 3 and so on, take the
+SHA-256 of the seed, a comma and i, with no line break:
+
+```sh
+printf '%s' 03141592653589793238,1 | sha256sum
+```
+```text
+e577dd5fde182898aa5096c0c7c7675aea6560459d530f0cb16f26cba0647e2d  -
+```
+
+Read that as a hexadecimal number, divide it by the number of all ballots, and add 1 to the remainder.
+Here the remainder by 20 is 17, so the first ballot is 18. Skip a ballot that's already been drawn.
+This Python program does all of that:
+
+    import hashlib
+    seed, ballots, wanted = "03141592653589793238", 20, 9
+    drawn, i = [], 0
+    while len(drawn) < min(wanted, ballots):
+        i += 1
+        digest = hashlib.sha256(f"{seed},{i}".encode()).hexdigest()
+        number = int(digest, 16) % ballots + 1
+        if number not in drawn:
+            drawn.append(number)
+    print(drawn)
+
+That prints `[18, 3, 14, 15, 8, 17, 16, 19, 10]`. The first four are the whole check's first pull list,
+which shows them lowest first. Ballot 8 took the blank's place, and the last four are round 2.
 
 ## What's proved
 
