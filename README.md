@@ -7,7 +7,7 @@ the sample: the winner is confirmed, more ballots are needed, or there has to be
 
 You choose the *risk*, which is the highest chance that you accept of confirming a winner who really
 tied or lost. The command keeps to it by counting every sequence of votes that could be drawn, in whole
-numbers, so nothing is approximated or simulated. That is [proved](#whats-proved).
+numbers, so nothing is approximated or simulated. That is [proved](#whats-proved-and-whats-only-tested).
 If you give it a *seed*, which is a number that was rolled in public, it also draws the sample, so that
 anyone can check which ballots belong in it.
 
@@ -326,114 +326,98 @@ This Python program does all of that:
 That prints `[18, 3, 14, 15, 8, 17, 16, 19, 10]`. The first four are the whole check's first pull list,
 which shows them lowest first. Ballot 8 took the blank's place, and the last four are round 2.
 
-## What's proved
+## What's proved and what's only tested
 
-The proofs cover every contest and sample, of any size, on runs that finish. They don't rule out a
-crash or running out of memory.
+These five promises are proved for every contest and sample, of any size.
 
-It's proved that the number of all ballots is the sum of `--winner`, `--loser` and `--other`: in the
-risk, in the workload, in the line that says what to draw from, in a seed's draw and in the boxes' total.
+1. **The risk holds.** If the reported winner really tied or lost, the chance that the table stops, over
+   all rounds together, is at most the risk that's shown, and so at most the one that you accepted. That
+   holds for any margin and any number of blank or missing ballots, as long as the number of all ballots
+   is right.
+2. **The table is exact.** Its chances and its workload are exact until they're rounded for printing, and
+   rounding never makes a risk look smaller.
+3. **A ballot that's entered twice is refused,** even in two files. In a sample that's accepted, no ballot
+   is dropped, added or changed. A sample that's refused or can't be read gets no table and no verdict.
+4. **The winner is confirmed only by a finished round that has the votes that it needs.** If none has, and
+   no other can be finished, the verdict is a full hand count.
+5. **With a seed, a round is judged on just the ballots that it calls for.** Reordering an accepted
+   sample's lines or sharing them among files changes neither the verdict nor the pull list, and leaving
+   some out never gains a confirmation.
 
-The table:
+The proofs are about runs that finish, so they don't rule out a crash or running out of memory. The risk
+is proved for drawing at random, and it's assumed that fair dice and SHA-256 give such a draw.
 
-- If the reported winner really tied or lost, the chance that the table stops, over all rounds
-  together, is at most the risk that's shown, and so at most the accepted one. That holds for any
-  margin and any number of blank or missing ballots, as long as the number of all ballots is right. A
-  chance is a share of all the sequences of votes that could be drawn, which src/draws.stet defines.
-- The chances of stopping are exact, both if the report is right and for the tie that's shown. So is
-  the chance of a full hand count.
-- The expected workload is an exact average, in which a full hand count costs the whole pile. A check
-  that stops costs (ballots + 1) / (votes + 1) ballots for each vote, which is what a vote takes on
-  average, blanks included. The workload lies between the first round's size and the whole pile.
-- The figures in the table's rows and the three lines below it are off by less than one in their last
-  place. Risks and the chance of a full hand count are rounded up, the chance of stopping as reported
-  down, and the workload to the nearest tenth. The overall risk is never rounded past the accepted
-  one, and the counts for `--exact` are the true ones.
-- The table has the rounds that were asked for. Each needs the fewest votes, k out of n, that keep to
-  its share of the risk, are more than half, and have (2k − n)² × (T − 1) ≥ n × (T − n), where T is
-  the number of votes in the tie that's shown.
-- A round's row shows the votes needed exactly when some sequence of votes stops there, having passed
-  the earlier rounds. Otherwise it says "can't stop", and no sample is confirmed in that round. The words
-  "too few drawn to stop" are chosen by the same rule. Putting them on that round's line is only tested.
-- A table is refused exactly when the winner has no more votes than the loser, or the rounds add up to
-  more than their votes together.
+A chance is a share of all the sequences of votes that could be drawn, which src/draws.stet defines. It's
+only tested that this describes real drawing, that it counts just the samples that are confirmed, and
+that where the blanks fall has no bearing on the order of the votes. For that, tables, workloads and
+verdicts are checked against every shuffle of generated piles of up to 10 ballots, blanks included.
 
-Judging a sample:
+Reading the command line and the boxes' file, and wording and writing the output, are mostly only tested.
+The rest of this section says where the proofs end in each part.
 
-- Without a seed, a sample is refused as a whole exactly when a ballot's number is repeated or outside
-  the pile, or a line can't be read. Otherwise it's the ballots on its lines, with none dropped, added,
-  changed or moved. Nothing after a `#` is a ballot, so `# 417 loser` is skipped. src/entries.stet
-  defines what a line means.
-- Only `other` ballots are set aside. Without a seed, entering one anywhere in a sample changes no
-  round's votes, nor whether a round confirms the winner.
-- Without a seed, the verdict is "confirmed" exactly when a finished round has the votes that it needs.
-  It's "full hand count" exactly when none has, and no other round can be finished with the ballots not
-  yet entered. Otherwise there are enough ballots left for the votes that the round under way lacks.
-- The verdict's line begins with CONFIRMED only for "confirmed", and with FULL HAND COUNT only for
-  "full hand count". When a sample is judged, the exit codes 0 and 4 are just for those two verdicts.
-- The table is built from the options as they were read, and what's judged is the sample as it was
-  read, from every file that's given. A sample that's refused or can't be read gets no table and no
-  verdict.
+### The options and the table
 
-With a seed, where src/call_rules.stet defines what a round calls for:
+It's proved that the table is built from the options as they were read, and is refused in just the two
+cases given above. The number of all ballots is the sum of the three totals in the risk, the workload,
+the line that says what to draw from, a seed's draw and the boxes' total. Each threshold is the fewest
+votes that keep to NOTES.md's rule 2. A row shows it exactly when some sequence of votes stops there, and
+no sample is confirmed in a round that "can't stop". Each figure is rounded as described above, by less
+than one in its last place, and the overall risk never past the accepted one. The counts for `--exact`
+are the true ones. The workload lies between the first round's size and the whole pile, and charges a
+check that stops (ballots + 1) / (votes + 1) ballots for each vote, which is what a vote takes on average.
 
-- A seed is accepted exactly when it's 20 or more digits, and is kept as typed. The draw is the one that
-  "Recompute a draw" describes. It repeats no ballot, and stays inside the pile.
-- The lines are read as they are without a seed. Beyond that, a sample is refused exactly when it has a
-  ballot that the last round doesn't call for. Putting it in the draw's order drops and changes none.
-- Rounds are judged in turn, each only once all the ballots that it calls for are entered, and on just
-  those. The verdict is "confirmed" at the first that has the votes that it needs. It's "full hand
-  count" if the rounds run out first, or the pile can't fill the next one.
-- Putting the same ballots in another order doesn't change the verdict, the pull list or whether one
-  of them is refused as not called for.
-- Leaving ballots out of an accepted sample never gains a confirmation. If part of it is confirmed,
-  then so is the whole, in the same round.
-- Several files are only judged with a seed. Each is split into lines by itself, and the rules for lines
-  then cover them all, so a ballot that's in two files is refused. The tally that's worked out for a
-  file is the number of ballots on its lines.
-- However an accepted sample's lines are shared among files, and in whatever order those are given, it's
-  still accepted, and has the same verdict and pull list.
-- There's a pull list exactly when a round is under way. It has just the ballots that the round calls
-  for and that aren't entered, lowest first, so none is repeated or outside the pile. Entering them all
-  as votes finishes that round, and the sample is still accepted.
-- Boxes that are accepted have different names, though two may look alike. Their counts are above 0,
-  and add up to all the ballots, blanks included.
-- Each ballot has exactly one place, counting through the boxes in order. It's within its box's count,
-  and no other ballot has the same box name and place.
+Reading the command line is only tested, including the risk's digits and which files are opened, though
+it's proved that the accepted `--rounds` are the numbers between its commas. Printing is only tested too.
+That covers repeating the totals, the seed and the accepted risk, the table's layout, its commas and %
+signs, its other words and writing it out. For 70 contests, with up to 2,020 draws and piles of up to 2^57
+ballots, the whole printed table is compared with a separate calculation.
 
-The warnings:
+### The sample and the verdict
 
-- Without a seed, there's one exactly when the sample has 8 or more ballots, more votes than round 1
-  draws, and numbers that only rise.
-- With a seed, the ballots that are found to be early are just the entered ones that the round under way
-  doesn't call for, in their lines' order, and there are as many warnings. There are none after CONFIRMED
-  or FULL HAND COUNT.
-- They come after all the output, and a refused sample gets none. The exit codes 0 and 4 go by the
-  verdict alone.
+It's proved that what's judged is the sample as it was read, from every file that's given, and that
+several are only judged with a seed. src/entries.stet defines what a line means. A sample is refused for
+just the reasons given above, only `other` ballots are set aside, and each file's tally is of its own
+ballots. Without a seed, no ballot is moved, a blank changes no round's votes nor whether it confirms, a
+finished round that has its votes always confirms, and you're never asked for more ballots than are left.
+The words CONFIRMED and FULL HAND COUNT at the start of the verdict, and the exit codes 0 and 4 for a
+judged sample, are just for those two verdicts.
 
-The risk is proved for drawing at random. That fair dice and SHA-256 give such a draw is assumed.
+The judgment's other lines are only tested. That covers each round's line, including putting "too few
+drawn to stop" on it, the numbers set aside, not used and still to draw, and each tally's place beside its
+file's name. It also covers the lines and files that a refusal names, and the exit codes 1, 2 and 3.
+Samples are shared at random among up to 2,000 files, and the output is compared with that for one. It's
+also only tested that one stray key can't make a ballot's line vanish, unless the line is indented. A `#`
+in the indent can make it a comment, and a stray key can change the ballot's number.
 
-## What's only tested
+### The seed and the boxes
 
-- That src/draws.stet describes real drawing, and counts just the samples that get "confirmed".
-  That includes that where the blanks fall has no bearing on the order of the votes. Tables,
-  workloads and verdicts are checked against every shuffle of generated piles of up to 10 ballots,
-  blanks included.
-- Reading the lines of the boxes' file, which of them are refused, as for not being UTF-8, and that the
-  boxes keep its order.
-- The warnings' words, with the ballot, file and line that each names, and writing them to standard error.
-  The output and the exit code are the same if they can't be written.
-- Writing the pull list's lines, with their boxes' names, and what `--list` leaves out. Whole checks are
-  compared with a separate calculation, for piles of up to 3 × 2^56 ballots and up to 100,000 boxes.
-- Writing each file's tally beside its name, and the files' names in a refusal. Samples are shared at
-  random among up to 2,000 files, and the output is compared with that for one.
-- Reading the command line, including the risk's digits and which files are opened. Of `--rounds`, it's
-  proved that the sizes that are accepted are the numbers between its commas.
-- That one stray key on a ballot's line can't make it vanish, unless the line is indented. A `#` in
-  the indent can make it a comment. A stray key can also change the ballot's number.
-- Repeating the reported totals, the seed and the accepted risk in the output.
-- Laying the rows out under their headings, the commas and % signs in rounded figures, the rest of
-  the wording, and writing it all to standard output. For 70 contests, with up to 2,020 draws and
-  piles of up to 2^57 ballots, the whole printed table is compared with a separate calculation.
-- The judgment's lines for each round, the numbers that it prints of ballots set aside, not used and
-  still to draw, which lines a refusal names, and which of the exit codes 1, 2 and 3 is used.
+It's proved that a seed is accepted exactly when it's 20 or more digits, and that its draw is the one in
+"Recompute a draw". src/call_rules.stet defines what a round calls for. Rounds are judged in turn, and the
+first that has its votes confirms. There's a pull list exactly when a round is under way. It has just the
+ballots that the round calls for and that aren't entered, once each, lowest first and all inside the
+pile. Entering them as votes finishes the round, and the sample is still accepted. Boxes that are accepted
+have counts above 0 that add up to the pile, and different names, though two may look alike. Each ballot
+has exactly one place, which is within its box's count and which no other ballot shares.
+
+Reading the boxes' lines is only tested, including which are refused and that the boxes keep their order.
+So are writing the pull list's lines, with their boxes' names, and what `--list` leaves out. Whole checks
+are compared with a separate calculation, for piles of up to 3 × 2^56 ballots and up to 100,000 boxes.
+
+### The warnings
+
+It's proved that the warning about rising numbers is given in just the case described above, and that
+there are as many of the other kind as there are early ballots. They come after all the output, a refused
+sample gets none, and the exit codes 0 and 4 go by the verdict alone.
+
+Their words are only tested, with the ballot, file and line that each names. So is writing them to
+standard error, and that the output and the exit code are the same if that fails.
+
+## Working on the program
+
+src/main.stet runs the steps of a check, and is the place to start reading. NOTES.md has the rules that
+must always hold. Each module's tests are beside it, src/end_to_end/ has the tests of whole commands by
+subject, and the scripts in test/ run the built program, on this page's commands too. A change has to
+pass these:
+
+    stet prove --thorough
+    stet test --thorough --scripts
