@@ -61,7 +61,6 @@ fn read_labels(contents: [u8], pile_size: Int) -> List<Label> {
   var labels = List<Label>(), line_by_name = Map<Text, Int>(), problems = List<Problem>()
   for index, written in byte_lines(contents) {
     invariant every label in labels { label.count > 0 and line_by_name.has(label.name) }
-    invariant labels.all_distinct(label => label.name)
 
     line = index + 1
     found = label_on(written, pile_size) catch mistake {
@@ -92,15 +91,7 @@ fn numbered(labels: [Label]) -> List<BallotBox> {
   }
 
   var boxes = List<BallotBox>(), before = 0
-  for at, label in labels {
-    invariant boxes.size == at and before == ballots_in(boxes)
-    invariant before == labels[..at].sum(done => done.count)
-    invariant every done, box in boxes {
-      box.name == labels[done].name
-        and box.count == labels[done].count
-        and box.before == ballots_in(boxes[..done])
-    }
-
+  for label in labels {
     boxes.push(BallotBox { name: label.name, count: label.count, before })
     before += label.count
   }

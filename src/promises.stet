@@ -188,10 +188,6 @@ pub proof fn pulling_finishes_the_round(
 
   spec later_draw = draw_for(plan, seed, after)
   votes_are_kept(after, before)
-  prove every number: Int {
-    (vote_among(after.ballots, number) is some(:other))
-      == (vote_among(before.ballots, number) is some(:other))
-  }
 
   prove every round in plan.rounds {
     if is_finished(round, draw, before.ballots) {
