@@ -360,17 +360,18 @@ The rest of this section says where the proofs end in each part.
 It's proved that the table is built from the options as they were read, and is refused in just the two
 cases given above. The number of all ballots is the sum of the three totals in the risk, the workload,
 the line that says what to draw from, a seed's draw and the boxes' total. Each threshold is the fewest
-votes that keep to NOTES.md's rule 2. A row shows it exactly when some sequence of votes stops there, and
-no sample is confirmed in a round that "can't stop". Each figure is rounded as described above, by less
-than one in its last place, and the overall risk never past the accepted one. The counts for `--exact`
-are the true ones. The workload lies between the first round's size and the whole pile, and charges a
-check that stops (ballots + 1) / (votes + 1) ballots for each vote, which is what a vote takes on average.
+votes that keep to NOTES.md's rule 2. A row shows it exactly when some sequence of votes stops there,
+having passed the earlier rounds, and no sample is confirmed in a round that "can't stop". Each figure
+is rounded as described above, by less than one in its last place, and the overall risk never past the
+accepted one. The counts for `--exact` are the true ones. The workload lies between the first round's
+size and the whole pile, and charges a check that stops (ballots + 1) / (votes + 1) ballots for each
+vote, which is what a vote takes on average.
 
 Reading the command line is only tested, including the risk's digits and which files are opened, though
-it's proved that the accepted `--rounds` are the numbers between its commas. Printing is only tested too.
-That covers repeating the totals, the seed and the accepted risk, the table's layout, its commas and %
-signs, its other words and writing it out. For 70 contests, with up to 2,020 draws and piles of up to 2^57
-ballots, the whole printed table is compared with a separate calculation.
+it's proved that the accepted `--rounds` are the numbers between its commas. Printing is only tested
+too. That covers repeating the totals, the seed and the accepted risk, the table's layout, its commas
+and % signs, its other words and writing it out. For 70 contests, with up to 2,020 draws and piles of up
+to 2^57 ballots, the whole printed table is compared with a separate calculation.
 
 ### The sample and the verdict
 
@@ -378,36 +379,39 @@ It's proved that what's judged is the sample as it was read, from every file tha
 several are only judged with a seed. src/entries.stet defines what a line means. A sample is refused for
 just the reasons given above, only `other` ballots are set aside, and each file's tally is of its own
 ballots. Without a seed, no ballot is moved, a blank changes no round's votes nor whether it confirms, a
-finished round that has its votes always confirms, and you're never asked for more ballots than are left.
-The words CONFIRMED and FULL HAND COUNT at the start of the verdict, and the exit codes 0 and 4 for a
-judged sample, are just for those two verdicts.
+finished round that has its votes always confirms, and you're never asked for more ballots than are
+left. The words CONFIRMED and FULL HAND COUNT at the start of the verdict, and the exit codes 0 and 4
+for a judged sample, are just for those two verdicts.
 
 The judgment's other lines are only tested. That covers each round's line, including putting "too few
-drawn to stop" on it, the numbers set aside, not used and still to draw, and each tally's place beside its
-file's name. It also covers the lines and files that a refusal names, and the exit codes 1, 2 and 3.
+drawn to stop" on it, the numbers set aside, not used and still to draw, and each tally's place beside
+its file's name. It also covers the lines and files that a refusal names, and the exit codes 1, 2 and 3.
 Samples are shared at random among up to 2,000 files, and the output is compared with that for one. It's
-also only tested that one stray key can't make a ballot's line vanish, unless the line is indented. A `#`
-in the indent can make it a comment, and a stray key can change the ballot's number.
+also only tested that one stray key can't make a ballot's line vanish, unless the line is indented. A
+`#` in the indent can make it a comment, and a stray key can change the ballot's number.
 
 ### The seed and the boxes
 
 It's proved that a seed is accepted exactly when it's 20 or more digits, and that its draw is the one in
-"Recompute a draw". src/call_rules.stet defines what a round calls for. Rounds are judged in turn, and the
-first that has its votes confirms. There's a pull list exactly when a round is under way. It has just the
-ballots that the round calls for and that aren't entered, once each, lowest first and all inside the
-pile. Entering them as votes finishes the round, and the sample is still accepted. Boxes that are accepted
-have counts above 0 that add up to the pile, and different names, though two may look alike. Each ballot
-has exactly one place, which is within its box's count and which no other ballot shares.
+"Recompute a draw". src/call_rules.stet defines what a round calls for. Rounds are judged in turn, and
+the first that has its votes confirms. There's a pull list exactly when a round is under way. It has
+just the ballots that the round calls for and that aren't entered, once each, lowest first and all
+inside the pile. Entering them as votes finishes the round, and the sample is still accepted. Boxes that
+are accepted have counts above 0 that add up to the pile, and different names, though two may look
+alike. Each ballot has exactly one place, which is within its box's count and which no other ballot
+shares.
 
-Reading the boxes' lines is only tested, including which are refused and that the boxes keep their order.
-So are writing the pull list's lines, with their boxes' names, and what `--list` leaves out. Whole checks
-are compared with a separate calculation, for piles of up to 3 × 2^56 ballots and up to 100,000 boxes.
+Reading the boxes' lines is only tested, including which are refused and that the boxes keep their
+order. So are writing the pull list's lines, with their boxes' names, and what `--list` leaves out.
+Whole checks are compared with a separate calculation, for piles of up to 3 × 2^56 ballots and up to
+100,000 boxes.
 
 ### The warnings
 
 It's proved that the warning about rising numbers is given in just the case described above, and that
-there are as many of the other kind as there are early ballots. They come after all the output, a refused
-sample gets none, and the exit codes 0 and 4 go by the verdict alone.
+there are as many of the other kind as there are entered ballots that the round under way doesn't call
+for. They come after all the output, a refused sample gets none, and the exit codes 0 and 4 go by the
+verdict alone.
 
 Their words are only tested, with the ballot, file and line that each names. So is writing them to
 standard error, and that the output and the exit code are the same if that fails.

@@ -2,7 +2,8 @@
 // terms.
 import ./sample { Ballot, Vote }
 
-// Each file has its own byte-order mark, and its last line ends with it.
+// Each file has its own last line, and up to two byte-order marks, of which `lines` drops the
+// second.
 pub spec fn lines_of(text: Str) -> [Str] { text.trim_prefix("\u{feff}").lines() }
 
 pub spec fn lines_in(texts: [Text]) -> [Str] { texts.flat_map(text => lines_of(text)) }

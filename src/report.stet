@@ -224,6 +224,12 @@ fn row(plan: Table, index: Int) -> List<Text> {
   ]
 }
 
+fn ballots(count: Int) -> Text {
+  "{count.with_commas()} {if count == 1 { "ballot" } else { "ballots" }}"
+}
+
+// The rest of this file words what goes to standard error, a line at a time.
+
 pub const only_rising =
   "the numbers only rise, so they may not be in the order drawn. If a seed drew them, give --seed"
 
@@ -260,8 +266,4 @@ fn line_label(line: Line, names: [Text]) -> Text {
   } else {
     "line {line.number}"
   }
-}
-
-fn ballots(count: Int) -> Text {
-  "{count.with_commas()} {if count == 1 { "ballot" } else { "ballots" }}"
 }
