@@ -97,8 +97,14 @@ fn standing_by_draw(plan: Table, draw: [Int], entered: Sample) -> Standing {
 fn refuse_any_not_called_for(entered: Sample, called: [Int]) {
   claim succeeds == every ballot in entered.ballots { called.has(ballot.number) }
 
-  lines = entered_outside(entered, called)
-    .map(number => RefusedLine { line: entered.line_of(number), mistake: :not_called_for(number) })
+  is_called = Set.of(called)
+  var lines = List<RefusedLine>()
+  for number, entry in entered.entry_by_number {
+    if not is_called.has(number) {
+      lines.push(RefusedLine { line: entry.line, mistake: :not_called_for(number) })
+    }
+  }
+
   if not lines.is_empty() { fail Refused { lines } }
 }
 
@@ -113,12 +119,7 @@ fn entered_early(draw: [Int], entered: Sample, round: Round) -> List<Int> {
   proved require round.drawn >= 0
   claim result == early_for(round, draw, entered.ballots)
 
-  entered_outside(entered, called_for(draw, entered, round.drawn))
-}
-
-// The entered ballots that aren't among these, in the sample's order.
-fn entered_outside(entered: Sample, called: [Int]) -> List<Int> {
-  is_called = Set.of(called)
+  is_called = Set.of(called_for(draw, entered, round.drawn))
   entered.ballots.map(ballot => ballot.number).filter(number => not is_called.has(number))
 }
 

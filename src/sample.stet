@@ -11,14 +11,14 @@ pub data Ballot { number: Int, vote: Vote }
 // within it.
 pub data Line { file: Int, number: Int }
 
-data Entry { line: Line, vote: Vote }
+pub data Entry { line: Line, vote: Vote }
 
 pub type Sample {
   pub readonly pile_size: Int,
   // These are in the order that they were entered, or the one that `in_order_of` was given.
   pub readonly ballots: List<Ballot>,
-  pub readonly tallies: List<Int>,  // How many ballots each file holds.
-  entry_by_number: Map<Int, Entry>,
+  pub readonly tallies: List<Int>,                // How many ballots each file holds.
+  pub readonly entry_by_number: Map<Int, Entry>,  // These stay in the order of the lines.
 }
   // No ballot counts twice.
   claim every later in 0..@ballots.size {
